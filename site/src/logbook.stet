@@ -1,0 +1,76 @@
+// The record of a survey, which is all that the page saves of one.
+import json { Json }
+import ./route { Length }
+import ./target { Spot }
+
+pub type Choice = mark(Spot) | wave_on
+
+// `ms` is how long the patch was in view before the answer.
+pub data Answer { choice: Choice, ms: u32 }
+
+// The answer for each patch is at that patch's position, so none can have two.
+pub type Logbook {
+  pub readonly seed: Int,
+  pub readonly length: Length,
+  pub readonly answers: List<Answer>,
+  // Time that went on the next patch before a pause.
+  pub readonly ms_so_far: u32,
+}
+  claim @answers.size <= @length.patch_count()
+
+  // An answer is never changed or taken back, and it stays with the survey that it was given in.
+  claim every method {
+    @answers.starts_with(old @answers) and @seed == old @seed and @length == old @length
+  }
+
+pub Logbook is Json
+
+pub fn Logbook.new(seed: Int, length: Length) -> Logbook {
+  Logbook { seed, length, answers: [], ms_so_far: 0 }
+}
+
+pub fn Logbook.is_finished(self) -> Bool { @answers.size == @length.patch_count() }
+
+// Which patch of which survey a person is looking at. An answer has to name it, so one that's sent
+// twice, or from a tab that's behind, can't land on a patch that they haven't seen.
+pub data Turn { seed: Int, length: Length, position: Size }
+
+pub fn Logbook.turn(self) -> Turn {
+  Turn { seed: @seed, length: @length, position: @answers.size }
+}
+
+// `ms` is how long the patch has been in view since the last pause. Returns false, and records
+// nothing, unless this is the patch that's waiting for its answer.
+pub fn Logbook.record(edit self, turn: Turn, choice: Choice, ms: u32) -> Bool {
+  claim result == (turn == old @turn() and not old @is_finished())
+  claim if result {
+    @answers == old @answers + [Answer { choice, ms: (old @ms_so_far).saturating_add(ms) }]
+      and @ms_so_far == 0
+  } else {
+    identical(self, old self)
+  }
+
+  if turn != @turn() or @is_finished() { return false }
+  @answers.push(Answer { choice, ms: @ms_so_far.saturating_add(ms) })
+  @ms_so_far = 0
+  true
+}
+
+// Keeps the time that's gone on a patch, so that a pause doesn't make the search look shorter.
+pub fn Logbook.pause(edit self, turn: Turn, ms: u32) {
+  claim @answers == old @answers
+
+  if turn == @turn() { @ms_so_far = @ms_so_far.saturating_add(ms) }
+}
+
+spec fn takes_both(book: Logbook, turn: Turn, first: Answer, second: Answer) -> Bool {
+  var after = book
+  took_first = after.record(turn, first.choice, first.ms)
+  took_second = after.record(turn, second.choice, second.ms)
+  took_first and took_second
+}
+
+// Of two answers for the same patch, one is refused.
+pub proof fn answers_once(book: Logbook, turn: Turn, first: Answer, second: Answer) {
+  claim not takes_both(book, turn, first, second)
+}
