@@ -1,0 +1,80 @@
+import ./helpers { on_mud, on_object }
+
+fn survey() -> Plan { Plan(3, :short) }
+
+// Finds every object in 1 s, and waves on each empty patch after 4 s if it's rich, or else 2 s.
+fn flawless(plan: Plan) -> List<Answer> {
+  plan.patches.map(patch => {
+    if patch.target is none {
+      Answer { choice: :wave_on, ms: if patch.shore.ground == :rich { 4000 } else { 2000 } }
+    } else {
+      Answer { choice: :mark(on_object(patch)), ms: 1000 }
+    }
+  })
+}
+
+test "each kind of answer is judged" {
+  plan = survey()
+  patch = plan.patches[plan.twins[0].rich]
+  expect judge(patch.target, :mark(on_object(patch))) == :found
+  expect judge(patch.target, :mark(on_mud(patch))) == :mismarked
+  expect judge(patch.target, :wave_on) == :walked_past
+  expect judge(none, :mark(on_mud(patch))) == :false_mark
+  expect judge(none, :wave_on) == :clear
+}
+
+test "each ground is tallied from its own patches, and its misses from test objects alone" {
+  plan = survey()
+  var answers = flawless(plan)
+  for i, ms in [100, 200, 300, 400, 500, 9000] {
+    answers[plan.twins[i].rich].ms = u32(ms)
+    answers[plan.twins[i].sparse].ms = u32(ms + 10)
+  }
+
+  // Three test objects are missed, and so is the car, which has no twin.
+  car = plan.patches.find_where(patch => patch.target?.specimen.pose.thing == :car)
+    else panic("no car")
+  answers[car].choice = :wave_on
+  answers[plan.twins[0].sparse].choice = :wave_on
+  answers[plan.twins[1].sparse].choice = :mark(on_mud(plan.patches[plan.twins[1].sparse]))
+  answers[plan.twins[2].rich].choice = :wave_on
+  answers[14].choice = :mark(on_mud(plan.patches[14]))
+
+  findings = Findings(plan, answers)
+  expect findings.found.size == 17 and findings.missed.size == 4
+  expect findings.tally(:rich) == Tally {
+    patches: 28,
+    objects: 14,
+    tests: 6,
+    tests_missed: 1,
+    false_marks: 0,
+    giving_up_ms: 4000,
+    testing_ms: 350,
+    finding_ms: 500,
+  }
+
+  expect findings.tally(:sparse) == Tally {
+    patches: 72,
+    objects: 7,
+    tests: 6,
+    tests_missed: 2,
+    false_marks: 2,
+    giving_up_ms: 2000,
+    testing_ms: 360,
+    finding_ms: 510,
+  }
+}
+
+test "a test object isn't compared until its twin has been passed too" {
+  plan = survey()
+  answers = flawless(plan)
+  expect [0, 14, 50, 86, 100].map(count => Findings(plan, answers[..count]).comparisons.size)
+    == [0, 0, 3, 3, 6]
+}
+
+test "someone who marks every patch has no time for giving up" {
+  plan = survey()
+  tally = Findings(plan, plan.patches.map(patch => Answer { choice: :mark(on_mud(patch)), ms: 5 }))
+    .tally(:rich)
+  expect tally.giving_up_ms is none and tally.finding_ms is none and tally.false_marks == 28
+}
