@@ -49,6 +49,11 @@ fn reach(beads: [Bead]) -> Int {
   beads.map(bead => max(bead.x.abs(), bead.y.abs())).max() else 0
 }
 
+// The beads of the outline that show, as points of the patch.
+pub fn Target.exposed_points(self) -> List<Point> {
+  @specimen.exposed().map(bead => Spot { x: @at.x + bead.x, y: @at.y + bead.y }.point())
+}
+
 pub data Bounds { left: Int, top: Int, right: Int, bottom: Int }
 
 // The smallest box round the part of the outline that shows.
