@@ -51,7 +51,7 @@ fn cell(site: Point, sites: [Point], drift: Point) -> List<Point> {
 // Cracks gape where the mud is dry and close where it's damp, and no two neighbors are alike.
 fn half_crack(at: Point) -> F64 {
   dryness = 0.5 + 0.5 * (at.x / 150.0).sin() * (at.y / 130.0 + (at.x / 210.0).cos()).sin()
-  0.15 + 2.9 * dryness * (0.25 + 0.75 * (at.x * 1.7 + at.y * 2.3).sin().abs())
+  0.55 + 3.0 * dryness * (0.25 + 0.75 * (at.x * 1.7 + at.y * 2.3).sin().abs())
 }
 
 // Keeps the part of a convex polygon that's at most `limit` from `origin` in this direction.

@@ -24,8 +24,8 @@ pub data Scenery {
 }
 
 // Each row is a count, and the least and greatest size.
-const stone_sizes = [(210, 2.0, 6.0), (52, 7.0, 16.0), (22, 17.0, 34.0)]
-const branch_sizes = [(22, 40.0, 90.0), (5, 140.0, 260.0)]
+const stone_sizes = [(320, 2.0, 6.0), (110, 7.0, 16.0), (44, 17.0, 34.0)]
+const branch_sizes = [(52, 40.0, 90.0), (7, 140.0, 260.0)]
 
 // Every patch gets the same amount of clutter. A piece that would lie on the object is put
 // somewhere else, so it can't hide any of the outline.
