@@ -1,13 +1,5 @@
-import browser
-import ./paint/patch
-import ./plan { Patch }
+import ./views/home { Home }
 
 view Page() {
-  <main>
-    <canvas
-      role="img"
-      aria-label="A patch of mud"
-      on.mount={patch.paint(element, Patch { shore: :landing, seed: 1 }, 800)}
-    ></canvas>
-  </main>
+  <main class="dark"><Home/></main>
 }

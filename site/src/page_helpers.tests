@@ -1,0 +1,18 @@
+import test_tabs { BrowserTab, css }
+import ./target { Spot }
+
+// Clicks a spot of the patch that's showing, at whatever size it's drawn.
+pub fn click_at(tab: BrowserTab, spot: Spot) {
+  scale = tab.bounding_box(css(".mud")).width / 800.0
+  tab.point_at(css(".mud"), F64(spot.x) * scale, F64(spot.y) * scale)
+  tab.pointer_down()
+  tab.pointer_up()
+}
+
+// Whether the middle of a mark that's drawn over a patch is at this spot.
+pub fn is_drawn_at(tab: BrowserTab, mark: Str, spot: Spot) -> Bool {
+  (patch, box) = (tab.bounding_box(css(".quadrat")), tab.bounding_box(mark))
+  x = (box.x + box.width / 2.0 - patch.x) * 800.0 / patch.width
+  y = (box.y + box.height / 2.0 - patch.y) * 800.0 / patch.height
+  (x - F64(spot.x)).abs() < 3.0 and (y - F64(spot.y)).abs() < 3.0
+}

@@ -1,0 +1,76 @@
+// The first screen, which has a patch to practice on.
+import ../findings
+import ../practice
+import ../target { Spot }
+import ../things { Thing }
+import ./pictures { Cross, Lifted, Quadrat, Ring, Washed }
+
+pub view Home() {
+  <div class="desk home">
+    <header>
+      <p class="eyebrow">"Volunteers wanted"</p>
+      <h1>"Anything in the Mud"</h1>
+      <p class="lede">
+        "The reservoir is empty, and sixty years of lost things are sticking out of its bed. "
+        "Check it a patch at a time, and see what happens to your eye when finds become rare."
+      </p>
+    </header>
+    <Practice/>
+    <section class="panel">
+      <h2 class="eyebrow">"Reported missing"</h2>
+      <div class="shelf">
+        for thing in Thing.all { <Washed thing={thing}/> }
+      </div>
+    </section>
+  </div>
+}
+
+type Attempt = looking | wrong(Spot) | found | shown
+
+view Practice() {
+  var round: Size = 0
+  var attempt = Attempt.looking
+  live patch = practice.patch(@round)
+  live is_over = @attempt is :found | :shown
+
+  fn mark(spot: Spot) {
+    if @is_over { return }
+    @attempt = if findings.judge(@patch.target, :mark(spot)) == :found {
+      :found
+    } else {
+      :wrong(spot)
+    }
+  }
+
+  fn go_on() {
+    if @is_over { (@round, @attempt) = (@round + 1, :looking) } else { @attempt = :shown }
+  }
+
+  target = @patch.target else return
+  thing = target.specimen.pose.thing
+
+  <section class="stage" aria-label="Practice">
+    <Quadrat key={@round} patch={@patch} label="A practice patch" on.mark={mark(value)}>
+      match @attempt {
+        :looking => {}
+        :wrong(spot) => <Cross at={spot}/>
+        :found => <Lifted target={target}/>
+        :shown => <Ring target={target}/>
+      }
+    </Quadrat>
+    <div class="caption">
+      <p role="status">
+        match @attempt {
+          :looking => <strong>"Try one. "</strong>
+          :wrong(_) => <strong>"Not there. "</strong>
+          :found => <strong>"{thing.title()}! "</strong>
+          :shown => <strong>"{thing.title()}. "</strong>
+        }
+        if @is_over { {thing.story} } else { "Something is half buried here. Click on it." }
+      </p>
+      <button on.click={go_on()}>
+        if @is_over { "Try another" } else { "Show me" }
+      </button>
+    </div>
+  </section>
+}
