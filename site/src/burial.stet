@@ -8,7 +8,7 @@ import ./pose { Pose }
 import ./things { Thing }
 
 const bead_count = 100
-pub const least_exposed = 55
+pub const least_exposed = 60
 
 // The percentage of an outline that the mud may take.
 pub type Burial = Int where 0 <= it <= bead_count - least_exposed
@@ -24,8 +24,8 @@ pub type Specimen {
   pub readonly telltale: Bead,
   pub readonly mud_level: Int,
 }
-  // At least 55% of the outline is out of the mud, and so is the feature that gives it away.
-  claim @outline.size == 100 and @outline.count(bead => bead.height >= @mud_level) >= 55
+  // At least 60% of the outline is out of the mud, and so is the feature that gives it away.
+  claim @outline.size == 100 and @outline.count(bead => bead.height >= @mud_level) >= 60
   claim @telltale.height >= @mud_level
 
 // Raises the mud over `burial` percent of the outline, but stops short at the telltale.
@@ -44,11 +44,11 @@ pub fn Specimen.new(pose: Pose, burial: Burial) -> Specimen {
   Specimen { pose, outline, telltale, mud_level: min(lowest_first[burial].height, telltale.height) }
 }
 
-// A thing in a random pose, with 30% to 45% of its outline meant for the mud.
+// A thing in a random pose, with 28% to 40% of its outline meant for the mud.
 pub fn bury(edit rng: Rng, thing: Thing) -> Specimen {
   claim result.pose.thing == thing
 
-  Specimen(pose.choose(edit rng, thing), rng.between(30, 45))
+  Specimen(pose.choose(edit rng, thing), rng.between(28, 40))
 }
 
 // The height is rounded down, so a bead that counts as exposed really is.

@@ -11,12 +11,12 @@ test "the mud takes the share of a bottle that it's given, from the bottom end" 
 
 test "the mud stops at the telltale, even when that's the low end" {
   neck_down = Pose { thing: :bottle, size: 100, turn: 90, rise: 270, ripple: 0 }
-  expect Specimen(neck_down, 45).percent_exposed() > 80
+  expect Specimen(neck_down, 40).percent_exposed() > 80
 }
 
 test "whatever is buried is partly hidden, and mostly showing" (seed: u32, thing: Thing) {
   var rng = random.new(seed)
-  expect 55 <= bury(edit rng, thing).percent_exposed() <= 80
+  expect 60 <= bury(edit rng, thing).percent_exposed() <= 80
 }
 
 test "the mud line that's painted is the one that's measured" (seed: u32, thing: Thing, level: i8) {
