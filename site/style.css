@@ -4,6 +4,7 @@
 
 :root {
   --font-heading: "Iowan Old Style", "Palatino Linotype", Palatino, Georgia, "Liberation Serif", serif;
+  --font-size: 1rem;
   --radius: 6px;
   --night: #1b1813;
   --raised: #29241c;
@@ -11,9 +12,12 @@
   --chalk: #f3ead8;
   --faded: #b8ab93;
   --flag: #f7a054;
+  --tray: #d8cbae;
+  --rich: #ecc05a;
+  --sparse: #7cc0cf;
 }
 
-body { background: var(--night); color: var(--chalk) }
+body, main { background: var(--night); color: var(--chalk) }
 h1, h2, h3 { font-family: var(--font-heading); font-weight: 500; margin: 0 }
 p { margin: 0 }
 
@@ -24,6 +28,10 @@ p { margin: 0 }
   color: var(--faded);
 }
 
+.rich { --ground: var(--rich) }
+.sparse { --ground: var(--sparse) }
+.ground { color: var(--ground) }
+.hint { color: var(--faded) }
 .lede { font-size: 1.08rem; line-height: 1.55; color: #dcd1ba }
 
 /* A square patch as large as the window allows, with a column beside it. */
@@ -48,8 +56,31 @@ p { margin: 0 }
 .caption button { flex: none }
 
 .shelf { display: grid; grid-template-columns: repeat(auto-fill, minmax(2.6rem, 1fr)); gap: 0.3rem }
-.shelf .washed { background: var(--raised); border-radius: var(--radius); padding: 8% }
+.shelf .washed, .latest .washed { background: var(--tray); border-radius: var(--radius); padding: 8% }
 .washed { display: block; width: 100%; aspect-ratio: 1 }
+
+.rules { margin: 0; padding-left: 1.3rem; display: grid; gap: 0.35rem; color: var(--faded) }
+.rules li { margin: 0 }
+.starts { display: grid; grid-template-columns: 1fr 1fr; gap: 0.6rem; margin-block: 0.75rem 1.25rem }
+.starts button { flex-direction: column; gap: 0.1rem; height: auto; padding: 0.8rem 0.5rem; font-size: 1.1rem; white-space: normal }
+.starts small { font-size: 0.8rem; font-weight: 400; color: inherit }
+.starts .saved { grid-column: 1 / -1 }
+
+.field h1 { font-size: 2.2rem; line-height: 1.1 }
+.field .caption button { min-height: 2.9rem; min-width: 2.9rem }
+.field .caption .primary { padding-inline: 1.5rem }
+.field .caption p { flex: 1 }
+.progress { color: var(--faded); font-weight: 400 }
+.progress progress { width: 100%; accent-color: var(--ground); --primary: var(--ground) }
+.latest { display: grid; grid-template-columns: 5rem 1fr; gap: 1rem; align-items: center; color: var(--faded) }
+.latest strong { display: block; font: 500 1.3rem var(--font-heading); color: var(--chalk) }
+
+.notice { position: absolute; inset: auto 0 0; display: grid; gap: 0.4rem; padding: 1.25rem 1.5rem; background: #1b1813e6 }
+.notice h2 { font-size: 1.7rem }
+
+@media (hover: none) {
+  .caption kbd { display: none }
+}
 
 @media (max-width: 56rem) and (orientation: portrait), (max-width: 40rem) {
   .desk {
@@ -75,6 +106,7 @@ p { margin: 0 }
 }
 
 .quadrat > canvas { display: block; width: 100%; height: 100% }
+.quadrat.waved > .mud { opacity: 0; translate: -6% 0; transition: 220ms ease-in }
 .quadrat > .mud { cursor: crosshair; touch-action: manipulation; -webkit-tap-highlight-color: transparent }
 .ring, .lifted, .cross { position: absolute; aspect-ratio: 1; translate: -50% -50%; pointer-events: none }
 

@@ -1,4 +1,6 @@
-import test_tabs { BrowserTab, css }
+import json
+import test_tabs { BrowserTab, css, open_blank_tab }
+import ./logbook { Answer, Logbook }
 import ./target { Spot }
 
 // Clicks a spot of the patch that's showing, at whatever size it's drawn.
@@ -15,4 +17,23 @@ pub fn is_drawn_at(tab: BrowserTab, mark: Str, spot: Spot) -> Bool {
   x = (box.x + box.width / 2.0 - patch.x) * 800.0 / patch.width
   y = (box.y + box.height / 2.0 - patch.y) * 800.0 / patch.height
   (x - F64(spot.x)).abs() < 3.0 and (y - F64(spot.y)).abs() < 3.0
+}
+
+// Opens the page with a survey saved, and goes back into it.
+pub fn open_survey(book: Logbook) -> BrowserTab {
+  tab = open_blank_tab()
+  tab.store(:local, "survey", json.encode(book))
+  tab.visit("/")
+  tab.click(css(".saved"))
+  tab
+}
+
+pub fn short_survey(seed: Int, answers: [Answer]) -> Logbook {
+  var book = Logbook(seed, :short)
+  for answer in answers { expect book.record(book.turn(), answer.choice, answer.ms) }
+  book
+}
+
+pub fn saved_book(tab: BrowserTab) -> Logbook {
+  json.decode<Logbook>(tab.stored(:local, "survey") else panic("nothing is saved"))
 }

@@ -4,6 +4,7 @@ import ../practice
 import ../target { Spot }
 import ../things { Thing }
 import ./pictures { Cross, Lifted, Quadrat, Ring, Washed }
+import ./start { Start }
 
 pub view Home() {
   <div class="desk home">
@@ -17,6 +18,12 @@ pub view Home() {
     </header>
     <Practice/>
     <section class="panel">
+      <ol class="rules">
+        <li>"Each patch holds one lost thing, or none."</li>
+        <li>"Click what you find, or wave the patch on. There's no going back."</li>
+        <li>"At the end you'll see everything that you walked past."</li>
+      </ol>
+      <Start/>
       <h2 class="eyebrow">"Reported missing"</h2>
       <div class="shelf">
         for thing in Thing.all { <Washed thing={thing}/> }

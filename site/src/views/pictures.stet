@@ -23,13 +23,16 @@ fn spot_under(event: PointerEvent) -> Spot {
 }
 
 // A patch to search. It's painted once, so give it a key that changes with the patch.
-pub view Quadrat(patch: Patch, label: Str, children: view(), on.mark: Spot) {
-  <div class="quadrat">
+pub view Quadrat(patch: Patch, label: Str, children: view(), on.mark: Spot, on.painted, ...div) {
+  <div class="quadrat" ...>
     <canvas
       class="mud"
       role="img"
       aria-label={label}
-      on.mount={patch_painter.paint(element, patch, sharp_pixels())}
+      on.mount={
+        patch_painter.paint(element, patch, sharp_pixels())
+        on.painted()
+      }
       on.click={on.mark(spot_under(event))}
     ></canvas>
     children()

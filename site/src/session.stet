@@ -1,0 +1,114 @@
+// The survey that's under way, and where the volunteer is in it.
+import storage
+import ./findings { Findings, Outcome, Visit }
+import ./logbook { Choice, Logbook, Turn }
+import ./plan { Plan }
+import ./route { Length }
+
+// Nobody can search a patch this quickly, so such an answer is a second press for the last one.
+const too_soon = 150ms
+
+// A patch is in view, and its clock runs, only while looking. It's `arriving` until it's painted.
+pub type Stance = resting | arriving(Turn) | looking(Turn, since: MonotonicTime) | leaving(Visit)
+
+pub type Screen = home | field | report
+
+// Another tab may have answered the patch that's showing here, so this one stops.
+live saved = storage.slot("survey", Logbook(0, :short), on.outside_change: rest())
+
+pub live book = @saved.value
+live seed = @book.seed
+pub live length = @book.length
+pub live plan = Plan(@seed, @length)
+pub live findings = Findings(@plan, @book.answers)
+
+var is_at_home = true
+pub var stance = Stance.resting
+
+pub live screen: Screen = if @is_at_home {
+  :home
+} else if @book.is_finished() and @stance is :resting {
+  :report
+} else {
+  :field
+}
+
+// The patch that's in view, or else the one that's next.
+pub live position: Size = match @stance {
+  :arriving(turn) | :looking(turn, _) => turn.position
+  :leaving(visit) => visit.position
+  :resting => @book.answers.size
+}
+
+pub fn start(length: Length) {
+  @saved.set(Logbook(Random.below(1 << 30), length))
+  carry_on()
+}
+
+pub fn carry_on() { @is_at_home = false }
+
+pub fn go_home() {
+  pause()
+  @is_at_home = true
+}
+
+pub fn uncover() {
+  if @stance is :resting and not @book.is_finished() { @stance = :arriving(@book.turn()) }
+}
+
+pub fn start_clock() {
+  if @stance is :arriving(turn) { @stance = :looking(turn, Clock.monotonic()) }
+}
+
+fn ms_since(start: MonotonicTime) -> u32 {
+  u32((Clock.monotonic() - start).ms().clamp(0, u32.max_value()))
+}
+
+pub fn answer(choice: Choice) {
+  :looking(turn, since) = copy @stance else return
+  ms = ms_since(since)
+  if ms < too_soon.ms() { return }
+  if @saved.change(it => it.record(turn, choice, ms)) {
+    move_on(@findings.visits[turn.position])
+  } else {
+    rest()
+  }
+}
+
+// A miss has to look and feel just like the answer that would have been right, or it would tell.
+table time_to_leave(outcome: Outcome) -> Duration {
+  :found                    => 1300ms
+  :false_mark or :mismarked => 800ms
+  :clear or :walked_past    => 250ms
+}
+
+action move_on(visit: Visit) {
+  restart if running
+
+  @stance = :leaving(visit)
+  await sleep(time_to_leave(visit.outcome))
+  is_same_shore = @plan.patches.get(visit.position + 1)?.shore == visit.patch.shore
+  @stance = if is_same_shore { :arriving(@book.turn()) } else { :resting }
+}
+
+pub fn pause() {
+  if copy @stance is :looking(turn, since) {
+    ms = ms_since(since)
+    @saved.change(it => it.pause(turn, ms))
+  }
+
+  rest()
+}
+
+fn rest() {
+  move_on.stop()
+  @stance = :resting
+}
+
+// Time spent in another tab isn't time spent searching.
+task pause_when_hidden {
+  loop {
+    await Window.wait_for(["visibilitychange", "pagehide"])
+    pause()
+  }
+}

@@ -1,0 +1,127 @@
+// The screen on which a survey is walked.
+import icons { Icon }
+import widgets/shortcuts { KeyCaps }
+import ../findings { Visit }
+import ../plan { Patch }
+import ../route { Shore }
+import ../session
+import ./pictures { Cross, Lifted, Quadrat, Washed }
+
+pub view Field() {
+  patch = session.plan.patches.get(session.position) else return
+  shore = patch.shore
+  done = session.position - session.length.start_of(shore)
+  count = session.length.patches_on(shore)
+
+  <div class="desk field {shore.ground.name}">
+    <header>
+      <p class="eyebrow">
+        "Shore {Int(shore) + 1} of {Shore.all.size} · "
+        <span class="ground">{shore.ground.title}</span>
+      </p>
+      <h1>{shore.title}</h1>
+      <label class="progress">
+        "Patch {done + 1} of {count}" <progress value={done} max={count}></progress>
+      </label>
+    </header>
+    <section class="stage">
+      if session.stance is :resting {
+        <Briefing shore={shore} is_new={done == 0 and session.book.ms_so_far == 0}/>
+      } else {
+        <Search patch={patch}/>
+      }
+    </section>
+    <section class="panel"><Finds/></section>
+  </div>
+}
+
+// Stands in for the patch whenever its clock isn't running, so there's no free look.
+view Briefing(shore: Shore, is_new: Bool) {
+  // The button waits a moment for the focus, so that a run of Spaces doesn't skip the briefing.
+  var is_settled = false
+  task settle {
+    await sleep(1s)
+    @is_settled = true
+  }
+
+  <div class="quadrat briefing">
+    <div class="notice">
+      <h2>
+        if is_new { {shore.title} } else { "Taking a breather" }
+      </h2>
+      <p>
+        if not is_new {
+          "The clock is stopped, and your place is saved."
+        } else if shore.ground == :rich {
+          "{shore.story} " <strong class="ground">"Expect plenty."</strong>
+        } else {
+          "{shore.story} " <strong class="ground">"Expect very little."</strong>
+        }
+      </p>
+    </div>
+  </div>
+  <div class="caption">
+    <button class="ghost" on.click={session.go_home()}>"Back to the start"</button>
+    <button class="primary" autofocus={@is_settled} on.click={session.uncover()}>
+      if is_new { "Search this shore" } else { "Keep searching" }
+    </button>
+  </div>
+}
+
+view Search(patch: Patch) {
+  live answered: Visit? = if session.stance is :leaving(visit) { visit } else { none }
+
+  <Quadrat
+    key={session.position}
+    patch={patch}
+    label="A patch of mud"
+    class.waved={@answered?.answer.choice == :wave_on}
+    on.painted={session.start_clock()}
+    on.mark={session.answer(:mark(value))}
+  >
+    if @answered is some(visit) and visit.answer.choice is :mark(spot) {
+      if visit.outcome == :found and patch.target is some(target) {
+        <Lifted target={target}/>
+      } else {
+        <Cross at={spot}/>
+      }
+    }
+  </Quadrat>
+  <div class="caption">
+    <button class="icon" aria-label="Pause" on.click={session.pause()}>
+      <Icon name={icons.pause}/>
+    </button>
+    <p role="status">{remark(@answered)}</p>
+    <button class="primary" aria-label="Wave on" on.click={session.answer(:wave_on)}>
+      "Wave on" <KeyCaps keys="space"/>
+    </button>
+  </div>
+}
+
+// It never says whether something was missed, which is left for the end.
+fn remark(answered: Visit?) -> Text {
+  match (answered?.outcome, answered?.patch.target) {
+    (some(:found), some(target)) => "{target.specimen.pose.thing.title()}!"
+    (some(:false_mark | :mismarked), _) => "Only mud there."
+    else => "Click a find, if there is one."
+  }
+}
+
+view Finds() {
+  live things = session.findings.found.filter_map(visit => visit.patch.target?.specimen.pose.thing)
+
+  <h2 class="eyebrow">"Your finds: {@things.size}"</h2>
+  if @things.last() is some(latest) {
+    <div class="latest">
+      <Washed thing={latest}/>
+      <p><strong>{latest.title()}</strong> {latest.story}</p>
+    </div>
+    <div class="shelf finds">
+      for i, thing in @things key i { <Washed thing={thing}/> }
+    </div>
+  } else {
+    <p class="hint">
+      "Nothing yet. A patch holds one thing or none, and you get one answer for it."
+    </p>
+  }
+}

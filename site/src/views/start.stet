@@ -1,0 +1,44 @@
+// The buttons that begin a survey, or go back to the one that's saved.
+import widgets/dialog
+import ../route { Length }
+import ../session
+
+action start(length: Length) {
+  skip if running
+
+  if not session.book.answers.is_empty() {
+    detail = "Only one survey is kept, so the one that you have now will be lost."
+    if not await dialog.confirm(
+      "Start a new survey?",
+      detail: detail,
+      accept: "Start afresh",
+      is_destructive: true,
+    ) {
+      return
+    }
+  }
+
+  session.start(length)
+}
+
+pub view Start() {
+  live answered = session.book.answers.size
+
+  <div class="starts">
+    if @answered > 0 {
+      label = if session.book.is_finished() { "See your results" } else { "Carry on" }
+      <button class="primary saved" aria-label={label} on.click={session.carry_on()}>
+        {label} <small>"{@answered} of {session.length.patch_count()} patches checked"</small>
+      </button>
+    }
+    for length in Length.all {
+      <button
+        class.primary={@answered == 0 and length == :short}
+        aria-label={length.title}
+        on.click={start(length)}
+      >
+        {length.title} <small>"{length.patch_count()} patches, about {length.minutes} min"</small>
+      </button>
+    }
+  </div>
+}

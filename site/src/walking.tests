@@ -1,0 +1,174 @@
+import json
+import test_tabs { BrowserTab, css, open_tab, wait }
+import ./helpers { on_mud, on_object }
+import ./logbook { Answer }
+import ./page_helpers { click_at, open_survey, saved_book, short_survey }
+import ./plan { Plan }
+
+with test_tabs
+
+const seed = 3
+
+// A tab that's looking at this patch, having waved on all those before it.
+fn looking_at(position: Size) -> BrowserTab {
+  tab = open_survey(short_survey(seed, List.filled(position, Answer { choice: :wave_on, ms: 1 })))
+  tab.click(css(".caption .primary"))
+  tab
+}
+
+fn progress(tab: BrowserTab) -> List<Text> { tab.texts(css(".progress")) }
+
+// The times of the answers from this position on, to the nearest tenth of a second.
+fn tenths(tab: BrowserTab, from: Size) -> List<Int> {
+  saved_book(tab).answers[from..].map(answer => (Int(answer.ms) + 50) / 100)
+}
+
+test "a survey begins with a briefing, and each patch is timed from when it shows" {
+  tab = open_tab("/")
+  tab.click("Full survey")
+  expect tab.has_text(css(".notice"), "Expect plenty.") and tab.count(css(".mud")) == 0
+  wait(5s)
+  tab.click("Search this shore")
+  wait(2s)
+  tab.click("Wave on")
+  wait(250ms + 700ms)
+  tab.press("space")
+  wait(250ms)
+  expect progress(tab) == ["Patch 3 of 30"] and tenths(tab, 0) == [20, 7]
+}
+
+test "a find is named, and goes on the shelf" {
+  plan = Plan(seed, :short)
+  patch = plan.patches[plan.twins[0].rich]
+  name = patch.target?.specimen.pose.thing.title() else ""
+  tab = looking_at(plan.twins[0].rich)
+  wait(1s)
+  click_at(tab, on_object(patch))
+  expect tab.texts(css(".caption p")) == ["{name}!"] and tab.count(css(".lifted")) == 1
+  wait(2s)
+  expect tab.is_visible("Your finds: 1") and tab.name_of(css(".finds .washed")) == name
+  expect tab.count(css(".lifted")) == 0
+}
+
+test "a wrong mark uses up the patch, and doesn't tell whether it held anything" {
+  plan = Plan(seed, :short)
+  position = each(15, plan.twins[0].sparse)
+  tab = looking_at(position)
+  wait(1s)
+  click_at(tab, on_mud(plan.patches[position]))
+  wait(700ms)
+  expect tab.texts(css(".caption p")) == ["Only mud there."] and tab.count(css(".ring")) == 0
+  click_at(tab, on_object(plan.patches[plan.twins[0].sparse]))
+  wait(200ms)
+  expect tab.is_visible("Your finds: 0") and tenths(tab, position) == [10]
+  expect tab.texts(css(".caption p")) == ["Click a find, if there is one."]
+}
+
+test "a double click, a hasty second press or a held key answers just one patch" {
+  tab = looking_at(1)
+  wait(1s)
+  tab.double_click("Wave on")
+  wait(300ms)
+  tab.press("space")
+  expect saved_book(tab).answers.size == 2
+
+  wait(1s)
+  tab.key_down("space")
+  for _ in 0..3 {
+    wait(500ms)
+    tab.key_repeat("space")
+  }
+
+  tab.key_up("space")
+  expect saved_book(tab).answers.size == 3 and progress(tab) == ["Patch 4 of 14"]
+}
+
+test "a pause, a hidden tab and a reload each cover the patch and stop its clock" {
+  tab = looking_at(1)
+  wait(1s)
+  tab.press("escape")
+  expect tab.count(css(".mud")) == 0 and tab.is_visible("Taking a breather")
+  wait(20s)
+  tab.click("Keep searching")
+  wait(2s)
+  tab.hide()
+  wait(20s)
+  tab.show()
+  tab.click("Keep searching")
+  wait(4s)
+  tab.reload()
+  tab.click("Carry on")
+  tab.click("Keep searching")
+  wait(500ms)
+  tab.click("Wave on")
+  expect tenths(tab, 1) == [75]
+}
+
+test "a pause between two patches stays paused" {
+  tab = looking_at(1)
+  wait(1s)
+  tab.click("Wave on")
+  tab.click("Pause")
+  wait(2s)
+  expect tab.count(css(".mud")) == 0 and progress(tab) == ["Patch 3 of 14"]
+}
+
+test "the next shore waits for its briefing to be read, even through a run of Spaces" {
+  tab = looking_at(13)
+  for _ in 0..3 {
+    wait(400ms)
+    tab.press("space")
+  }
+
+  expect tab.texts(css("h1")) == ["The Long Flats"] and progress(tab) == ["Patch 1 of 36"]
+  expect tab.has_text(css(".notice"), "Expect very little.")
+  wait(1s)
+  tab.press("space")
+  expect tab.count(css(".mud")) == 1 and saved_book(tab).answers.size == 14
+}
+
+test "two tabs that look at the same patch record one answer for it" {
+  first = looking_at(1)
+  second = open_tab("/")
+  second.click("Carry on")
+  second.click("Keep searching")
+  wait(1s)
+  first.click("Wave on")
+  second.press("space")
+  wait(1s)
+  expect saved_book(second).answers.size == 2
+  expect second.is_visible("Taking a breather") and progress(second) == ["Patch 3 of 14"]
+}
+
+test "a tab that missed another's answer can't give a second one" {
+  tab = looking_at(1)
+  ahead = short_survey(seed, List.filled(2, Answer { choice: :wave_on, ms: 1 }))
+  tab.store(:local, "survey", json.encode(ahead), is_heard: false)
+  wait(1s)
+  tab.click("Wave on")
+  expect saved_book(tab) == ahead and progress(tab) == ["Patch 3 of 14"]
+}
+
+test "a survey goes on when nothing can be saved" {
+  tab = looking_at(1)
+  tab.set_storage_full(true)
+  for _ in 0..2 {
+    wait(1s)
+    tab.press("space")
+  }
+
+  wait(1s)
+  expect progress(tab) == ["Patch 4 of 14"]
+}
+
+test "starting afresh asks first" {
+  tab = looking_at(5)
+  tab.click("Pause")
+  tab.click("Back to the start")
+  tab.click("Full survey")
+  tab.click("Cancel")
+  expect tab.is_visible("5 of 100 patches checked")
+  tab.click("Full survey")
+  tab.click("Start afresh")
+  expect progress(tab) == ["Patch 1 of 30"] and saved_book(tab).answers.is_empty()
+}
