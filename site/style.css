@@ -15,9 +15,11 @@
   --tray: #d8cbae;
   --rich: #ecc05a;
   --sparse: #7cc0cf;
+  --found: #a5d98a;
+  --missed: #ff6a5c;
 }
 
-body, main { background: var(--night); color: var(--chalk) }
+body, main { min-height: 100dvh; background: var(--night); color: var(--chalk) }
 h1, h2, h3 { font-family: var(--font-heading); font-weight: 500; margin: 0 }
 p { margin: 0 }
 
@@ -56,6 +58,7 @@ p { margin: 0 }
 .caption button { flex: none }
 
 .shelf { display: grid; grid-template-columns: repeat(auto-fill, minmax(2.6rem, 1fr)); gap: 0.3rem }
+.home .shelf { grid-template-columns: repeat(6, 1fr) }
 .shelf .washed, .latest .washed { background: var(--tray); border-radius: var(--radius); padding: 8% }
 .washed { display: block; width: 100%; aspect-ratio: 1 }
 
@@ -75,7 +78,11 @@ p { margin: 0 }
 .latest { display: grid; grid-template-columns: 5rem 1fr; gap: 1rem; align-items: center; color: var(--faded) }
 .latest strong { display: block; font: 500 1.3rem var(--font-heading); color: var(--chalk) }
 
-.notice { position: absolute; inset: auto 0 0; display: grid; gap: 0.4rem; padding: 1.25rem 1.5rem; background: #1b1813e6 }
+.map { position: relative; aspect-ratio: 5 / 4; overflow: hidden; border-radius: var(--radius) }
+.map canvas { position: absolute; inset: 0; width: 100%; height: 100% }
+.locator { order: -1; margin-bottom: 0.75rem }
+.quadrat.briefing { display: grid; grid-template: auto 1fr / 100%; overflow: visible; background: var(--raised) }
+.notice { display: grid; gap: 0.25rem; align-content: center; padding: 0.75rem 1.5rem }
 .notice h2 { font-size: 1.7rem }
 
 @media (hover: none) {
@@ -90,6 +97,7 @@ p { margin: 0 }
     padding: 1rem 0.5rem 2rem;
   }
 
+  .locator { order: 0; margin-top: 0.75rem }
   .desk > header, .desk > .panel, .caption { padding-inline: 0.5rem }
 }
 
@@ -101,7 +109,6 @@ p { margin: 0 }
   overflow: hidden;
   border-radius: var(--radius);
   background: #6f5f47;
-  box-shadow: 0 1rem 3rem #0008;
   user-select: none;
 }
 

@@ -1,6 +1,7 @@
 import json
 import test_tabs { BrowserTab, css, open_blank_tab }
 import ./logbook { Answer, Logbook }
+import ./point { Point }
 import ./target { Spot }
 
 // Clicks a spot of the patch that's showing, at whatever size it's drawn.
@@ -36,4 +37,16 @@ pub fn short_survey(seed: Int, answers: [Answer]) -> Logbook {
 
 pub fn saved_book(tab: BrowserTab) -> Logbook {
   json.decode<Logbook>(tab.stored(:local, "survey") else panic("nothing is saved"))
+}
+
+// The name of the sign that's painted at a point of a canvas which is `units` across.
+pub fn sign_at(tab: BrowserTab, canvas: Str, at: Point, units: F64) -> Text {
+  scale = tab.bounding_box(canvas).width / units
+  color = tab.color_at(canvas, at.x * scale, at.y * scale)
+  match (color.r, color.g, color.b) {
+    (0xa5, 0xd9, 0x8a) => "found"
+    (0xff, 0x6a, 0x5c) => "missed"
+    (0xff, 0xf3, 0xd6) => "passed"
+    else => "other"
+  }
 }

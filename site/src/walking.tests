@@ -2,8 +2,9 @@ import json
 import test_tabs { BrowserTab, css, open_tab, wait }
 import ./helpers { on_mud, on_object }
 import ./logbook { Answer }
-import ./page_helpers { click_at, open_survey, saved_book, short_survey }
+import ./page_helpers { click_at, open_survey, saved_book, short_survey, sign_at }
 import ./plan { Plan }
+import ./reservoir
 
 with test_tabs
 
@@ -171,4 +172,15 @@ test "starting afresh asks first" {
   tab.click("Full survey")
   tab.click("Start afresh")
   expect progress(tab) == ["Patch 1 of 30"] and saved_book(tab).answers.is_empty()
+}
+
+test "the map shows how far the walk has got and what was found, but no misses yet" {
+  plan = Plan(seed, :short)
+  (found, missed) = (plan.twins[0].sparse, plan.twins[1].sparse)
+  var answers = List.filled(50, Answer { choice: :wave_on, ms: 1 })
+  answers[found].choice = :mark(on_object(plan.patches[found]))
+  tab = open_survey(short_survey(seed, answers))
+  places = reservoir.patch_places(:short)
+  signs = [found, missed, 49, 55].map(i => sign_at(tab, css(".briefing .route"), places[i], 800.0))
+  expect signs == ["found", "passed", "passed", "other"]
 }

@@ -77,3 +77,20 @@ pub fn smudge(pen: Pen, middle: Point, radius: F64, paint: Color, alpha: F64) {
   pen.fill_style = blend
   pen.fill()
 }
+
+// The sign for a find, on the map and the chart.
+pub fn paint_find(pen: Pen, middle: Point, radius: F64) {
+  trace_circle(pen, middle, radius)
+  stroke(pen, color.shadow.css(), radius / 2.0)
+  fill(pen, color.found.css())
+}
+
+// The sign for a miss is a cross, so that it isn't told by color alone.
+pub fn paint_miss(pen: Pen, middle: Point, radius: F64) {
+  for (paint, width) in [(color.shadow, radius), (color.missed, radius * 0.6)] {
+    for arm in [Point { x: radius, y: radius } * 0.8, Point { x: radius, y: -radius } * 0.8] {
+      trace(pen, [middle - arm, middle + arm])
+      stroke(pen, paint.css(), width)
+    }
+  }
+}

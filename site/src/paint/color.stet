@@ -1,3 +1,5 @@
+import ../route { Ground }
+
 // Red, green and blue, each from 0 to 255.
 pub data Color { r: F64, g: F64, b: F64 }
 pub Color is vector
@@ -6,6 +8,15 @@ pub const mud = rgb(0x96805f)
 pub const wet_mud = rgb(0x54432f)
 pub const shadow = rgb(0x241a10)
 pub const sunlight = rgb(0xfff3d6)
+
+// These match the variables in style.css.
+pub const flag = rgb(0xf7a054)
+pub const found = rgb(0xa5d98a)
+pub const missed = rgb(0xff6a5c)
+
+pub fn of_ground(ground: Ground) -> Color {
+  rgb(if ground == :rich { 0xecc05a } else { 0x7cc0cf })
+}
 
 pub fn rgb(hex: Int) -> Color {
   Color { r: F64((hex >> 16) & 255), g: F64((hex >> 8) & 255), b: F64(hex & 255) }

@@ -6,6 +6,7 @@ import ../plan { Patch }
 import ../route { Shore }
 import ../session
 import ./pictures { Cross, Lifted, Quadrat, Washed }
+import ./route_map { RouteMap }
 
 pub view Field() {
   patch = session.plan.patches.get(session.position) else return
@@ -31,7 +32,10 @@ pub view Field() {
         <Search patch={patch}/>
       }
     </section>
-    <section class="panel"><Finds/></section>
+    <section class="panel">
+      <Finds/>
+      <div class="locator" hidden={session.stance is :resting}><RouteMap/></div>
+    </section>
   </div>
 }
 
@@ -45,6 +49,7 @@ view Briefing(shore: Shore, is_new: Bool) {
   }
 
   <div class="quadrat briefing">
+    <RouteMap/>
     <div class="notice">
       <h2>
         if is_new { {shore.title} } else { "Taking a breather" }
