@@ -73,6 +73,7 @@ p { margin: 0 }
 .field .caption button { min-height: 2.9rem; min-width: 2.9rem }
 .field .caption .primary { padding-inline: 1.5rem }
 .field .caption p { flex: 1 }
+.keys { margin-top: auto; font-size: 0.85rem; padding-block: 0.5rem 1.5rem }
 .progress { color: var(--faded); font-weight: 400 }
 .progress progress { width: 100%; accent-color: var(--ground); --primary: var(--ground) }
 .latest { display: grid; grid-template-columns: 5rem 1fr; gap: 1rem; align-items: center; color: var(--faded) }
@@ -86,7 +87,7 @@ p { margin: 0 }
 .notice h2 { font-size: 1.7rem }
 
 @media (hover: none) {
-  .caption kbd { display: none }
+  .caption kbd, .keys { display: none }
 }
 
 @media (max-width: 56rem) and (orientation: portrait), (max-width: 40rem) {
@@ -115,7 +116,8 @@ p { margin: 0 }
 .quadrat > canvas { display: block; width: 100%; height: 100% }
 .quadrat.waved > .mud { opacity: 0; translate: -6% 0; transition: 220ms ease-in }
 .quadrat > .mud { cursor: crosshair; touch-action: manipulation; -webkit-tap-highlight-color: transparent }
-.ring, .lifted, .cross { position: absolute; aspect-ratio: 1; translate: -50% -50%; pointer-events: none }
+.quadrat > .mud:focus-visible { outline: 2px solid #f3ead866; outline-offset: -2px }
+.ring, .lifted, .cross, .sight { position: absolute; aspect-ratio: 1; translate: -50% -50%; pointer-events: none }
 
 .ring {
   border: 3px solid var(--flag);
@@ -124,6 +126,7 @@ p { margin: 0 }
   animation: appear 200ms;
 }
 
+.sight { width: 6%; border: 2px solid var(--chalk); border-radius: 50%; box-shadow: 0 0 0 2px #000a }
 .lifted { filter: drop-shadow(0 0.5rem 0.5rem #000a); animation: lift 450ms cubic-bezier(0.2, 1.5, 0.5, 1) }
 
 .cross {

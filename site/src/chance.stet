@@ -31,7 +31,7 @@ pub fn wander(
 
 // The corners of an uneven oval.
 pub fn lump(edit rng: Rng, middle: Point, radius: F64) -> List<Point> {
-  (corners, tilt, squash) = (rng.between(6, 9), angle(edit rng), between(edit rng, 0.55, 0.95))
+  (corners, tilt, squash) = (rng.between(6, 9), angle(edit rng), between(edit rng, 0.4, 0.95))
   var line = List<Point>()
   for i in 0..corners {
     around = tau * (F64(i) + between(edit rng, -0.3, 0.3)) / F64(corners)

@@ -8,6 +8,8 @@ import ./things { Thing }
 // A patch has room for one target, or none. `seed` decides its stones, cracks and branches.
 pub data Patch { shore: Shore, seed: Int, target: Target? = none }
 
+pub fn Patch.thing(self) -> Thing? { @target?.specimen.pose.thing }
+
 // The positions of two patches that hold the same test object, one in each kind of ground.
 pub data Twins { rich: Size, sparse: Size }
 

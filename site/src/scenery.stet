@@ -7,7 +7,15 @@ import ./point { Point, polar }
 import ./target { Target, side }
 
 // `sunk_toward` is the direction of the end that's in the mud.
-pub data Stone { line: List<Point>, middle: Point, radius: F64, tint: F64, sunk_toward: F64 }
+pub data Stone {
+  line: List<Point>,
+  middle: Point,
+  radius: F64,
+  tint: F64,
+  sunk_toward: F64,
+  is_shard: Bool,
+}
+
 pub data Limb { line: List<Point>, width: F64 }
 pub data Branch { limbs: List<Limb>, tint: F64 }
 pub data Print { at: Point, heading: F64 }
@@ -24,8 +32,8 @@ pub data Scenery {
 }
 
 // Each row is a count, and the least and greatest size.
-const stone_sizes = [(320, 2.0, 6.0), (110, 7.0, 16.0), (44, 17.0, 34.0)]
-const branch_sizes = [(52, 40.0, 90.0), (7, 140.0, 260.0)]
+const stone_sizes = [(320, 2.0, 6.0), (110, 7.0, 16.0), (50, 17.0, 38.0)]
+const branch_sizes = [(60, 40.0, 95.0), (7, 140.0, 260.0)]
 
 // Every patch gets the same amount of clutter. A piece that would lie on the object is put
 // somewhere else, so it can't hide any of the outline.
@@ -82,6 +90,7 @@ fn stones(edit rng: Rng, keep_clear: [Point]) -> List<Stone> {
         radius,
         tint: rng.float(),
         sunk_toward: chance.angle(edit rng),
+        is_shard: rng.chance(0.35),
       })
     }
   }
@@ -107,7 +116,7 @@ const limb_stride = 10.0
 
 fn branch(edit rng: Rng, length: F64) -> Branch {
   (heading, steps, width) =
-    (chance.angle(edit rng), (length / limb_stride).to_int_clamped(3, 40), 2.4 + length / 32.0)
+    (chance.angle(edit rng), (length / limb_stride).to_int_clamped(3, 40), 2.6 + length / 28.0)
 
   // Some twigs curl, so that a curve isn't enough to give an object away.
   veer = if length < 100.0 { chance.between(edit rng, 0.1, 0.7) } else { 0.2 }

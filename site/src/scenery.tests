@@ -11,8 +11,8 @@ test "an object makes no difference to the mud, or to the amount of clutter" {
   expect bare.plates == hiding.plates
     and bare.stains == hiding.stains
     and bare.prints == hiding.prints
-  expect bare.stones.size == 474 and hiding.stones.size == 474
-  expect bare.branches.size == 59 and hiding.branches.size == 59
+  expect bare.stones.size == 480 and hiding.stones.size == 480
+  expect bare.branches.size == 67 and hiding.branches.size == 67
 }
 
 test "no stone or branch lies on what shows of an outline" (seed: u32, thing: Thing) {

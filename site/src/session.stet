@@ -6,7 +6,7 @@ import ./plan { Plan }
 import ./route { Length }
 
 // Nobody can search a patch this quickly, so such an answer is a second press for the last one.
-const too_soon = 150ms
+const too_soon = 300ms
 
 // A patch is in view, and its clock runs, only while looking. It's `arriving` until it's painted.
 pub type Stance = resting | arriving(Turn) | looking(Turn, since: MonotonicTime) | leaving(Visit)

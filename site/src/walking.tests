@@ -13,6 +13,7 @@ const seed = 3
 // A tab that's looking at this patch, having waved on all those before it.
 fn looking_at(position: Size) -> BrowserTab {
   tab = open_survey(short_survey(seed, List.filled(position, Answer { choice: :wave_on, ms: 1 })))
+  wait(1s)
   tab.click(css(".caption .primary"))
   tab
 }
@@ -123,6 +124,7 @@ test "the next shore waits for its briefing to be read, even through a run of Sp
 
   expect tab.texts(css("h1")) == ["The Long Flats"] and progress(tab) == ["Patch 1 of 36"]
   expect tab.has_text(css(".notice"), "Expect very little.")
+    and tab.is_disabled("Search this shore")
   wait(1s)
   tab.press("space")
   expect tab.count(css(".mud")) == 1 and saved_book(tab).answers.size == 14
@@ -183,4 +185,36 @@ test "the map shows how far the walk has got and what was found, but no misses y
   places = reservoir.patch_places(:short)
   signs = [found, missed, 49, 55].map(i => sign_at(tab, css(".briefing .route"), places[i], 800.0))
   expect signs == ["found", "passed", "passed", "other"]
+}
+
+test "a slow double click on Search this shore doesn't wave on the first patch" {
+  tab = open_tab("/")
+  tab.click("Short survey")
+  tab.click("Search this shore")
+  wait(250ms)
+  tab.click("Wave on")
+  expect saved_book(tab).answers.is_empty()
+}
+
+test "a find can be marked by keys alone, but Enter does nothing until there's an aim" {
+  plan = Plan(seed, :short)
+  spot = on_object(plan.patches[plan.twins[1].rich])
+  tab = looking_at(plan.twins[1].rich - 1)
+  wait(1s)
+  tab.press("up")
+  tab.press("space")
+  wait(1s)
+  tab.press("enter")
+  expect saved_book(tab).answers.size == plan.twins[1].rich
+
+  for _ in 0..(spot.x - 400).abs() / 40 {
+    tab.press(if spot.x < 400 { "left" } else { "right" })
+  }
+
+  for _ in 0..(spot.y - 400).abs() / 40 {
+    tab.press(if spot.y < 400 { "up" } else { "down" })
+  }
+
+  tab.press("enter")
+  expect tab.is_visible("Your finds: 1")
 }

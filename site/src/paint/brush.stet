@@ -30,12 +30,12 @@ pub fn trace(pen: Pen, line: [Point], shift: Point = Point {}) {
   for point in line { pen.line_to(point.x + shift.x, point.y + shift.y) }
 }
 
-// Traces a closed shape, and rounds off its corners.
-pub fn trace_rounded(pen: Pen, corners: [Point], shift: Point = Point {}) {
+// Traces a closed shape, whose corners curve for this share of each side.
+pub fn trace_rounded(pen: Pen, corners: [Point], rounding: F64, shift: Point = Point {}) {
   pen.begin_path()
   for i, corner in corners {
-    from = corner.toward(corners[(i + corners.size - 1) % corners.size], 0.35) + shift
-    to = corner.toward(corners[(i + 1) % corners.size], 0.35) + shift
+    from = corner.toward(corners[(i + corners.size - 1) % corners.size], rounding) + shift
+    to = corner.toward(corners[(i + 1) % corners.size], rounding) + shift
     pen.line_to(from.x, from.y)
     pen.quadratic_curve_to(corner.x + shift.x, corner.y + shift.y, to.x, to.y)
   }

@@ -66,12 +66,17 @@ fn paint_stone(pen: Pen, stone: Stone) {
     smudge(pen, stone.middle + away_from_sun * 3.0, stone.radius * 1.35, wet_mud, 0.5)
   }
 
-  brush.trace_rounded(pen, stone.line, shift: away_from_sun * (0.8 + stone.radius / 12.0))
+  // An object has a dark rim and some straight edges, so stones need those too.
+  trace_stone(pen, stone, 0.8 + stone.radius / 16.0)
   fill(pen, shadow.css(alpha: 0.55))
-  brush.trace_rounded(pen, stone.line, shift: away_from_sun * -0.7)
+  if stone.radius > 7.0 {
+    stroke(pen, wet_mud.toward(shadow, 0.5).css(alpha: 0.7), 2.0 + stone.radius / 14.0)
+  }
+
+  trace_stone(pen, stone, -0.7)
   fill(pen, tone.toward(sunlight, 0.35).css())
 
-  brush.trace_rounded(pen, stone.line)
+  trace_stone(pen, stone, 0.0)
   reach = away_from_sun * stone.radius
   fill_blend(
     pen,
@@ -83,10 +88,15 @@ fn paint_stone(pen: Pen, stone: Stone) {
   if stone.radius > 7.0 { paint_silt(pen, stone) }
 }
 
+fn trace_stone(pen: Pen, stone: Stone, offset: F64) {
+  rounding = if stone.is_shard { 0.06 } else { 0.35 }
+  brush.trace_rounded(pen, stone.line, rounding, shift: away_from_sun * offset)
+}
+
 // The low end of a large stone sinks into the mud, as an object's does.
 fn paint_silt(pen: Pen, stone: Stone) {
   low_end = polar(stone.sunk_toward, stone.radius)
-  brush.trace_rounded(pen, stone.line.map(corner => stone.middle.toward(corner, 1.15)))
+  brush.trace_rounded(pen, stone.line.map(corner => stone.middle.toward(corner, 1.28)), 0.2)
   fill_blend(
     pen,
     stone.middle,
@@ -102,9 +112,9 @@ fn paint_branch(pen: Pen, branch: Branch) {
     stroke_tapered(
       pen,
       limb.line,
-      away_from_sun * (1.0 + limb.width / 4.0),
+      away_from_sun * (0.6 + limb.width / 6.0),
       wet_mud.toward(shadow, 0.4).css(),
-      limb.width,
+      limb.width + 2.5,
     )
   }
 

@@ -12,7 +12,7 @@ import ./brush { Pen, away_from_sun, fill, stroke }
 import ./color { Color, mud, rgb, shadow, sunlight, wet_mud }
 
 // How far the colors of a buried thing have gone toward the mud's.
-const grime = 0.5
+const grime = 0.56
 
 const fade_steps = 12
 

@@ -5,7 +5,8 @@ import ../findings { Visit }
 import ../plan { Patch }
 import ../route { Shore }
 import ../session
-import ./pictures { Cross, Lifted, Quadrat, Washed }
+import ./pictures { Cross, Lifted, Washed }
+import ./quadrat { Quadrat }
 import ./route_map { RouteMap }
 
 pub view Field() {
@@ -34,6 +35,7 @@ pub view Field() {
     </section>
     <section class="panel">
       <Finds/>
+      <p class="hint keys">"No mouse? The arrow keys aim, Enter marks, and Escape pauses."</p>
       <div class="locator" hidden={session.stance is :resting}><RouteMap/></div>
     </section>
   </div>
@@ -41,7 +43,7 @@ pub view Field() {
 
 // Stands in for the patch whenever its clock isn't running, so there's no free look.
 view Briefing(shore: Shore, is_new: Bool) {
-  // The button waits a moment for the focus, so that a run of Spaces doesn't skip the briefing.
+  // The button is where Wave on was, so it waits a moment for a run of presses to end.
   var is_settled = false
   task settle {
     await sleep(1s)
@@ -67,7 +69,12 @@ view Briefing(shore: Shore, is_new: Bool) {
   </div>
   <div class="caption">
     <button class="ghost" on.click={session.go_home()}>"Back to the start"</button>
-    <button class="primary" autofocus={@is_settled} on.click={session.uncover()}>
+    <button
+      class="primary"
+      disabled={is_new and shore != :landing and not @is_settled}
+      autofocus={@is_settled}
+      on.click={session.uncover()}
+    >
       if is_new { "Search this shore" } else { "Keep searching" }
     </button>
   </div>
@@ -80,6 +87,7 @@ view Search(patch: Patch) {
     key={session.position}
     patch={patch}
     label="A patch of mud"
+    takes_focus={true}
     class.waved={@answered?.answer.choice == :wave_on}
     on.painted={session.start_clock()}
     on.mark={session.answer(:mark(value))}
@@ -103,17 +111,17 @@ view Search(patch: Patch) {
   </div>
 }
 
+const prompt = "Click a find, if there is one."
+
 // It never says whether something was missed, which is left for the end.
 fn remark(answered: Visit?) -> Text {
-  match (answered?.outcome, answered?.patch.target) {
-    (some(:found), some(target)) => "{target.specimen.pose.thing.title()}!"
-    (some(:false_mark | :mismarked), _) => "Only mud there."
-    else => "Click a find, if there is one."
-  }
+  visit = answered else return prompt
+  if visit.outcome == :found and visit.patch.thing() is some(thing) { return "{thing.title()}!" }
+  if visit.answer.choice is :mark(_) { "Only mud there." } else { prompt }
 }
 
 view Finds() {
-  live things = session.findings.found.filter_map(visit => visit.patch.target?.specimen.pose.thing)
+  live things = session.findings.found.filter_map(visit => visit.patch.thing())
 
   <h2 class="eyebrow">"Your finds: {@things.size}"</h2>
   if @things.last() is some(latest) {

@@ -3,7 +3,8 @@ import ../findings
 import ../practice
 import ../target { Spot }
 import ../things { Thing }
-import ./pictures { Cross, Lifted, Quadrat, Ring, Washed }
+import ./pictures { Cross, Lifted, Ring, Washed }
+import ./quadrat { Quadrat }
 import ./start { Start }
 
 pub view Home() {
@@ -57,7 +58,13 @@ view Practice() {
   thing = target.specimen.pose.thing
 
   <section class="stage" aria-label="Practice">
-    <Quadrat key={@round} patch={@patch} label="A practice patch" on.mark={mark(value)}>
+    <Quadrat
+      key={@round}
+      patch={@patch}
+      label="A practice patch"
+      takes_focus={@round > 0}
+      on.mark={mark(value)}
+    >
       match @attempt {
         :looking => {}
         :wrong(spot) => <Cross at={spot}/>

@@ -1,8 +1,6 @@
 // The canvases that several screens show, and the marks that go over them.
 import browser
 import ../paint/object
-import ../paint/patch as patch_painter
-import ../plan { Patch }
 import ../point { Point }
 import ../target { Spot, Target, side }
 import ../things { Thing }
@@ -15,30 +13,6 @@ pub fn sharp_pixels() -> Int {
 
 fn percent(distance: F64) -> F64 { distance * 100.0 / F64(side) }
 
-fn spot_under(event: PointerEvent) -> Spot {
-  Spot {
-    x: (event.x * F64(side) / event.width).to_int_clamped(0, side),
-    y: (event.y * F64(side) / event.height).to_int_clamped(0, side),
-  }
-}
-
-// A patch to search. It's painted once, so give it a key that changes with the patch.
-pub view Quadrat(patch: Patch, label: Str, children: view(), on.mark: Spot, on.painted, ...div) {
-  <div class="quadrat" ...>
-    <canvas
-      class="mud"
-      role="img"
-      aria-label={label}
-      on.mount={
-        patch_painter.paint(element, patch, sharp_pixels())
-        on.painted()
-      }
-      on.click={on.mark(spot_under(event))}
-    ></canvas>
-    children()
-  </div>
-}
-
 pub view Washed(thing: Thing, pixels: Int = 144) {
   <canvas
     class="washed"
@@ -50,7 +24,7 @@ pub view Washed(thing: Thing, pixels: Int = 144) {
   ></canvas>
 }
 
-view Pinned(at: Point, children: view(), ...div) {
+pub view Pinned(at: Point, children: view(), ...div) {
   <div style.left="{percent(at.x)}%" style.top="{percent(at.y)}%" ...>children()</div>
 }
 
