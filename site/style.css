@@ -19,6 +19,7 @@
   --missed: #ff6a5c;
 }
 
+main { --background: var(--night) }
 body, main { min-height: 100dvh; background: var(--night); color: var(--chalk) }
 h1, h2, h3 { font-family: var(--font-heading); font-weight: 500; margin: 0 }
 p { margin: 0 }
@@ -141,4 +142,30 @@ p { margin: 0 }
 
 @media (prefers-reduced-motion: reduce) {
   .desk * { animation: none !important }
+}
+
+/* The final survey. */
+
+.report { display: grid; grid-template-columns: 100%; gap: 3.5rem; max-width: 72rem; margin: auto; padding: 2.5rem 1.5rem 4rem }
+.report > header, .side-by-side { display: grid; grid-template-columns: repeat(auto-fit, minmax(min(100%, 24rem), 1fr)); gap: 1.5rem 3rem }
+.report > header { align-items: center; margin-bottom: -1.75rem }
+.report section, .summary { display: grid; grid-template-columns: 100%; gap: 0.8rem; align-content: start }
+.report h1 { font-size: clamp(2.1rem, 4.4vw, 3.4rem); line-height: 1.08; outline: none }
+.report h2 { font-size: 1.8rem }
+.report section > p { max-width: 48rem; line-height: 1.55 }
+.again .starts { max-width: 32rem }
+
+.legend { display: flex; flex-wrap: wrap; gap: 0.25rem 1.25rem; margin-top: 0.5rem; font-size: 0.85rem }
+.found { color: var(--found) }
+.missed { color: var(--missed) }
+
+.bars { display: grid; gap: 0.9rem; margin: 0; padding: 1.25rem 1.5rem 1.5rem; border-radius: var(--radius); background: var(--raised) }
+.bars figcaption { font: 500 1.25rem var(--font-heading); color: var(--chalk) }
+.bar { display: grid; grid-template-columns: 1fr auto; gap: 0.25rem; align-items: baseline }
+.bar strong { font-size: 1.4rem; font-variant-numeric: tabular-nums }
+.track { grid-column: 1 / -1; height: 0.7rem; border-radius: 3px; background: var(--rule) }
+.track div { height: 100%; border-radius: inherit; background: var(--ground) }
+
+@media (max-width: 40rem) {
+  .report { gap: 2.5rem; padding: 1.5rem 1rem 3rem }
 }

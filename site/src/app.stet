@@ -3,6 +3,7 @@ import widgets/shortcuts { Command }
 import ./session
 import ./views/field { Field }
 import ./views/home { Home }
+import ./views/report { Report }
 
 type Shortcut = wave_on | pause
 
@@ -33,7 +34,7 @@ view Page() {
     match session.screen {
       :home => <Home/>
       :field => <Field/>
-      :report => <h1>"You found {session.findings.found.size.with_noun("thing", "things")}."</h1>
+      :report => <Report/>
     }
     <dialog.ConfirmDialog/>
   </main>

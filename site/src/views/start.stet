@@ -21,11 +21,11 @@ action start(length: Length) {
   session.start(length)
 }
 
-pub view Start() {
+pub view Start(offers_saved: Bool = true) {
   live answered = session.book.answers.size
 
   <div class="starts">
-    if @answered > 0 {
+    if offers_saved and @answered > 0 {
       label = if session.book.is_finished() { "See your results" } else { "Carry on" }
       <button class="primary saved" aria-label={label} on.click={session.carry_on()}>
         {label} <small>"{@answered} of {session.length.patch_count()} patches checked"</small>

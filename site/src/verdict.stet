@@ -1,0 +1,51 @@
+// Puts a survey's figures into words. It reports what happened, even if that isn't what usually does.
+import ./findings { Findings, Tally }
+
+// A smaller change in pace than this, in percent, isn't worth calling a difference.
+const least_change = 10
+
+// How the time before giving up on sparse ground compares with that on rich ground.
+pub type Pace = sooner(percent: Int) | later(percent: Int) | steady | unknown
+
+pub fn pace(rich_ms: Int?, sparse_ms: Int?) -> Pace {
+  // Nobody is told that they gave up sooner unless they did, and the same goes for later.
+  claim if result is :sooner(_) { rich_ms is some(rich) and sparse_ms is some(sparse) and sparse < rich }
+  claim if result is :later(_) { rich_ms is some(rich) and sparse_ms is some(sparse) and sparse > rich }
+
+  (some(rich), some(sparse)) = (rich_ms, sparse_ms) else return :unknown
+  if rich <= 0 { return :unknown }
+  percent = ((rich - sparse).abs() * 100 + rich / 2) / rich
+  if percent < least_change { :steady } else if sparse < rich { :sooner(percent) } else { :later(percent) }
+}
+
+pub fn headline(rich: Tally, sparse: Tally) -> Text {
+  match pace(rich.giving_up_ms, sparse.giving_up_ms) {
+    :sooner(percent) => "Where finds were rare, you gave up {percent}% sooner."
+    :later(percent) => "Where finds were rare, you kept looking {percent}% longer."
+    :steady => "You looked about as long where finds were rare."
+    :unknown => "There's too little here to compare your pace."
+  }
+}
+
+pub fn on_totals(survey: Findings) -> Text {
+  (patches, found) = (survey.visits.size, survey.found.size)
+  things = (found + survey.missed.size).with_noun("lost thing", "lost things")
+  "You checked {patches.with_noun("patch", "patches")}, and found {found} of the {things} there."
+}
+
+pub fn on_misses(rich: Tally, sparse: Tally) -> Text {
+  if rich.tests == 0 { return "No test object was passed in both kinds of ground, so misses can't be compared." }
+  opening = "Of {rich.tests.with_noun("test object", "test objects")} that lay in both kinds of ground, you missed"
+  (in_rich, in_sparse) = (count(rich.tests_missed), count(sparse.tests_missed))
+  if in_rich == in_sparse {
+    "{opening} {in_rich} in each."
+  } else {
+    "{opening} {in_rich} in rich ground and {in_sparse} in sparse."
+  }
+}
+
+fn count(number: Int) -> Text { if number == 0 { "none" } else { "{number}" } }
+
+pub fn seconds(ms: Int?) -> Text {
+  if ms is some(known) { "{(F64(known) / 1000.0).to_fixed(1)} s" } else { "–" }
+}
