@@ -19,7 +19,7 @@
   --missed: #ff6a5c;
 }
 
-main { --background: var(--night) }
+main.dark { --background: var(--night) }
 body, main { min-height: 100dvh; background: var(--night); color: var(--chalk) }
 h1, h2, h3 { font-family: var(--font-heading); font-weight: 500; margin: 0 }
 p { margin: 0 }
@@ -165,6 +165,23 @@ p { margin: 0 }
 .bar strong { font-size: 1.4rem; font-variant-numeric: tabular-nums }
 .track { grid-column: 1 / -1; height: 0.7rem; border-radius: 3px; background: var(--rule) }
 .track div { height: 100%; border-radius: inherit; background: var(--ground) }
+
+.cards { display: grid; grid-template-columns: repeat(auto-fill, minmax(9.5rem, 1fr)); gap: 1.75rem 1rem; margin: 0.5rem 0 0; padding: 0; list-style: none }
+.cards > li { margin: 0; font-size: 0.85rem }
+.cards h3 { margin-top: 0.4rem; font-size: 1.15rem }
+.cards h3 small { margin-left: 0.4rem; font: 0.8rem var(--font-sans); letter-spacing: 0; color: var(--faded); white-space: nowrap }
+.twins .cards { grid-template-columns: repeat(auto-fill, minmax(min(100%, 19rem), 1fr)); column-gap: 2.5rem }
+.twins .cards > li { display: grid; grid-template-columns: 1fr 1fr; gap: 0.4rem }
+.twins .cards h3 { grid-column: 1 / -1 }
+.twin .ground { margin-top: 0.3rem }
+.close-up { display: block; width: 100%; padding: 0; overflow: hidden; border-radius: var(--radius); background: #6f5f47; cursor: zoom-in }
+.close-up canvas { display: block; width: 100%; aspect-ratio: 1; transition: scale 200ms }
+.close-up:hover canvas { scale: 1.08 }
+
+dialog.viewer { display: grid; gap: 0.75rem; width: max(20rem, min(100dvh - 12rem, 50rem)); max-width: calc(100vw - 1rem); max-height: calc(100dvh - 1rem); padding: 1rem; background: var(--raised) }
+.viewer > * { margin-block: 0 }
+.viewer .latest { grid-template-columns: 3.5rem 1fr; font-size: 0.9rem }
+.viewer .quadrat { width: 100% }
 
 @media (max-width: 40rem) {
   .report { gap: 2.5rem; padding: 1.5rem 1rem 3rem }

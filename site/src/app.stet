@@ -34,7 +34,7 @@ view Page() {
     match session.screen {
       :home => <Home/>
       :field => <Field/>
-      :report => <Report/>
+      :report => <Report key={session.book.turn()}/>
     }
     <dialog.ConfirmDialog/>
   </main>

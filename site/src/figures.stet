@@ -147,7 +147,7 @@ pub fn of(thing: Thing) -> Figure {
       rod(5, path("M -22 -15 Q -28 0 -22 15"), tone: :trim),
       solid(circle(-47, 0, 5), tone: :trim),
     ])
-    :guitar => known_by(-24, 0, [
+    :guitar => known_by(4, 0, [
       solid(path("""
         M -51 0 Q -51 -21 -34 -21 Q -26 -21 -21 -15 Q -18 -12 -13 -15 Q 3 -20 3 0
         Q 3 20 -13 15 Q -18 12 -21 15 Q -26 21 -34 21 Q -51 21 -51 0 Z

@@ -1,7 +1,7 @@
 import test_tabs { BrowserTab, css, wait }
 import ./helpers { on_mud, on_object }
 import ./logbook { Answer }
-import ./page_helpers { open_survey, short_survey, sign_at }
+import ./page_helpers { is_drawn_at, open_survey, short_survey, sign_at }
 import ./plan { Plan }
 import ./reservoir
 
@@ -82,4 +82,51 @@ test "the report's map gives the misses away" {
   signs =
     [car_in(plan), plan.twins[0].rich, 14].map(i => sign_at(tab, css(".route"), places[i], 800.0))
   expect signs == ["missed", "found", "passed"]
+}
+
+test "everything that was missed is shown, in the order that it was passed" {
+  tab = hasty_report()
+  expect tab.texts(css(".walked-past li")) == [
+    "A padlock Ferry Landing, patch 4 Waved on after 1.4 s",
+    "A horseshoe The Long Flats, patch 16 Waved on after 0.8 s",
+    "A guitar The Long Flats, patch 20 Marked mud after 1.0 s",
+    "An entire car Heron Reach, patch 19 Waved on after 0.7 s",
+  ]
+
+  // The car's bonnet is blue-green, and the mud on each side of it isn't.
+  wait(1s)
+  close_up = css(".walked-past li:last-child canvas")
+  colors = [45.0, 85.0, 105.0, 145.0].map(x => tab.color_at(close_up, x, 105.0))
+  expect colors.map(color => color.g > color.r) == [false, true, true, false]
+}
+
+test "each test object is shown beside its twin, with how each search ended" {
+  tab = hasty_report()
+  expect tab.count(css(".twins li")) == 6
+  expect tab.texts(css(".twins li:nth-child(odd)")) == [
+    "A horseshoe 64% of its outline showing Rich ground Found in 1.0 s Sparse ground Waved on after 0.8 s",
+    "A padlock 72% of its outline showing Rich ground Waved on after 1.4 s Sparse ground Found in 1.2 s",
+    "A bicycle 64% of its outline showing Rich ground Found in 1.8 s Sparse ground Found in 1.6 s",
+  ]
+  tab.click("A rubber duck, Heron Reach, patch 34")
+  expect tab.texts(css(".viewer .latest"))
+    == ["A rubber duck Heron Reach, patch 34. Found in 1.4 s."]
+}
+
+test "a second look rings the object, and shows where a wrong mark went" {
+  (tab, plan) = (hasty_report(), Plan(seed, :short))
+  tab.click(css(".walked-past li:nth-child(3) button"))
+  wait(1s)
+  expect is_drawn_at(tab, css(".ring"), on_object(plan.patches[33]))
+  expect is_drawn_at(tab, css(".cross"), on_mud(plan.patches[33]))
+
+  tab.click("Next")
+  wait(1s)
+  expect is_drawn_at(tab, css(".ring"), on_object(plan.patches[car_in(plan)]))
+    and tab.count(css(".cross")) == 0
+  tab.click("Next")
+  tab.click("Ring it")
+  expect tab.texts(css(".viewer strong")) == ["A padlock"] and tab.count(css(".ring")) == 0
+  tab.press("escape")
+  expect tab.count(css(".viewer")) == 0
 }

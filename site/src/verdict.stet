@@ -1,5 +1,7 @@
-// Puts a survey's figures into words. It reports what happened, even if that isn't what usually does.
-import ./findings { Findings, Tally }
+// Puts a survey's figures into words. It reports what happened, even if that isn't what usually
+// does.
+import ./findings { Findings, Tally, Visit }
+import ./route { Length }
 
 // A smaller change in pace than this, in percent, isn't worth calling a difference.
 const least_change = 10
@@ -9,13 +11,24 @@ pub type Pace = sooner(percent: Int) | later(percent: Int) | steady | unknown
 
 pub fn pace(rich_ms: Int?, sparse_ms: Int?) -> Pace {
   // Nobody is told that they gave up sooner unless they did, and the same goes for later.
-  claim if result is :sooner(_) { rich_ms is some(rich) and sparse_ms is some(sparse) and sparse < rich }
-  claim if result is :later(_) { rich_ms is some(rich) and sparse_ms is some(sparse) and sparse > rich }
+  claim if result is :sooner(_) {
+    rich_ms is some(rich) and sparse_ms is some(sparse) and sparse < rich
+  }
+
+  claim if result is :later(_) {
+    rich_ms is some(rich) and sparse_ms is some(sparse) and sparse > rich
+  }
 
   (some(rich), some(sparse)) = (rich_ms, sparse_ms) else return :unknown
   if rich <= 0 { return :unknown }
   percent = ((rich - sparse).abs() * 100 + rich / 2) / rich
-  if percent < least_change { :steady } else if sparse < rich { :sooner(percent) } else { :later(percent) }
+  if percent < least_change {
+    :steady
+  } else if sparse < rich {
+    :sooner(percent)
+  } else {
+    :later(percent)
+  }
 }
 
 pub fn headline(rich: Tally, sparse: Tally) -> Text {
@@ -34,7 +47,10 @@ pub fn on_totals(survey: Findings) -> Text {
 }
 
 pub fn on_misses(rich: Tally, sparse: Tally) -> Text {
-  if rich.tests == 0 { return "No test object was passed in both kinds of ground, so misses can't be compared." }
+  if rich.tests == 0 {
+    return "No test object was passed in both kinds of ground, so misses can't be compared."
+  }
+
   opening = "Of {rich.tests.with_noun("test object", "test objects")} that lay in both kinds of ground, you missed"
   (in_rich, in_sparse) = (count(rich.tests_missed), count(sparse.tests_missed))
   if in_rich == in_sparse {
@@ -44,7 +60,22 @@ pub fn on_misses(rich: Tally, sparse: Tally) -> Text {
   }
 }
 
-fn count(number: Int) -> Text { if number == 0 { "none" } else { "{number}" } }
+fn count(number: Int) -> Text {
+  if number == 0 { "none" } else { "{number}" }
+}
+
+pub fn place_of(visit: Visit, length: Length) -> Text {
+  "{visit.patch.shore.title}, patch {visit.position - length.start_of(visit.patch.shore) + 1}"
+}
+
+pub fn on_visit(visit: Visit) -> Text {
+  time = seconds(Int(visit.answer.ms))
+  match visit.outcome {
+    :found => "Found in {time}"
+    :walked_past | :clear => "Waved on after {time}"
+    :mismarked | :false_mark => "Marked mud after {time}"
+  }
+}
 
 pub fn seconds(ms: Int?) -> Text {
   if ms is some(known) { "{(F64(known) / 1000.0).to_fixed(1)} s" } else { "–" }

@@ -5,7 +5,16 @@ expect pace(none, 900) == :unknown and pace(900, none) == :unknown and pace(0, 9
 expect seconds(1260) == "1.3 s" and seconds(none) == "–"
 
 fn tally(tests: Int, tests_missed: Int, giving_up_ms: Int? = none) -> Tally {
-  Tally { patches: 9, objects: 9, tests, tests_missed, false_marks: 0, giving_up_ms, testing_ms: none, finding_ms: none }
+  Tally {
+    patches: 9,
+    objects: 9,
+    tests,
+    tests_missed,
+    false_marks: 0,
+    giving_up_ms,
+    testing_ms: none,
+    finding_ms: none,
+  }
 }
 
 test "a result that goes against the usual one is reported as it is" {
@@ -17,5 +26,6 @@ test "a result that goes against the usual one is reported as it is" {
 test "a tie is called a tie" {
   even = tally(1, 1, giving_up_ms: 1000)
   expect headline(even, even) == "You looked about as long where finds were rare."
-  expect on_misses(even, even) == "Of 1 test object that lay in both kinds of ground, you missed 1 in each."
+  expect on_misses(even, even)
+    == "Of 1 test object that lay in both kinds of ground, you missed 1 in each."
 }

@@ -34,7 +34,7 @@ table colors_of(thing: Thing) -> (Int, Int) {
   :sword      => (0x949c9e, 0x9a7429)
   :guitar     => (0xb0722f, 0x4a3020)
   :bicycle    => (0x9c3c2b, 0x3a3733)
-  :car        => (0x5c8a88, 0x344447)
+  :car        => (0x5c8a88, 0xb9cfcc)
 }
 
 fn color_of(thing: Thing, tone: Tone) -> Color {

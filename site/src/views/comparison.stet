@@ -11,8 +11,18 @@ pub view Bars(rich: Tally, sparse: Tally) {
   <div class="side-by-side">
     <figure class="bars pace">
       <figcaption>"Time before giving up on an empty patch"</figcaption>
-      <Bar ground={:rich} part={rich.giving_up_ms else 0} whole={longest} label={seconds(rich.giving_up_ms)}/>
-      <Bar ground={:sparse} part={sparse.giving_up_ms else 0} whole={longest} label={seconds(sparse.giving_up_ms)}/>
+      <Bar
+        ground={:rich}
+        part={rich.giving_up_ms else 0}
+        whole={longest}
+        label={seconds(rich.giving_up_ms)}
+      />
+      <Bar
+        ground={:sparse}
+        part={sparse.giving_up_ms else 0}
+        whole={longest}
+        label={seconds(sparse.giving_up_ms)}
+      />
     </figure>
     <figure class="bars misses">
       <figcaption>"Equally hard objects missed"</figcaption>
@@ -38,7 +48,12 @@ pub Measure is fields.Fields
 fn measures(rich: Tally, sparse: Tally) -> List<Measure> {
   [
     measure("Patches that held something", rich, sparse, it => "{it.objects} of {it.patches}"),
-    measure("Time before giving up on an empty patch", rich, sparse, it => seconds(it.giving_up_ms)),
+    measure(
+      "Time before giving up on an empty patch",
+      rich,
+      sparse,
+      it => seconds(it.giving_up_ms),
+    ),
     measure("Time on a patch with a test object", rich, sparse, it => seconds(it.testing_ms)),
     measure("Time to find those that you found twice", rich, sparse, it => seconds(it.finding_ms)),
     measure("Test objects missed", rich, sparse, it => misses(it)),

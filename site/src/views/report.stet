@@ -2,6 +2,7 @@
 import ../session
 import ../verdict
 import ./comparison { Bars, Figures }
+import ./gallery { Twins, WalkedPast }
 import ./route_map { RouteMap }
 import ./start { Start }
 
@@ -20,6 +21,8 @@ pub view Report() {
       <div><RouteMap shows_misses={true}/><Legend/></div>
     </header>
     <Bars rich={@rich} sparse={@sparse}/>
+    <WalkedPast/>
+    <Twins/>
     <div class="side-by-side">
       <section>
         <h2>"The figures"</h2>
