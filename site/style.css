@@ -153,6 +153,7 @@ p { margin: 0 }
 .report h1 { font-size: clamp(2.1rem, 4.4vw, 3.4rem); line-height: 1.08; outline: none }
 .report h2 { font-size: 1.8rem }
 .report section > p { max-width: 48rem; line-height: 1.55 }
+.timeline canvas { width: 100% }
 .again .starts { max-width: 32rem }
 
 .legend { display: flex; flex-wrap: wrap; gap: 0.25rem 1.25rem; margin-top: 0.5rem; font-size: 0.85rem }

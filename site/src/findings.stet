@@ -131,7 +131,7 @@ pub fn Findings.tally(self, ground: Ground) -> Tally {
   }
 }
 
-fn median_ms(timed: [Visit]) -> Int? {
+pub fn median_ms(timed: [Visit]) -> Int? {
   if timed.is_empty() { return none }
   times = timed.map(visit => Int(visit.answer.ms)).sorted()
   (times[(times.size - 1) / 2] + times[times.size / 2]) / 2

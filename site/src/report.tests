@@ -3,6 +3,7 @@ import ./helpers { on_mud, on_object }
 import ./logbook { Answer }
 import ./page_helpers { is_drawn_at, open_survey, short_survey, sign_at }
 import ./plan { Plan }
+import ./point { Point }
 import ./reservoir
 
 with test_tabs
@@ -129,4 +130,25 @@ test "a second look rings the object, and shows where a wrong mark went" {
   expect tab.texts(css(".viewer strong")) == ["A padlock"] and tab.count(css(".ring")) == 0
   tab.press("escape")
   expect tab.count(css(".viewer")) == 0
+}
+
+test "the chart has each patch at its time, at any width" {
+  tab = hasty_report()
+  canvas = css(".timeline canvas")
+  expect tab.name_of(canvas).ends_with(
+    "Ferry Landing 4.0 s, The Long Flats 2.5 s, Heron Reach 2.5 s, Drowned Village 4.0 s"
+  )
+  for window_width in [1280, 700] {
+    tab.resize(window_width, 800)
+    wait(100ms)
+
+    // The scale runs to 6 s, over the 194 pixels above 212.
+    width = tab.bounding_box(canvas).width
+    signs = [(29, 0.8), (10, 1.0), (20, 2.5), (20, 4.0)].map(((position, seconds)) => {
+      x = 36.0 + (width - 36.0) * (F64(position) + 0.5) / 100.0
+      sign_at(tab, canvas, Point { x, y: 212.0 - 194.0 * seconds / 6.0 }, width)
+    })
+
+    expect signs == ["missed", "found", "passed", "other"]
+  }
 }

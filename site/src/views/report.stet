@@ -5,6 +5,7 @@ import ./comparison { Bars, Figures }
 import ./gallery { Twins, WalkedPast }
 import ./route_map { RouteMap }
 import ./start { Start }
+import ./timeline { Timeline }
 
 pub view Report() {
   live rich = session.findings.tally(:rich)
@@ -22,6 +23,7 @@ pub view Report() {
     </header>
     <Bars rich={@rich} sparse={@sparse}/>
     <WalkedPast/>
+    <Timeline/>
     <Twins/>
     <div class="side-by-side">
       <section>
