@@ -72,7 +72,8 @@ p { margin: 0 }
 
 .field h1 { font-size: 2.2rem; line-height: 1.1 }
 .field .caption button { min-height: 2.9rem; min-width: 2.9rem }
-.field .caption .primary { padding-inline: 1.5rem }
+.field .caption { gap: 0.5rem 0.75rem }
+.field .caption .primary { margin-left: auto; padding-inline: clamp(0.75rem, 3vw, 1.5rem) }
 .field .caption p { flex: 1 }
 .keys { margin-top: auto; font-size: 0.85rem; padding-block: 0.5rem 1.5rem }
 .progress { color: var(--faded); font-weight: 400 }

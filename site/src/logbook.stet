@@ -15,6 +15,8 @@ pub type Logbook {
   pub readonly answers: List<Answer>,
   // Time that went on the next patch before a pause.
   pub readonly ms_so_far: u32,
+  // The volunteer stopped before the last patch.
+  pub readonly is_cut_short: Bool = false,
 }
   claim @answers.size <= @length.patch_count()
 
@@ -23,13 +25,18 @@ pub type Logbook {
     @answers.starts_with(old @answers) and @seed == old @seed and @length == old @length
   }
 
+  // The report gives the misses away, so a survey that has ended takes no more answers.
+  claim every method {
+    if old @is_finished() { @is_finished() and @answers == old @answers }
+  }
+
 pub Logbook is Json
 
 pub fn Logbook.new(seed: Int, length: Length) -> Logbook {
   Logbook { seed, length, answers: [], ms_so_far: 0 }
 }
 
-pub fn Logbook.is_finished(self) -> Bool { @answers.size == @length.patch_count() }
+pub fn Logbook.is_finished(self) -> Bool { @is_cut_short or @answers.size == @length.patch_count() }
 
 // Which patch of which survey a person is looking at. An answer has to name it, so one that's sent
 // twice, or from a tab that's behind, can't land on a patch that they haven't seen.
@@ -61,6 +68,10 @@ pub fn Logbook.pause(edit self, turn: Turn, ms: u32) {
   claim @answers == old @answers
 
   if turn == @turn() { @ms_so_far = @ms_so_far.saturating_add(ms) }
+}
+
+pub fn Logbook.cut_short(edit self, turn: Turn) {
+  if turn == @turn() { @is_cut_short = true }
 }
 
 spec fn takes_both(book: Logbook, turn: Turn, first: Answer, second: Answer) -> Bool {

@@ -41,3 +41,13 @@ test "a saved logbook with more answers than patches isn't read" {
     expect (json.try_decode<Logbook>(saved) is not none) == is_read
   }
 }
+
+test "a survey can be cut short, but not from a tab that's behind" {
+  var book = Logbook(5, :short)
+  first = book.turn()
+  expect book.record(first, :wave_on, 1)
+  book.cut_short(first)
+  expect not book.is_finished()
+  book.cut_short(book.turn())
+  expect book.is_finished() and not book.record(book.turn(), :wave_on, 1)
+}

@@ -152,3 +152,26 @@ test "the chart has each patch at its time, at any width" {
     expect signs == ["missed", "found", "passed", "other"]
   }
 }
+
+test "a survey that's finished early reports only what was passed" {
+  tab = open_survey(short_survey(seed, hasty_answers(Plan(seed, :short))[..30]))
+  tab.click("Finish here")
+  tab.click("Cancel")
+  tab.click("Finish here")
+  tab.click("Finish")
+  expect tab.texts(css(".lede")) == [
+    "You checked 30 patches, and found 6 of the 8 lost things there.",
+    "Of 1 test object that lay in both kinds of ground, you missed none in rich ground and 1 in sparse.",
+  ]
+  expect tab.texts(css(".walked-past h3")) == ["A padlock", "A horseshoe"]
+  expect tab.count(css(".twins li")) == 1
+}
+
+test "a report with nothing to compare says so" {
+  tab = open_survey(short_survey(seed, [Answer { choice: :wave_on, ms: 900 }]))
+  tab.click("Finish here")
+  tab.click("Finish")
+  expect tab.texts(css("h1")) == ["There's too little here to compare your pace."]
+  expect tab.texts(css(".bar strong")) == ["0.9 s", "–", "0 of 0", "0 of 0"]
+  expect tab.has_text(css(".walked-past"), "Nothing at all.") and tab.count(css(".twins")) == 0
+}

@@ -52,6 +52,8 @@ pub fn go_home() {
   @is_at_home = true
 }
 
+pub fn cut_short(turn: Turn) { @saved.change(it => it.cut_short(turn)) }
+
 pub fn uncover() {
   if @stance is :resting and not @book.is_finished() { @stance = :arriving(@book.turn()) }
 }

@@ -167,7 +167,7 @@ test "a survey goes on when nothing can be saved" {
 test "starting afresh asks first" {
   tab = looking_at(5)
   tab.click("Pause")
-  tab.click("Back to the start")
+  tab.click("Home")
   tab.click("Full survey")
   tab.click("Cancel")
   expect tab.is_visible("5 of 100 patches checked")

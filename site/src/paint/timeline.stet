@@ -8,7 +8,12 @@ import ./color { shadow, sunlight }
 
 pub fn paint(canvas: HTMLCanvasElement, visits: [Visit]) {
   (width, sharpness) = (F64(canvas.client_width), window.device_pixel_ratio)
-  pen = brush.prepare(canvas, (width * sharpness).to_int_clamped(1, 8000), (chart.height * sharpness).to_int_clamped(1, 2000), width) else return
+  pen = brush.prepare(
+    canvas,
+    (width * sharpness).to_int_clamped(1, 8000),
+    (chart.height * sharpness).to_int_clamped(1, 2000),
+    width,
+  ) else return
   layout = Chart(visits, width)
   pen.font = "13px system-ui, sans-serif"
   paint_scale(pen, layout)
@@ -31,7 +36,8 @@ fn paint_scale(pen: Pen, layout: Chart) {
 // A patch that held something is dimmer, since the point is how long the empty ones got.
 fn paint_bar(pen: Pen, layout: Chart, visit: Visit) {
   (tip, width) = (layout.tip_of(visit), layout.bar_width() * 0.8)
-  pen.fill_style = color.of_ground(visit.ground()).css(alpha: if visit.patch.target is none { 1.0 } else { 0.35 })
+  pen.fill_style =
+    color.of_ground(visit.ground()).css(alpha: if visit.patch.target is none { 1.0 } else { 0.35 })
   pen.fill_rect(tip.x - width / 2.0, tip.y, width, chart.floor - tip.y)
 }
 
@@ -51,7 +57,9 @@ fn paint_stretch(pen: Pen, layout: Chart, stretch: Stretch) {
 
   // Where a name doesn't fit, its last word may.
   title = stretch.shore.title
-  name = [title, title.cut_last(' ').1 else title].first_where(words => pen.measure_text(words).width < to - from + 8.0) else return
+  name = [title, title.cut_last(' ').1 else title].first_where(
+    words => pen.measure_text(words).width < to - from + 8.0
+  ) else return
   pen.text_align = :center
   pen.fill_style = color.of_ground(stretch.shore.ground).css()
   pen.fill_text(name, (from + to) / 2.0, chart.floor + 20.0)

@@ -1,5 +1,6 @@
 // The screen on which a survey is walked.
 import icons { Icon }
+import widgets/dialog
 import widgets/shortcuts { KeyCaps }
 import ../findings { Visit }
 import ../plan { Patch }
@@ -68,7 +69,10 @@ view Briefing(shore: Shore, is_new: Bool) {
     </div>
   </div>
   <div class="caption">
-    <button class="ghost" on.click={session.go_home()}>"Back to the start"</button>
+    <button class="ghost" on.click={session.go_home()}>"Home"</button>
+    if not session.book.answers.is_empty() {
+      <button class="ghost" on.click={finish_early()}>"Finish here"</button>
+    }
     <button
       class="primary"
       disabled={is_new and shore != :landing and not @is_settled}
@@ -78,6 +82,16 @@ view Briefing(shore: Shore, is_new: Bool) {
       if is_new { "Search this shore" } else { "Keep searching" }
     </button>
   </div>
+}
+
+action finish_early() {
+  skip if running
+
+  turn = session.book.turn()
+  detail = "You'll see what you've missed so far, and can't go back to the rest."
+  if await dialog.confirm("Finish the survey here?", detail: detail, accept: "Finish") {
+    session.cut_short(turn)
+  }
 }
 
 view Search(patch: Patch) {

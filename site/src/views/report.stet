@@ -24,7 +24,7 @@ pub view Report() {
     <Bars rich={@rich} sparse={@sparse}/>
     <WalkedPast/>
     <Timeline/>
-    <Twins/>
+    if not session.findings.comparisons.is_empty() { <Twins/> }
     <div class="side-by-side">
       <section>
         <h2>"The figures"</h2>
@@ -59,8 +59,8 @@ view Explanation() {
       "when one in a hundred did."
     </p>
     <p class="hint">
-      "One survey is a small sample, and a miss or two either way may be chance. You walked rich "
-      "ground first and last, so that practice and tiredness would fall on both kinds."
+      "One survey is a small sample, and a miss or two either way may be chance. The route has rich "
+      "ground first and last, so that practice and tiredness fall on both kinds."
     </p>
   </section>
 }

@@ -5,18 +5,23 @@ import ../session
 import ../verdict
 
 fn describe() -> Text {
-  chart.stretches(session.findings.visits).map(it => "{it.shore.title} {verdict.seconds(it.giving_up_ms)}").join(", ")
+  chart.stretches(session.findings.visits)
+    .map(it => "{it.shore.title} {verdict.seconds(it.giving_up_ms)}")
+    .join(", ")
 }
 
 pub view Timeline() {
   <section class="timeline">
     <h2>"Patch by patch"</h2>
-    <p class="hint">"Each bar is how long you spent on one patch. The very longest are cut off at the top."</p>
+    <p class="hint">
+      "Each bar is how long you spent on one patch. The very longest are cut off at the top."
+    </p>
     <canvas
       role="img"
       aria-label="A chart of search times. The usual time before giving up: {describe()}"
       style.height="{chart.height}px"
-      on.mount={ResizeObserver(_ => painter.paint(element, session.findings.visits)).observe(element)}
+      on.mount={ResizeObserver(_ => painter.paint(element, session.findings.visits))
+        .observe(element)}
     ></canvas>
     <p class="legend">
       <span class="found">"● Found"</span>
