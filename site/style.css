@@ -72,21 +72,22 @@ p { margin: 0 }
 
 .field h1 { font-size: 2.2rem; line-height: 1.1 }
 .field .caption button { min-height: 2.9rem; min-width: 2.9rem }
-.field .caption { gap: 0.5rem 0.75rem }
+.field .caption { gap: 0.5rem clamp(0.25rem, 2vw, 0.75rem) }
+.field .caption .ghost { padding-inline: 0.4rem; font-size: 0.9rem }
 .field .caption .primary { margin-left: auto; padding-inline: clamp(0.75rem, 3vw, 1.5rem) }
 .field .caption p { flex: 1 }
-.keys { margin-top: auto; font-size: 0.85rem; padding-block: 0.5rem 1.5rem }
+.keys { margin-top: auto; font-size: 0.85rem; padding-bottom: 1.5rem }
 .progress { color: var(--faded); font-weight: 400 }
-.progress progress { width: 100%; accent-color: var(--ground); --primary: var(--ground) }
+.progress progress { width: 100% }
 .latest { display: grid; grid-template-columns: 5rem 1fr; gap: 1rem; align-items: center; color: var(--faded) }
 .latest strong { display: block; font: 500 1.3rem var(--font-heading); color: var(--chalk) }
 
 .map { position: relative; aspect-ratio: 5 / 4; overflow: hidden; border-radius: var(--radius) }
 .map canvas { position: absolute; inset: 0; width: 100%; height: 100% }
-.locator { order: -1; margin-bottom: 0.75rem }
-.quadrat.briefing { display: grid; grid-template: auto 1fr / 100%; overflow: visible; background: var(--raised) }
-.notice { display: grid; gap: 0.25rem; align-content: center; padding: 0.75rem 1.5rem }
-.notice h2 { font-size: 1.7rem }
+.locator { order: -1; max-width: max(12rem, (100dvh - 28rem) * 1.25); margin-bottom: 0.75rem }
+.quadrat.briefing { display: grid; grid-template: auto 1fr / 100%; aspect-ratio: auto; min-height: var(--patch); background: var(--raised) }
+.notice { display: grid; gap: 0.25rem; align-content: center; padding: 0.75rem clamp(1rem, 3vw, 1.5rem) }
+.notice h2 { font-size: clamp(1.3rem, 4vmin, 1.7rem) }
 
 @media (hover: none) {
   .caption kbd, .keys { display: none }
@@ -100,8 +101,25 @@ p { margin: 0 }
     padding: 1rem 0.5rem 2rem;
   }
 
-  .locator { order: 0; margin-top: 0.75rem }
+  .locator { order: 0; max-width: none; margin-top: 0.75rem }
   .desk > header, .desk > .panel, .caption { padding-inline: 0.5rem }
+}
+
+/* On a phone that's held sideways, the patch takes the whole height and its buttons go beside it. */
+@media (max-height: 32rem) and (orientation: landscape) {
+  .desk {
+    --patch: min(100dvh - 1rem, 50vw);
+    grid-template: "stage header" auto "stage caption" auto "stage panel" 1fr / var(--patch) minmax(0, 27rem);
+    gap: 0.5rem 1.25rem;
+    padding: 0.5rem;
+  }
+
+  .desk > .stage { display: contents }
+  .stage > .quadrat { grid-area: stage; align-self: start; position: sticky; top: 0.5rem }
+  .stage > .caption { grid-area: caption }
+  .locator, .keys { display: none }
+  .quadrat.briefing { height: var(--patch); grid-template-rows: minmax(0, 1fr) auto }
+  .briefing .map { height: 100%; max-width: 100%; justify-self: center }
 }
 
 /* A patch, and what's drawn over it. */

@@ -29,6 +29,12 @@ fn press(key: KeyEvent) {
   }
 }
 
+task start_each_screen_at_top {
+  restart on session.screen
+
+  Window.scroll("html", 0, 0)
+}
+
 view Page() {
   <main class="dark" on.keydown={press(event)}>
     match session.screen {

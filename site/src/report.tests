@@ -175,3 +175,9 @@ test "a report with nothing to compare says so" {
   expect tab.texts(css(".bar strong")) == ["0.9 s", "–", "0 of 0", "0 of 0"]
   expect tab.has_text(css(".walked-past"), "Nothing at all.") and tab.count(css(".twins")) == 0
 }
+
+test "the report fits a phone" {
+  tab = hasty_report()
+  tab.resize(360, 640)
+  expect not tab.overflows_horizontally(css("html"))
+}

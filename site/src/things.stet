@@ -17,7 +17,7 @@ pub table Thing | label: Str        | size: Int | story: Str {
   sword         | "a sword"         | 134       | "The lady of the lake has moved out."
   guitar        | "a guitar"        | 132       | "One campfire song too many."
   bicycle       | "a bicycle"       | 134       | "There is always a bicycle."
-  car           | "an entire car"   | 250       | "The handbrake is off."
+  car           | "an entire car"   | 300       | "The handbrake is off."
 }
 
 // The label as it begins a sentence.

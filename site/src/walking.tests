@@ -218,3 +218,9 @@ test "a find can be marked by keys alone, but Enter does nothing until there's a
   tab.press("enter")
   expect tab.is_visible("Your finds: 1")
 }
+
+test "a briefing's three buttons fit a phone" {
+  tab = open_survey(short_survey(seed, List.filled(50, Answer { choice: :wave_on, ms: 1 })))
+  tab.resize(360, 640)
+  expect tab.count(css(".caption button")) == 3 and not tab.overflows_horizontally(css(".caption"))
+}

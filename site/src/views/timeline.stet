@@ -14,7 +14,7 @@ pub view Timeline() {
   <section class="timeline">
     <h2>"Patch by patch"</h2>
     <p class="hint">
-      "Each bar is how long you spent on one patch. The very longest are cut off at the top."
+      "Each bar is how long you spent on one patch. Any that run off the scale stop at the top."
     </p>
     <canvas
       role="img"
