@@ -76,6 +76,7 @@ pub fn Findings.new(plan: Plan, answers: [Answer]) -> Findings {
 
   claim result.visits == visits(plan, answers)
   claim result.found == result.visits.filter(visit => visit.outcome == :found)
+  claim result.missed == result.visits.filter(visit => visit.outcome.is_miss())
 
   // The grounds are only ever compared on the same object, and at the end on every test object.
   claim every pair in result.comparisons {
