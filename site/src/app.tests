@@ -3,6 +3,7 @@ import ./helpers { on_mud, on_object }
 import ./page_helpers { click_at, is_drawn_at }
 import ./point { Point }
 import ./practice
+import ./target { Spot }
 
 with test_tabs
 
@@ -11,6 +12,8 @@ test "a practice patch can be missed, and then found" {
   click_at(tab, on_mud(practice.patch(0)))
   expect tab.texts(css(".caption p")) == ["Not there. Something is half buried here. Click on it."]
   expect is_drawn_at(tab, css(".cross"), on_mud(practice.patch(0)))
+  click_at(tab, Spot { x: 560, y: 730 })
+  expect is_drawn_at(tab, css(".cross"), Spot { x: 560, y: 730 })
 
   click_at(tab, on_object(practice.patch(0)))
   expect tab.texts(css(".caption p")) == ["An anchor! Nobody had tied on the other end."]

@@ -47,6 +47,8 @@ pub fn sign_at(tab: BrowserTab, canvas: Str, at: Point, units: F64) -> Text {
     (0xa5, 0xd9, 0x8a) => "found"
     (0xff, 0x6a, 0x5c) => "missed"
     (0xff, 0xf3, 0xd6) => "passed"
+    (0xec, 0xc0, 0x5a) => "rich"
+    (0x7c, 0xc0, 0xcf) => "sparse"
     else => "other"
   }
 }

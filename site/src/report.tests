@@ -144,12 +144,14 @@ test "the chart has each patch at its time, at any width" {
 
     // The scale runs to 6 s, over the 194 pixels above 212.
     width = tab.bounding_box(canvas).width
-    signs = [(29, 0.8), (10, 1.0), (20, 2.5), (20, 4.0)].map(((position, seconds)) => {
-      x = 36.0 + (width - 36.0) * (F64(position) + 0.5) / 100.0
-      sign_at(tab, canvas, Point { x, y: 212.0 - 194.0 * seconds / 6.0 }, width)
-    })
+    signs = [(29, 0.8), (10, 1.0), (20, 2.5), (20, 4.0), (20, 2.0), (0, 3.5)].map(
+      ((position, seconds)) => {
+        x = 36.0 + (width - 36.0) * (F64(position) + 0.5) / 100.0
+        sign_at(tab, canvas, Point { x, y: 212.0 - 194.0 * seconds / 6.0 }, width)
+      }
+    )
 
-    expect signs == ["missed", "found", "passed", "other"]
+    expect signs == ["missed", "found", "passed", "other", "sparse", "rich"]
   }
 }
 

@@ -66,6 +66,18 @@ test "a wrong mark uses up the patch, and doesn't tell whether it held anything"
   expect tab.texts(css(".caption p")) == ["Click a find, if there is one."]
 }
 
+test "waving on an object looks just like waving on an empty patch" {
+  position = each(15, Plan(seed, :short).twins[0].sparse)
+  tab = looking_at(position)
+  wait(1s)
+  tab.press("space")
+  wait(200ms)
+  expect tab.count(css(".waved > *")) == 1
+  expect tab.texts(css(".caption p")) == ["Click a find, if there is one."]
+  wait(100ms)
+  expect tab.count(css(".waved")) == 0 and progress(tab) == ["Patch {position - 12} of 36"]
+}
+
 test "a double click, a hasty second press or a held key answers just one patch" {
   tab = looking_at(1)
   wait(1s)
