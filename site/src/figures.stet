@@ -41,7 +41,7 @@ pub fn of(thing: Thing) -> Figure {
       panel(circle(0, 13, 7), :dark),
       panel(path("M -3 15 L 3 15 L 6 33 L -6 33 Z"), :dark),
     ])
-    :watch => known_by(0, -32, [
+    :watch => known_by(8, 14, [
       rod(5, circle(0, -39, 10)),
       rod(12, path("M 0 -29 L 0 -20")),
       solid(circle(0, 13, 37)),
@@ -98,11 +98,15 @@ pub fn of(thing: Thing) -> Figure {
       panel(circle(22, -27, 3.5), :dark),
       seam(3, path("M -24 12 Q -14 32 14 20")),
     ])
-    :pipe => known_by(34, -10, [
-      rod(7, path("M -49 -18 Q -28 -20 -14 0"), tone: :trim),
-      solid(path("M -17 4 L -10 -5 Q 2 10 14 8 L 15 -18 L 47 -18 Q 52 28 24 28 Q 0 28 -17 4 Z")),
-      panel(path("M 17 -17 Q 31 -27 45 -17 Q 31 -7 17 -17 Z"), :dark),
-      seam(4, path("M -16 4 L -9 -3"), tone: :pale),
+    :fork => known_by(38, 0, [
+      solid(path("""
+        M -50 0 Q -50 -8 -38 -7 L 4 -3 Q 12 -3 18 -13 L 25 -13 L 25 13 L 18 13 Q 12 3 4 3 L -38 7
+        Q -50 8 -50 0 Z
+        """)),
+      rod(4, path("M 24 -11 L 49 -11")),
+      rod(4, path("M 24 0 L 50 0")),
+      rod(4, path("M 24 11 L 49 11")),
+      seam(1.5, path("M -42 0 L -16 0")),
     ])
     :bottle => known_by(38, 0, [
       solid(path("""

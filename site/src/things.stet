@@ -9,7 +9,7 @@ pub table Thing | label: Str        | size: Int | story: Str {
   scissors      | "some scissors"   | 88        | "Perhaps they cut the ribbon on the dam."
   spanner       | "a spanner"       | 90        | "Dropped from an outboard motor, with a short word."
   duck          | "a rubber duck"   | 72        | "It had one job."
-  pipe          | "a pipe"          | 86        | "It has gone out."
+  fork          | "a fork"          | 92        | "The rest of the picnic floated."
   bottle        | "a bottle"        | 98        | "There's no message in it."
   boot          | "a boot"          | 90        | "Somebody hopped home."
   teapot        | "a teapot"        | 96        | "Left to steep for sixty years."

@@ -23,15 +23,15 @@ table colors_of(thing: Thing) -> (Int, Int) {
   :watch      => (0xb8923c, 0xb8923c)
   :spectacles => (0x5b3620, 0xa9c0bd)
   :horseshoe  => (0x80492c, 0x80492c)
-  :scissors   => (0x8c3b2a, 0x8f979a)
+  :scissors   => (0x8c3b2a, 0x66727a)
   :spanner    => (0x7a8488, 0x7a8488)
   :duck       => (0xd2a72e, 0xc25e22)
-  :pipe       => (0x7c4527, 0x35302c)
+  :fork       => (0x66727a, 0x66727a)
   :bottle     => (0x3c6b4a, 0xcfc29b)
   :boot       => (0x44593f, 0x7f8a63)
   :teapot     => (0x5c7b91, 0xd8d2bf)
   :anchor     => (0x5d6468, 0x80492c)
-  :sword      => (0x949c9e, 0x9a7429)
+  :sword      => (0x5f6c76, 0x9a7429)
   :guitar     => (0xb0722f, 0x4a3020)
   :bicycle    => (0x9c3c2b, 0x3a3733)
   :car        => (0x5c8a88, 0xb9cfcc)
