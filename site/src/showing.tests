@@ -1,0 +1,50 @@
+// How much of each object shows, as it's measured by tracing round it.
+import ./burial { Specimen }
+import ./lines { path }
+import ./plan { Plan }
+import ./pose { Pose }
+import ./tracing { Step, percent_showing, shows, trace_round }
+
+fn specimen_in(seed: Int, position: Size) -> Specimen {
+  Plan(seed, :short).patches[position].target?.specimen else panic("the patch is empty")
+}
+
+fn expect_measured(specimen: Specimen, traced: F64) {
+  expect (F64(specimen.percent_exposed()) - traced).abs() <= 3.0
+}
+
+fn expect_fair(specimen: Specimen, outline: [Step]) {
+  traced = percent_showing(specimen, outline)
+  expect 60.0 <= traced <= 80.0
+  expect_measured(specimen, traced)
+}
+
+test "enough of a key shows, with its teeth" {
+  key = specimen_in(40, 1)
+  expect key.pose == Pose { thing: :key, size: 78, turn: 266, rise: 314, ripple: 18 }
+  expect_fair(key, trace_round(:key))
+  expect path("M 22 4 L 22 23 L 31 23 L 38 23 L 46 23 L 46 4").all(point => shows(key, point))
+}
+
+test "enough of some spectacles shows, and the same part of their twin" {
+  spectacles = specimen_in(24, 61)
+  expect spectacles.pose == Pose { thing: :spectacles, size: 86, turn: 222, rise: 316, ripple: 218 }
+  expect_fair(spectacles, trace_round(:spectacles))
+  twin = Plan(24, :short).twins.first_where(pair => pair.sparse == 61) else panic("there's no twin")
+  expect twin.rich >= 86 and specimen_in(24, twin.rich) == spectacles
+}
+
+test "enough of a teapot shows, with its spout" {
+  teapot = specimen_in(89, 11)
+  expect teapot.pose == Pose { thing: :teapot, size: 89, turn: 107, rise: 64, ripple: 317 }
+  expect_fair(teapot, trace_round(:teapot))
+  expect path("M 30 2 Q 34 4 36 -8 Q 38 -20 52 -20 Q 45 -14 45 -4 Q 43 18 28 22")
+    .all(point => shows(teapot, point))
+}
+
+test "enough of a bottle shows" {
+  bottle = specimen_in(137, 5)
+  expect bottle.pose == Pose { thing: :bottle, size: 107, turn: 21, rise: 70, ripple: 226 }
+  expect 60 <= bottle.percent_exposed() <= 80
+  expect_measured(bottle, percent_showing(bottle, trace_round(:bottle)))
+}
