@@ -1,8 +1,12 @@
 // How much of each object shows, as it's measured by tracing round it.
+import random
 import ./burial { Specimen }
 import ./lines { path }
 import ./plan { Plan }
 import ./pose { Pose }
+import ./practice
+import ./route { Length }
+import ./things { Thing }
 import ./tracing { Step, percent_showing, shows, trace_round }
 
 fn specimen_in(seed: Int, position: Size) -> Specimen {
@@ -17,6 +21,27 @@ fn expect_fair(specimen: Specimen, outline: [Step]) {
   traced = percent_showing(specimen, outline)
   expect 60.0 <= traced <= 80.0
   expect_measured(specimen, traced)
+}
+
+// Tracing is slow, so these two trace each thing once, and draw their own cases.
+test "however a thing is buried, 60% to 80% of its outline shows, and that's what is reported" {
+  set_time_limit(2m)
+  thing = each(Thing.all)
+  outline = trace_round(thing)
+  var rng = random.new(Int(thing))
+  for _ in 0..500 { expect_fair(burial.bury(edit rng, thing), outline) }
+}
+
+test "that goes for everything in a survey or a practice patch" {
+  set_time_limit(2m)
+  outlines = Thing.all.map(trace_round)
+  for seed in 0..20 {
+    for patch in Length.all.flat_map(length => Plan(seed, length).patches)
+        + [practice.patch(seed)] {
+      specimen = patch.target?.specimen else continue
+      expect_fair(specimen, outlines[Int(specimen.pose.thing)])
+    }
+  }
 }
 
 test "enough of a key shows, with its teeth" {
