@@ -41,11 +41,17 @@ report pairs only such twins. It's only tested that every patch has the same amo
 the shores are as rich as is said above, and that half of the pairs are met in rich ground first.
 A rich shore's other objects, and the car, have no twins and are left out of the misses compared.
 
-**Enough of an object shows to recognize it.** That's taken to mean 60% of its outline, along with
-the feature that gives it away, such as a key's teeth. It's proved that at least 60 of an outline's
-100 measured points, and that feature's point, are above the mud, and that all 100 are inside the
-patch. It's only tested that those points are evenly spaced, that no stone or branch lies on them,
-and that the picture agrees with them. The 60% was chosen by eye, and not by a trial with people.
+**Enough of an object shows to recognize it.** That's taken to mean 60% to 80% of its outline, along
+with the feature that gives it away, such as a key's teeth. The outline is the whole edge between a
+thing and the ground, as its washed picture draws it, leaving out its shadow. The edge of a hole
+counts, and a line with the thing on both sides doesn't. The percentage in the final survey is of
+that edge, by length, and **measuring may be off by 3 points at most.**
+
+An outline is measured at 400 points. It's proved that at least 60% of them, and one point that marks
+the feature, are above the mud, and that all 400 are inside the patch. That no more than 80% show is
+checked at every burial, and a thing is posed again if they do. It's only tested that the points
+give the same percentage as a separate tracing of the edge, that no stone or branch lies on them, and
+that the picture agrees with them. The 60% was chosen by eye, and not by a trial with people.
 
 **The report is true to what happened.** It's proved that a mark on or just beside the outline that
 shows is a find, that one well off to a side of it isn't, and that every object passed is listed as
@@ -62,7 +68,7 @@ Everything is in site/src.
 | | |
 |-|-|
 | The rules | `burial`, `target`, `plan`, `logbook`, `findings` and `verdict`, which have the claims |
-| The world | `things`, `figures`, `pose`, `route`, `scenery`, `cracks` and `reservoir` |
+| The world | `things`, `figures`, `edge`, `pose`, `route`, `scenery`, `cracks` and `reservoir` |
 | The state | `session` |
 | The canvases | `paint/` |
 | The screens | `app` and `views/` |

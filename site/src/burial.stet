@@ -1,5 +1,5 @@
-// The rule that enough of an object shows to recognize it. Its outline is measured at a hundred
-// evenly spaced beads, so a count of beads is a percentage.
+// The rule that enough of an object shows to recognize it. Its outline is measured at evenly
+// spaced beads, so a count of beads stands for a length.
 import random { Rng }
 import ./figures
 import ./lines
@@ -7,11 +7,20 @@ import ./point { Point }
 import ./pose { Pose }
 import ./things { Thing }
 
-const bead_count = 100
+const beads_per_percent = 4
+const bead_count = 100 * beads_per_percent
 pub const least_exposed = 60
+const most_exposed = 80
+
+// The beads can be this many points out, so a burial keeps that far inside the limits.
+const allowance = 2
+
+// Finding an outline is slow, so each thing's beads are placed when the page is built.
+const bead_points: List<List<Point>> =
+  Thing.all.map(thing => lines.spread(figures.of(thing).outline(), bead_count))
 
 // The percentage of an outline that the mud may take.
-pub type Burial = Int where 0 <= it <= bead_count - least_exposed
+pub type Burial = Int where 0 <= it <= 100 - least_exposed
 
 pub type Offset = Int where -200 <= it <= 200
 pub data Bead { x: Offset, y: Offset, height: Int }
@@ -25,7 +34,7 @@ pub type Specimen {
   pub readonly mud_level: Int,
 }
   // At least 60% of the outline is out of the mud, and so is the feature that gives it away.
-  claim @outline.size == 100 and @outline.count(bead => bead.height >= @mud_level) >= 60
+  claim @outline.size == 400 and @outline.count(bead => bead.height >= @mud_level) >= 240
   claim @telltale.height >= @mud_level
 
 // Raises the mud over `burial` percent of the outline, but stops short at the telltale.
@@ -35,20 +44,27 @@ pub fn Specimen.new(pose: Pose, burial: Burial) -> Specimen {
 
   // The mud is as high as it may be, so an object isn't simply left lying on top.
   claim result.mud_level == result.telltale.height
-    or result.outline.count(bead => bead.height <= result.mud_level) > burial
+    or result.outline.count(bead => bead.height <= result.mud_level) > 4 * burial
 
-  figure = figures.of(pose.thing)
-  outline = lines.spread(figure.outline(), bead_count).map(point => bead_at(pose, point))
-  telltale = bead_at(pose, figure.telltale)
+  points = bead_points[Int(pose.thing)]
+  outline = List.filled_by(bead_count, i => bead_at(pose, points[i]))
+  telltale = bead_at(pose, figures.of(pose.thing).telltale)
   lowest_first = outline.sorted_by(bead => bead.height)
-  Specimen { pose, outline, telltale, mud_level: min(lowest_first[burial].height, telltale.height) }
+  mud_level = min(lowest_first[burial * beads_per_percent].height, telltale.height)
+  Specimen { pose, outline, telltale, mud_level }
 }
 
-// A thing in a random pose, with 28% to 40% of its outline meant for the mud.
+// A thing in a random pose, with 28% to 38% of its outline meant for the mud. Now and then the mud
+// can't take enough of it, and it's posed again.
 pub fn bury(edit rng: Rng, thing: Thing) -> Specimen {
   claim result.pose.thing == thing
+  claim 62 <= result.percent_exposed() <= 78
 
-  Specimen(pose.choose(edit rng, thing), rng.between(28, 40))
+  loop {
+    lying = pose.choose(edit rng, thing)
+    specimen = Specimen(lying, rng.between(28, 100 - least_exposed - allowance))
+    if specimen.percent_exposed() <= most_exposed - allowance { return specimen }
+  }
 }
 
 // The height is rounded down, so a bead that counts as exposed really is.
@@ -64,4 +80,8 @@ fn bead_at(pose: Pose, figure_point: Point) -> Bead {
 fn whole(number: F64) -> Int { number.to_int() else panic("a figure isn't finite") }
 
 pub fn Specimen.exposed(self) -> List<Bead> { @outline.filter(bead => bead.height >= @mud_level) }
-pub fn Specimen.percent_exposed(self) -> Int { @outline.count(bead => bead.height >= @mud_level) }
+
+// To the nearest whole number.
+pub fn Specimen.percent_exposed(self) -> Int {
+  (@outline.count(bead => bead.height >= @mud_level) + beads_per_percent / 2) / beads_per_percent
+}

@@ -1,5 +1,6 @@
 // The shape of each thing, about 100 long and centered on the origin. The same parts are measured
 // for burial and painted, so the two can't drift apart.
+import ./edge
 import ./lines { circle, path }
 import ./point { Point }
 import ./things { Thing }
@@ -7,14 +8,19 @@ import ./things { Thing }
 pub type Tone = main | trim | dark | pale
 
 // A part is filled if its width is 0, and is otherwise a line of that width. A detail lies on other
-// parts, and adds nothing to the outline.
+// parts, and has no shadow or shading of its own.
 pub data Part { line: List<Point>, tone: Tone, width: F64 = 0.0, is_detail: Bool = false }
 
 // `telltale` is the feature that gives the thing away, such as a key's teeth or a teapot's spout.
 pub data Figure { telltale: Point, parts: List<Part> }
 
+// The whole edge between the thing and the ground, with the edges of its holes.
 pub fn Figure.outline(self) -> List<List<Point>> {
-  @parts.filter(part => not part.is_detail).map(part => part.line)
+  edge.of(@parts.map(part => if part.width == 0.0 {
+    part.line
+  } else {
+    edge.round(part.line, part.width)
+  }))
 }
 
 fn solid(line: [Point], tone: Tone = :main) -> Part { Part { line, tone } }

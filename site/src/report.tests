@@ -105,9 +105,9 @@ test "each test object is shown beside its twin, with how each search ended" {
   tab = hasty_report()
   expect tab.count(css(".twins li")) == 6
   expect tab.texts(css(".twins li:nth-child(odd)")) == [
-    "A horseshoe 64% of its outline showing Rich ground Found in 1.0 s Sparse ground Waved on after 0.8 s",
-    "A padlock 72% of its outline showing Rich ground Waved on after 1.4 s Sparse ground Found in 1.2 s",
-    "A bicycle 64% of its outline showing Rich ground Found in 1.8 s Sparse ground Found in 1.6 s",
+    "A horseshoe 65% of its outline showing Rich ground Found in 1.0 s Sparse ground Waved on after 0.8 s",
+    "A padlock 73% of its outline showing Rich ground Waved on after 1.4 s Sparse ground Found in 1.2 s",
+    "A bicycle 66% of its outline showing Rich ground Found in 1.8 s Sparse ground Found in 1.6 s",
   ]
   tab.click("A rubber duck, Heron Reach, patch 34")
   expect tab.texts(css(".viewer .latest"))
