@@ -16,6 +16,9 @@ const grime = 0.56
 
 const fade_steps = 12
 
+// The width of a part's lit edge, and of its shaded one.
+const bevel = 0.8
+
 // A thing's main color, and the color of its trim.
 table colors_of(thing: Thing) -> (Int, Int) {
   :key        => (0xb8923c, 0xb8923c)
@@ -76,12 +79,7 @@ fn paint_figure(pen: Pen, pose: Pose, dirt: F64) {
 
   for part in parts {
     tone = color_of(pose.thing, part.tone).toward(mud * 0.85, dirt)
-    if not part.is_detail {
-      paint_part(pen, pose, part, 0.8, tone * 0.65)
-      paint_part(pen, pose, part, -0.8, tone.toward(sunlight, 0.3))
-    }
-
-    paint_part(pen, pose, part, 0.0, tone)
+    paint_part(pen, pose, part, tone)
   }
 }
 
@@ -91,13 +89,29 @@ fn paint_shadow(pen: Pen, pose: Pose, part: Part) {
   stroke(pen, wet_mud.toward(shadow, 0.7).css(), part.width * pose.scale() + 4.4)
 }
 
-// `offset` moves the part away from the sun, for a shaded edge, or toward it, for a lit edge.
-fn paint_part(pen: Pen, pose: Pose, part: Part, offset: F64, paint: Color) {
-  brush.trace(pen, part.line.map(point => pose.place(point)), shift: away_from_sun * offset)
-  if part.width == 0.0 {
-    fill(pen, paint.css())
+// A part's lit and shaded edges are inside it, so that the picture has the outline that's measured.
+fn paint_part(pen: Pen, pose: Pose, part: Part, paint: Color) {
+  (line, width) = (part.line.map(point => pose.place(point)), part.width * pose.scale())
+  (lit, shaded) = (paint.toward(sunlight, 0.3).css(), (paint * 0.65).css())
+  brush.trace(pen, line)
+  if part.is_detail {
+    if width == 0.0 { fill(pen, paint.css()) } else { stroke(pen, paint.css(), width) }
+  } else if width == 0.0 {
+    fill(pen, lit)
+    pen.save()
+    for (offset, style) in [(bevel, shaded), (-bevel, paint.css())] {
+      pen.clip()
+      brush.trace(pen, line, shift: away_from_sun * offset)
+      fill(pen, style)
+    }
+
+    pen.restore()
   } else {
-    stroke(pen, paint.css(), part.width * pose.scale())
+    stroke(pen, shaded, width)
+    brush.trace(pen, line, shift: away_from_sun * (-bevel / 2.0))
+    stroke(pen, lit, width - bevel)
+    brush.trace(pen, line)
+    stroke(pen, paint.css(), width - 2.0 * bevel)
   }
 }
 
