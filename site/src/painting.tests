@@ -1,7 +1,12 @@
 // What the canvases show of the things.
-import test_tabs { TestColor, css, open_tab }
+import test_tabs { BrowserTab, TestColor, css, open_tab, wait }
 import ./figures
+import ./lines { path }
+import ./logbook { Answer }
+import ./page_helpers { open_survey, short_survey }
+import ./plan { Plan }
 import ./point { Point }
+import ./target { Target }
 import ./things { Thing }
 import ./tracing { clearance, trace_round }
 
@@ -35,4 +40,69 @@ test "a washed thing stops, and its shadow begins, at the edge that's measured" 
 
     expect seen.size == 2
   }
+}
+
+// A canvas that shows a square of a patch, which is `span` across.
+data Picture { tab: BrowserTab, canvas: Text, corner: Point, span: F64 }
+
+// How light the picture is, from 0 to 255, at each of these points of the car that's out of the
+// mud.
+fn Picture.shades(self, car: Target, points: Str) -> List<F64> {
+  scale = @tab.bounding_box(@canvas).width / @span
+  path(points)
+    .filter(
+      point => car.specimen.pose.height(car.specimen.pose.place(point))
+        > F64(car.specimen.mud_level + 3)
+    )
+    .map(point => {
+      at = (car.at.point() + car.specimen.pose.place(point) - @corner) * scale
+      color = @tab.color_at(@canvas, at.x, at.y)
+      0.3 * F64(color.r) + 0.59 * F64(color.g) + 0.11 * F64(color.b)
+    })
+}
+
+const body = "M 22 1 L 30 -1 L 38 1 L -16 1 L -16 8 L -24 -1 L -40 3 L -8.5 -20.3"
+const windows = "M -4 -14 L -3 -8 L 3 -12 L 9 -8 L -13 -14 L -14 -8 L -20 -11 L -25 -8"
+
+// Wherever the feature is above the mud, its shade is well away from any that the body has.
+fn Picture.expect_to_stand_out(self, car: Target, feature: Str) {
+  (shades, body_shades) = (@shades(car, feature), @shades(car, body))
+  expect body_shades.size >= 3
+  for shade in shades {
+    for body_shade in body_shades { expect (shade - body_shade).abs() >= 25.0 }
+  }
+}
+
+// The car's patch and then its close-up, as they're shown to someone who waves on everything.
+fn look_at_car(seed: Int, look: fn(Picture, Target)) {
+  patches = Plan(seed, :short).patches
+  position = patches.find_where(patch => patch.thing() == :car) else panic("there's no car")
+  car = patches[position].target else panic("there's no car")
+  tab = open_survey(short_survey(seed, List.filled(position, Answer { choice: :wave_on, ms: 900 })))
+  tab.click("Keep searching")
+  wait(500ms)
+  look(Picture { tab, canvas: css(".mud"), corner: Point {}, span: 800.0 }, car)
+
+  tab.press("space")
+  tab.press("escape")
+  tab.click("Finish here")
+  tab.click("Finish")
+  wait(1s)
+  span = F64(car.specimen.pose.size + 70)
+  middle = car.bounds().middle()
+  corner = Point {
+    x: (middle.x - span / 2.0).clamp(0.0, 800.0 - span),
+    y: (middle.y - span / 2.0).clamp(0.0, 800.0 - span),
+  }
+
+  look(Picture { tab, canvas: css(".walked-past li:last-child canvas"), corner, span }, car)
+  tab.close()
+}
+
+test "a car's windows are plainly a different shade from its body" {
+  set_time_limit(2m)
+  look_at_car(40, (picture, car) => {
+    expect picture.shades(car, windows).size >= 6
+    picture.expect_to_stand_out(car, windows)
+  })
 }
