@@ -61,8 +61,12 @@ fn Picture.shades(self, car: Target, points: Str) -> List<F64> {
     })
 }
 
+// Points of the car's figure.
 const body = "M 22 1 L 30 -1 L 38 1 L -16 1 L -16 8 L -24 -1 L -40 3 L -8.5 -20.3"
 const windows = "M -4 -14 L -3 -8 L 3 -12 L 9 -8 L -13 -14 L -14 -8 L -20 -11 L -25 -8"
+const door = "M -8.5 0 L -8.5 7 L 4 10 L 16.5 3"
+const front_wheel = "M 30 6.5 L 36.5 13 L 30 19.5 L 23.5 13"
+const back_wheel = "M -29 6.5 L -22.5 13 L -29 19.5 L -35.5 13"
 
 // Wherever the feature is above the mud, its shade is well away from any that the body has.
 fn Picture.expect_to_stand_out(self, car: Target, feature: Str) {
@@ -105,4 +109,19 @@ test "a car's windows are plainly a different shade from its body" {
     expect picture.shades(car, windows).size >= 6
     picture.expect_to_stand_out(car, windows)
   })
+}
+
+test "however a car lies, its windows, door and wheels stand out where they're above the mud" {
+  set_time_limit(5m)
+  var seen = Set<Text>()
+  for seed in [40, 1, 2, 4, 5, 6] {
+    look_at_car(seed, (picture, car) => {
+      for feature in [windows, door, front_wheel, back_wheel] {
+        picture.expect_to_stand_out(car, feature)
+        if not picture.shades(car, feature).is_empty() { seen.add(feature) }
+      }
+    })
+  }
+
+  expect seen.size == 4
 }
