@@ -53,6 +53,9 @@ checked at every burial, and a thing is posed again if they do. It's only tested
 give the same percentage as a separate tracing of the edge, that no stone or branch lies on them, and
 that the picture agrees with them. The 60% was chosen by eye, and not by a trial with people.
 
+**A buried car looks like a car.** Its windows, door and wheels stand out from its body wherever
+they're above the mud. That's only tested, on six cars, each in its patch and its close-up.
+
 **The report is true to what happened.** It's proved that a mark on or just beside the outline that
 shows is a find, that one well off to a side of it isn't, and that every object passed is listed as
 either found or missed, and never an empty patch. The counts, the median times, the words, the map
@@ -74,7 +77,8 @@ Everything is in site/src.
 | The screens | `app` and `views/` |
 
 A survey is saved as a seed and its answers. So a change to how a plan is generated, even to a
-thing's size, would rescore saved surveys, and needs a new storage key in `session`.
+thing's size, would rescore saved surveys, and needs a new storage key in `session`. A survey
+under an earlier key isn't offered.
 
 The page uses Stet's look, dialogs, shortcuts, icons, data table and zoomable frame. It leaves out
 toasts, since a notice over a patch would disturb a timed search, and tabs, since the report reads

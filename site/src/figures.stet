@@ -8,8 +8,8 @@ import ./things { Thing }
 pub type Tone = main | trim | dark | pale
 
 // A part is filled if its width is 0, and is otherwise a line of that width. A detail lies on other
-// parts, and has no shadow or shading of its own.
-pub data Part { line: List<Point>, tone: Tone, width: F64 = 0.0, is_detail: Bool = false }
+// parts, and has no shadow or shading of its own. Little dirt sticks to a clean part, so it stands out.
+pub data Part { line: List<Point>, tone: Tone, width: F64 = 0.0, is_detail: Bool = false, is_clean: Bool = false }
 
 // `telltale` is the feature that gives the thing away, such as a key's teeth or a teapot's spout.
 pub data Figure { telltale: Point, parts: List<Part> }
@@ -31,7 +31,11 @@ fn seam(width: F64, line: [Point], tone: Tone = :dark) -> Part {
   Part { line, tone, width, is_detail: true }
 }
 
+fn clean(part: Part) -> Part { Part { ..part, is_clean: true } }
+
 fn known_by(x: F64, y: F64, parts: [Part]) -> Figure { Figure { telltale: Point { x, y }, parts } }
+
+const door = path("M -8.5 -4 L -8.5 10 L 16 10 L 17 -4 Z")
 
 pub fn of(thing: Thing) -> Figure {
   match thing {
@@ -183,17 +187,18 @@ pub fn of(thing: Thing) -> Figure {
       solid(
         path("M -50 12 Q -52 -2 -38 -4 Q -30 -22 -8 -22 Q 12 -22 21 -6 Q 46 -5 49 4 L 50 12 Z")
       ),
-      panel(path("M -31 -5 Q -25 -17 -10 -18 L -10 -5 Z"), :trim),
-      panel(path("M -7 -18 Q 8 -17 15 -5 L -7 -5 Z"), :trim),
-      seam(0.6, path("M -8.5 -4 L -8.5 10 L 16 10 L 17 -4")),
-      seam(1.2, path("M -5 -1 L -1 -1"), tone: :pale),
+      clean(panel(path("M -31 -5 Q -25 -17 -10 -18 L -10 -5 Z"), :trim)),
+      clean(panel(path("M -7 -18 Q 8 -17 15 -5 L -7 -5 Z"), :trim)),
+      clean(panel(door, :main)),
+      clean(seam(1.4, door)),
+      clean(seam(1.6, path("M -5 -1 L -1 -1"), tone: :pale)),
       panel(circle(45, 2, 2.5), :pale),
       rod(3, path("M 44 11 L 51 11"), tone: :pale),
       rod(3, path("M -44 11 L -51 11"), tone: :pale),
-      solid(circle(-29, 13, 9), tone: :dark),
-      solid(circle(30, 13, 9), tone: :dark),
-      panel(circle(-29, 13, 4.5), :pale),
-      panel(circle(30, 13, 4.5), :pale),
+      clean(solid(circle(-29, 13, 9), tone: :dark)),
+      clean(solid(circle(30, 13, 9), tone: :dark)),
+      clean(panel(circle(-29, 13, 4.5), :pale)),
+      clean(panel(circle(30, 13, 4.5), :pale)),
     ])
   }
 }

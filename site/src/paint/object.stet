@@ -11,8 +11,9 @@ import ../things { Thing }
 import ./brush { Pen, away_from_sun, fill, stroke }
 import ./color { Color, mud, rgb, shadow, sunlight, wet_mud }
 
-// How far the colors of a buried thing have gone toward the mud's.
+// How far the colors of a buried thing have gone toward the mud's, and those of its clean parts.
 const grime = 0.56
+const light_grime = 0.08
 
 const fade_steps = 12
 
@@ -65,6 +66,7 @@ pub fn paint_buried(pen: Pen, target: Target, pixels_per_unit: F64) {
   layer.translate(half, half)
   paint_figure(layer, specimen.pose, grime)
   weather(layer, specimen.pose)
+  wipe(layer, specimen.pose)
   sink(layer, specimen)
 
   corner = target.at.point() - Point { x: half, y: half }
@@ -77,10 +79,7 @@ fn paint_figure(pen: Pen, pose: Pose, dirt: F64) {
     if not part.is_detail { paint_shadow(pen, pose, part) }
   }
 
-  for part in parts {
-    tone = color_of(pose.thing, part.tone).toward(mud * 0.85, dirt)
-    paint_part(pen, pose, part, tone)
-  }
+  for part in parts { paint_part(pen, pose, part, dirt) }
 }
 
 // The shadow is a little larger than its part, so the outline reads on the sunny side too.
@@ -90,7 +89,8 @@ fn paint_shadow(pen: Pen, pose: Pose, part: Part) {
 }
 
 // A part's lit and shaded edges are inside it, so that the picture has the outline that's measured.
-fn paint_part(pen: Pen, pose: Pose, part: Part, paint: Color) {
+fn paint_part(pen: Pen, pose: Pose, part: Part, dirt: F64) {
+  paint = color_of(pose.thing, part.tone).toward(mud * 0.85, dirt)
   (line, width) = (part.line.map(point => pose.place(point)), part.width * pose.scale())
   (lit, shaded) = (paint.toward(sunlight, 0.3).css(), (paint * 0.65).css())
   brush.trace(pen, line)
@@ -126,6 +126,13 @@ fn weather(layer: Pen, pose: Pose) {
     middle = polar(chance.angle(edit rng), chance.between(edit rng, 0.0, 50.0) * pose.scale())
     radius = chance.between(edit rng, 5.0, 14.0) * pose.scale()
     brush.smudge(layer, middle, radius, if i % 2 == 0 { mud } else { wet_mud }, 0.3)
+  }
+}
+
+// Paints the clean parts again, over the smears.
+fn wipe(layer: Pen, pose: Pose) {
+  for part in figures.of(pose.thing).parts {
+    if part.is_clean { paint_part(layer, pose, part, light_grime) }
   }
 }
 
