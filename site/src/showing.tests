@@ -73,3 +73,28 @@ test "enough of a bottle shows" {
   expect 60 <= bottle.percent_exposed() <= 80
   expect_measured(bottle, percent_showing(bottle, trace_round(:bottle)))
 }
+
+// The features that have a clear beginning and end, each with a line round it or along it.
+const features: List<(Thing, Text)> = [
+  (:key, "M 22 4 L 22 23 L 46 23 L 46 4"),
+  (:padlock, "M -21 -6 L -21 -20 Q -21 -42 0 -42 Q 21 -42 21 -20 L 21 -6"),
+  (:watch, "M -14 3 L 0 13 L 19 -2"),
+  (:spectacles, "M -8 10 Q 0 1 8 10"),
+  (:scissors, "M -35 -28 L -46 -17 L -46 17 L -35 28"),
+  (:spanner, "M 37 -18 L 51 -8 L 30 0 L 51 8 L 37 18"),
+  (:duck, "M 22 -27 L 34 -28 L 52 -25 L 32 -13"),
+  (:fork, "M 25 -11 L 49 -11 L 49 11 L 25 11"),
+  (:bottle, "M 22 -6 L 50 -7 L 50 7 L 22 6"),
+  (:teapot, "M 30 2 Q 34 4 36 -8 Q 38 -20 52 -20 Q 45 -14 45 -4 Q 43 18 28 22"),
+  (:sword, "M -22 -15 L -47 0 L -22 15"),
+]
+
+test "the feature that gives a thing away shows from end to end" {
+  (thing, line) = each(features)
+  points = lines.spread([path(line)], 20)
+  var rng = random.new(Int(thing))
+  for _ in 0..2000 {
+    specimen = burial.bury(edit rng, thing)
+    expect points.all(point => shows(specimen, point))
+  }
+}
