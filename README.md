@@ -47,11 +47,12 @@ thing and the ground, as its washed picture draws it, leaving out its shadow. Th
 counts, and a line with the thing on both sides doesn't. The percentage in the final survey is of
 that edge, by length, and **measuring may be off by 3 points at most.**
 
-An outline is measured at 400 points. It's proved that at least 60% of them, and one point that marks
-the feature, are above the mud, and that all 400 are inside the patch. That no more than 80% show is
-checked at every burial, and a thing is posed again if they do. It's only tested that the points
-give the same percentage as a separate tracing of the edge, that no stone or branch lies on them, and
-that the picture agrees with them. The 60% was chosen by eye, and not by a trial with people.
+An outline is measured at 400 points. It's proved that at least 60% of them are above the mud, along
+with one point of the feature, and that all 400 are inside the patch. The 80% is checked at every
+burial, and a thing that shows too much is posed again. It's only tested that the points give the
+same percentage as a separate tracing of the edge, that the rest of a feature shows (for the eleven
+that have clear ends), that no stone or branch lies on the points, and that the picture agrees with
+them. The 60% was chosen by eye, and not by a trial with people.
 
 **A buried car looks like a car.** Its windows, door and wheels stand out from its body wherever
 they're above the mud. That's only tested, on six cars, each in its patch and its close-up.

@@ -30,6 +30,7 @@ pub data Bead { x: Offset, y: Offset, height: Int }
 pub type Specimen {
   pub readonly pose: Pose,
   pub readonly outline: List<Bead>,
+  // The lowest point of the feature that gives the thing away.
   pub readonly telltale: Bead,
   pub readonly mud_level: Int,
 }
@@ -48,7 +49,12 @@ pub fn Specimen.new(pose: Pose, burial: Burial) -> Specimen {
 
   points = bead_points[Int(pose.thing)]
   outline = List.filled_by(bead_count, i => bead_at(pose, points[i]))
-  telltale = bead_at(pose, figures.of(pose.thing).telltale)
+  figure = figures.of(pose.thing)
+  var telltale = bead_at(pose, figure.telltale)
+  for end in figure.telltale_ends.map(point => bead_at(pose, point)) {
+    if end.height < telltale.height { telltale = end }
+  }
+
   lowest_first = outline.sorted_by(bead => bead.height)
   mud_level = min(lowest_first[burial * beads_per_percent].height, telltale.height)
   Specimen { pose, outline, telltale, mud_level }
