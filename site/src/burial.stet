@@ -16,8 +16,14 @@ const most_exposed = 80
 const allowance = 2
 
 // Finding an outline is slow, so each thing's beads are placed when the page is built.
-const bead_points: List<List<Point>> =
-  Thing.all.map(thing => lines.spread(figures.of(thing).outline(), bead_count))
+const bead_points: List<List<Point>> = Thing.all.map(place_beads)
+
+// The points are sent with the page, so they're rounded to keep it small.
+fn place_beads(thing: Thing) -> List<Point> {
+  lines.spread(figures.of(thing).outline(), bead_count).map(point => {
+    Point { x: (point.x * 10.0).round() / 10.0, y: (point.y * 10.0).round() / 10.0 }
+  })
+}
 
 // The percentage of an outline that the mud may take.
 pub type Burial = Int where 0 <= it <= 100 - least_exposed
