@@ -55,7 +55,7 @@ that have clear ends), that no stone or branch lies on the points, and that the 
 them. The 60% was chosen by eye, and not by a trial with people.
 
 **A buried car looks like a car.** Its windows, door and wheels stand out from its body wherever
-they're above the mud. That's only tested, on six cars, each in its patch and its close-up.
+they're above the mud. That's only tested, on seven cars, each in its patch and its close-up.
 
 **The report is true to what happened.** It's proved that a mark on or just beside the outline that
 shows is a find, that one well off to a side of it isn't, and that every object passed is listed as

@@ -114,7 +114,7 @@ test "a car's windows are plainly a different shade from its body" {
 test "however a car lies, its windows, door and wheels stand out where they're above the mud" {
   set_time_limit(5m)
   var seen = Set<Text>()
-  for seed in [40, 1, 2, 4, 5, 6] {
+  for seed in [40, 1, 2, 4, 5, 6, 10] {
     look_at_car(seed, (picture, car) => {
       for feature in [windows, door, front_wheel, back_wheel] {
         picture.expect_to_stand_out(car, feature)
