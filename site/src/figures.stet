@@ -40,9 +40,11 @@ fn seam(width: F64, line: [Point], tone: Tone = :dark) -> Part {
 
 fn clean(part: Part) -> Part { Part { ..part, is_clean: true } }
 
-fn known_by(x: F64, y: F64, parts: [Part], ends: Str = "") -> Figure {
-  Figure { telltale: Point { x, y }, telltale_ends: path(ends), parts }
+fn known_by(x: F64, y: F64, parts: [Part]) -> Figure {
+  Figure { telltale: Point { x, y }, telltale_ends: [], parts }
 }
+
+fn Figure.with_ends(self, ends: Str) -> Figure { Figure { ..self, telltale_ends: path(ends) } }
 
 const door = path("M -8.5 -4 L -8.5 10 L 16 10 L 17 -4 Z")
 
@@ -54,33 +56,23 @@ pub fn of(thing: Thing) -> Figure {
       rod(5, path("M -9 -7 L -9 7")),
       solid(path("M 22 2 L 46 2 L 46 23 L 38 23 L 38 13 L 31 13 L 31 23 L 22 23 Z")),
     ])
-    :padlock => known_by(
-      0,
-      -38,
-      [
-        rod(10, path("M -21 0 L -21 -20 Q -21 -42 0 -42 Q 21 -42 21 -20 L 21 0"), tone: :trim),
-        solid(path("M -34 -6 L 34 -6 L 34 34 Q 34 44 24 44 L -24 44 Q -34 44 -34 34 Z")),
-        panel(circle(0, 13, 7), :dark),
-        panel(path("M -3 15 L 3 15 L 6 33 L -6 33 Z"), :dark),
-      ],
-      ends: "M -21 -6 L -21 -20 L 21 -20 L 21 -6",
-    )
-    :watch => known_by(
-      8,
-      14,
-      [
-        rod(5, circle(0, -39, 10)),
-        rod(12, path("M 0 -29 L 0 -20")),
-        solid(circle(0, 13, 37)),
-        panel(circle(0, 13, 29), :pale),
-        seam(4, path("M -14 3 L 0 13 L 19 -2")),
-        seam(3, path("M 0 -14 L 0 -9")),
-        seam(3, path("M 22 13 L 27 13")),
-        seam(3, path("M 0 35 L 0 40")),
-        seam(3, path("M -22 13 L -27 13")),
-      ],
-      ends: "M -14 3 L -7 8 L 0 13 L 19 -2",
-    )
+    :padlock => known_by(0, -38, [
+      rod(10, path("M -21 0 L -21 -20 Q -21 -42 0 -42 Q 21 -42 21 -20 L 21 0"), tone: :trim),
+      solid(path("M -34 -6 L 34 -6 L 34 34 Q 34 44 24 44 L -24 44 Q -34 44 -34 34 Z")),
+      panel(circle(0, 13, 7), :dark),
+      panel(path("M -3 15 L 3 15 L 6 33 L -6 33 Z"), :dark),
+    ]).with_ends("M -21 -6 L -21 -20 L 21 -20 L 21 -6")
+    :watch => known_by(8, 14, [
+      rod(5, circle(0, -39, 10)),
+      rod(12, path("M 0 -29 L 0 -20")),
+      solid(circle(0, 13, 37)),
+      panel(circle(0, 13, 29), :pale),
+      seam(4, path("M -14 3 L 0 13 L 19 -2")),
+      seam(3, path("M 0 -14 L 0 -9")),
+      seam(3, path("M 22 13 L 27 13")),
+      seam(3, path("M 0 35 L 0 40")),
+      seam(3, path("M -22 13 L -27 13")),
+    ]).with_ends("M -14 3 L -7 8 L 0 13 L 19 -2")
     :spectacles => known_by(0, 8, [
       rod(4, path("M -41 10 L -47 5 L -28 -26 Q -21 -34 -15 -24")),
       rod(4, path("M 41 10 L 47 5 L 28 -26 Q 21 -34 15 -24")),
@@ -103,18 +95,13 @@ pub fn of(thing: Thing) -> Figure {
       panel(circle(32, 12, 3), :dark),
       panel(circle(19, 31, 3), :dark),
     ])
-    :scissors => known_by(
-      -34,
-      0,
-      [
-        solid(path("M -26 -14 L 6 -4 L 50 21 Q 20 17 -4 4 L -28 -8 Z"), tone: :trim),
-        solid(path("M -26 14 L 6 4 L 50 -21 Q 20 -17 -4 -4 L -28 8 Z"), tone: :trim),
-        rod(6, circle(-35, -17, 11)),
-        rod(6, circle(-35, 17, 11)),
-        panel(circle(0, 0, 2.5), :dark),
-      ],
-      ends: "M -35 -28 L -35 28",
-    )
+    :scissors => known_by(-34, 0, [
+      solid(path("M -26 -14 L 6 -4 L 50 21 Q 20 17 -4 4 L -28 -8 Z"), tone: :trim),
+      solid(path("M -26 14 L 6 4 L 50 -21 Q 20 -17 -4 -4 L -28 8 Z"), tone: :trim),
+      rod(6, circle(-35, -17, 11)),
+      rod(6, circle(-35, 17, 11)),
+      panel(circle(0, 0, 2.5), :dark),
+    ]).with_ends("M -35 -28 L -35 28")
     :spanner => known_by(40, 0, [
       rod(7, circle(-39, 0, 9)),
       solid(path("""
@@ -132,21 +119,16 @@ pub fn of(thing: Thing) -> Figure {
       panel(circle(22, -27, 3.5), :dark),
       seam(3, path("M -24 12 Q -14 32 14 20")),
     ])
-    :fork => known_by(
-      38,
-      0,
-      [
-        solid(path("""
-          M -50 0 Q -50 -8 -38 -7 L 4 -3 Q 12 -3 18 -13 L 25 -13 L 25 13 L 18 13 Q 12 3 4 3 L -38 7
-          Q -50 8 -50 0 Z
-          """)),
-        rod(4, path("M 24 -11 L 49 -11")),
-        rod(4, path("M 24 0 L 50 0")),
-        rod(4, path("M 24 11 L 49 11")),
-        seam(1.5, path("M -42 0 L -16 0")),
-      ],
-      ends: "M 25 -11 L 25 11",
-    )
+    :fork => known_by(38, 0, [
+      solid(path("""
+        M -50 0 Q -50 -8 -38 -7 L 4 -3 Q 12 -3 18 -13 L 25 -13 L 25 13 L 18 13 Q 12 3 4 3 L -38 7
+        Q -50 8 -50 0 Z
+        """)),
+      rod(4, path("M 24 -11 L 49 -11")),
+      rod(4, path("M 24 0 L 50 0")),
+      rod(4, path("M 24 11 L 49 11")),
+      seam(1.5, path("M -42 0 L -16 0")),
+    ]).with_ends("M 25 -11 L 25 11")
     :bottle => known_by(38, 0, [
       solid(path("""
         M -45 -15 L 4 -15 Q 14 -15 22 -6 L 43 -5 L 43 -7 L 50 -7 L 50 7 L 43 7 L 43 5
