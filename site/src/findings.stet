@@ -16,6 +16,10 @@ pub fn judge(target: Target?, choice: Choice) -> Outcome {
   claim (result == :found)
     == (target is some(object) and choice is :mark(spot) and object.is_hit_by(spot))
 
+  // Nobody is said to have marked mud unless they made a mark, or to have waved on unless they did.
+  claim (result is :walked_past | :clear) == (choice is :wave_on)
+  claim (result is :false_mark | :clear) == (target is none)
+
   match (target, choice) {
     (some(object), :mark(spot)) => if object.is_hit_by(spot) { :found } else { :mismarked }
     (some(_), :wave_on) => :walked_past
@@ -88,6 +92,25 @@ pub fn Findings.new(plan: Plan, answers: [Answer]) -> Findings {
 
   claim if answers.size == plan.patches.size { result.comparisons.size == plan.twins.size }
 
+  // However early a survey ends, each pair whose two patches were passed is compared, just once,
+  // and by the answers that those patches got.
+  claim every pair in plan.twins {
+    if pair.rich < answers.size and pair.sparse < answers.size {
+      result.comparisons.has(Comparison {
+        rich: result.visits[pair.rich],
+        sparse: result.visits[pair.sparse],
+      })
+    }
+  }
+
+  claim result.comparisons.size
+    == plan.twins.count(pair => pair.rich < answers.size and pair.sparse < answers.size)
+  claim every later in 0..result.comparisons.size {
+    every earlier in 0..later {
+      result.comparisons[earlier].rich.position != result.comparisons[later].rich.position
+    }
+  }
+
   all = visits(plan, answers)
   Findings {
     visits: all,
@@ -116,6 +139,28 @@ pub data Tally {
 }
 
 pub fn Findings.tally(self, ground: Ground) -> Tally {
+  // The counts are of this ground's own patches.
+  spec walked = @visits.filter(visit => visit.patch.shore.ground == ground)
+  claim result.patches == walked.size
+  claim result.objects == walked.count(visit => visit.patch.target is not none)
+  claim result.false_marks == walked.count(visit => visit.outcome is :false_mark | :mismarked)
+  claim result.giving_up_ms == median_ms(walked.filter(visit => visit.outcome == :clear))
+
+  // Both grounds are judged on the same test objects, so a stray or the car never counts.
+  spec twins = @comparisons.map(pair => if ground == :rich { pair.rich } else { pair.sparse })
+  claim result.tests == @comparisons.size
+  claim result.tests_missed == twins.count(visit => visit.outcome is :walked_past | :mismarked)
+  claim result.testing_ms == median_ms(twins)
+  claim result.finding_ms
+    == median_ms(
+      @comparisons
+        .filter(pair => pair.rich.outcome == :found and pair.sparse.outcome == :found)
+        .map(pair => if ground == :rich { pair.rich } else { pair.sparse })
+    )
+
+  // No figure is larger than what it's shown as a part of.
+  claim 0 <= result.tests_missed <= result.tests and 0 <= result.objects <= result.patches
+
   here = @visits.filter(visit => visit.ground() == ground)
   tests = @comparisons.map(pair => pair.on(ground))
   found_twice =
@@ -133,7 +178,26 @@ pub fn Findings.tally(self, ground: Ground) -> Tally {
 }
 
 pub fn median_ms(timed: [Visit]) -> Int? {
+  claim (result is none) == timed.is_empty()
+
+  // It's the middle time, or halfway between the middle two, rounded down.
+  spec unsorted = timed.map(visit => Int(visit.answer.ms))
+  spec in_order = unsorted.sorted()
+  spec half = timed.size / 2
+  claim if timed.size % 2 == 1 { result == in_order[half] }
+  claim if timed.size % 2 == 0 and half > 0 { result == (in_order[half - 1] + in_order[half]) / 2 }
+
+  // So a few long interruptions, or a few hasty answers, can't pull it away from the rest.
+  claim if result is some(ms) {
+    unsorted.count(time => time < ms) <= half and unsorted.count(time => time > ms) <= half
+  }
+
   if timed.is_empty() { return none }
   times = timed.map(visit => Int(visit.answer.ms)).sorted()
-  (times[(times.size - 1) / 2] + times[times.size / 2]) / 2
+  median = (times[(times.size - 1) / 2] + times[times.size / 2]) / 2
+  prove times[half..].count(time => time < median) == 0
+  prove times.count(time => time < median) <= half
+  prove times[..times.size - half].count(time => time > median) == 0
+  prove times.count(time => time > median) <= half
+  median
 }

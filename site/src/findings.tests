@@ -78,3 +78,14 @@ test "someone who marks every patch has no time for giving up" {
     .tally(:rich)
   expect tally.giving_up_ms is none and tally.finding_ms is none and tally.false_marks == 28
 }
+
+fn taking(times: [u32]) -> List<Visit> {
+  visits(survey(), times.map(ms => Answer { choice: :wave_on, ms }))
+}
+
+test "a median copes with ties, any order, and the longest time that can be saved" {
+  expect median_ms(taking([])) is none and median_ms(taking([7])) == 7
+  expect median_ms(taking([900, 4_294_967_295, 300])) == 900
+  expect median_ms(taking([500, 100, 500, 500])) == 500 and median_ms(taking([4, 1])) == 2
+  expect median_ms(taking([4_294_967_295, 4_294_967_295])) == 4_294_967_295
+}
