@@ -33,16 +33,26 @@ pub type Logbook {
 pub Logbook is Json
 
 pub fn Logbook.new(seed: Int, length: Length) -> Logbook {
+  claim result.turn() == Turn { seed, length, position: 0 }
+  claim not result.is_finished() and result.ms_so_far == 0
+
   Logbook { seed, length, answers: [], ms_so_far: 0 }
 }
 
-pub fn Logbook.is_finished(self) -> Bool { @is_cut_short or @answers.size == @length.patch_count() }
+pub fn Logbook.is_finished(self) -> Bool {
+  // A survey stays open for as long as a patch has no answer, unless the volunteer ends it.
+  claim result == (@is_cut_short or @answers.size >= if @length == :short { 100 } else { 240 })
+
+  @is_cut_short or @answers.size == @length.patch_count()
+}
 
 // Which patch of which survey a person is looking at. An answer has to name it, so one that's sent
 // twice, or from a tab that's behind, can't land on a patch that they haven't seen.
 pub data Turn { seed: Int, length: Length, position: Size }
 
 pub fn Logbook.turn(self) -> Turn {
+  claim result.seed == @seed and result.length == @length and result.position == @answers.size
+
   Turn { seed: @seed, length: @length, position: @answers.size }
 }
 
@@ -53,6 +63,7 @@ pub fn Logbook.record(edit self, turn: Turn, choice: Choice, ms: u32) -> Bool {
   claim if result {
     @answers == old @answers + [Answer { choice, ms: (old @ms_so_far).saturating_add(ms) }]
       and @ms_so_far == 0
+      and not @is_cut_short
   } else {
     identical(self, old self)
   }
@@ -65,12 +76,27 @@ pub fn Logbook.record(edit self, turn: Turn, choice: Choice, ms: u32) -> Bool {
 
 // Keeps the time that's gone on a patch, so that a pause doesn't make the search look shorter.
 pub fn Logbook.pause(edit self, turn: Turn, ms: u32) {
-  claim @answers == old @answers
+  claim @answers == old @answers and @is_cut_short == old @is_cut_short
+
+  // None of the time is lost, and none goes to another patch.
+  claim @ms_so_far
+    == if turn == old @turn() {
+      min(Int(old @ms_so_far) + Int(ms), Int(u32.max_value()))
+    } else {
+      Int(old @ms_so_far)
+    }
 
   if turn == @turn() { @ms_so_far = @ms_so_far.saturating_add(ms) }
 }
 
 pub fn Logbook.cut_short(edit self, turn: Turn) {
+  // It ends the survey with the answers that it has, unless it's from a tab that's behind.
+  claim if turn == old @turn() {
+    @is_finished() and @answers == old @answers
+  } else {
+    identical(self, old self)
+  }
+
   if turn == @turn() { @is_cut_short = true }
 }
 

@@ -19,6 +19,24 @@ pub fn pace(rich_ms: Int?, sparse_ms: Int?) -> Pace {
     rich_ms is some(rich) and sparse_ms is some(sparse) and sparse > rich
   }
 
+  // There's a verdict whenever there are two times to compare. It's "steady" just when they differ
+  // by under 10% once that's rounded, and any other gives the change to the nearest percent.
+  claim if rich_ms is some(rich) and sparse_ms is some(sparse) and rich > 0 {
+    match result {
+      :steady => 200 * (rich - sparse).abs() < 19 * rich
+      :sooner(percent) => percent >= 10 and is_nearest_percent(percent, rich - sparse, rich)
+      :later(percent) => percent >= 10 and is_nearest_percent(percent, sparse - rich, rich)
+      :unknown => false
+    }
+  } else {
+    result == :unknown
+  }
+
+  // Nobody is told that they gave up more than 100% sooner.
+  claim if result is :sooner(percent) and sparse_ms is some(sparse) and sparse >= 0 {
+    percent <= 100
+  }
+
   (some(rich), some(sparse)) = (rich_ms, sparse_ms) else return :unknown
   if rich <= 0 { return :unknown }
   percent = ((rich - sparse).abs() * 100 + rich / 2) / rich
@@ -29,6 +47,11 @@ pub fn pace(rich_ms: Int?, sparse_ms: Int?) -> Pace {
   } else {
     :later(percent)
   }
+}
+
+// A half rounds up.
+spec fn is_nearest_percent(percent: Int, part: Int, whole: Int) -> Bool {
+  (2 * percent - 1) * whole <= 200 * part < (2 * percent + 1) * whole
 }
 
 pub fn headline(rich: Tally, sparse: Tally) -> Text {

@@ -1,6 +1,8 @@
 expect pace(4000, 2500) == :sooner(38)
 expect pace(2000, 5000) == :later(150)
 expect pace(1000, 900) == :sooner(10) and pace(1000, 910) == :steady and pace(1000, 1090) == :steady
+expect pace(1000, 905) == :sooner(10) and pace(1000, 906) == :steady
+expect pace(1000, 1095) == :later(10) and pace(1000, 1094) == :steady
 expect pace(none, 900) == :unknown and pace(900, none) == :unknown and pace(0, 900) == :unknown
 expect seconds(1260) == "1.3 s" and seconds(none) == "–"
 
