@@ -1,9 +1,27 @@
 import widgets/dialog
 import widgets/shortcuts { Command }
+import ./logbook { Logbook }
 import ./session
 import ./views/field { Field }
 import ./views/home { Home }
 import ./views/report { Report }
+
+// These cover every handler, action and task. One function records answers, and it takes none in a
+// patch's first 0.3 s.
+claim never uses Logbook.record except [session.answer]
+claim before Logbook.record(_, _, _, ms) { ms >= 300 }
+
+// A survey isn't ended early without a yes.
+claim never uses Logbook.cut_short except [session.cut_short]
+claim before session.cut_short(_) { dialog.confirm returned true }
+
+// Nothing else can save over a logbook.
+claim never uses Storage.set except [
+  session.start,
+  session.answer,
+  session.pause,
+  session.cut_short,
+]
 
 type Shortcut = wave_on | pause
 
