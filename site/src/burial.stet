@@ -1,7 +1,7 @@
 // The rule that enough of an object shows to recognize it. Its outline is measured at evenly
 // spaced beads, so a count of beads stands for a length.
 import random { Rng }
-import ./figures
+import ./figures { Figure }
 import ./lines
 import ./point { Point }
 import ./pose { Pose }
@@ -49,21 +49,32 @@ pub fn Specimen.new(pose: Pose, burial: Burial) -> Specimen {
   claim result.pose == pose
   claim result.percent_exposed() >= 100 - burial
 
+  // What's measured is this thing's own outline, and its own feature.
+  claim every i, bead in result.outline { bead == bead_at(pose, bead_points[Int(pose.thing)][i]) }
+  claim result.telltale == lowest_of_feature(pose, figures.of(pose.thing))
+
   // The mud is as high as it may be, so an object isn't simply left lying on top.
   claim result.mud_level == result.telltale.height
     or result.outline.count(bead => bead.height <= result.mud_level) > 4 * burial
 
   points = bead_points[Int(pose.thing)]
   outline = List.filled_by(bead_count, i => bead_at(pose, points[i]))
-  figure = figures.of(pose.thing)
-  var telltale = bead_at(pose, figure.telltale)
-  for end in figure.telltale_ends.map(point => bead_at(pose, point)) {
-    if end.height < telltale.height { telltale = end }
-  }
-
+  telltale = lowest_of_feature(pose, figures.of(pose.thing))
   lowest_first = outline.sorted_by(bead => bead.height)
   mud_level = min(lowest_first[burial * beads_per_percent].height, telltale.height)
   Specimen { pose, outline, telltale, mud_level }
+}
+
+fn lowest_of_feature(pose: Pose, figure: Figure) -> Bead {
+  claim result.height <= bead_at(pose, figure.telltale).height
+  claim every end in figure.telltale_ends { result.height <= bead_at(pose, end).height }
+
+  var lowest = bead_at(pose, figure.telltale)
+  for end in figure.telltale_ends.map(point => bead_at(pose, point)) {
+    if end.height < lowest.height { lowest = end }
+  }
+
+  lowest
 }
 
 // A thing in a random pose, with 28% to 38% of its outline meant for the mud. Now and then the mud
@@ -91,9 +102,17 @@ fn bead_at(pose: Pose, figure_point: Point) -> Bead {
 
 fn whole(number: F64) -> Int { number.to_int() else panic("a figure isn't finite") }
 
-pub fn Specimen.exposed(self) -> List<Bead> { @outline.filter(bead => bead.height >= @mud_level) }
+pub fn Specimen.exposed(self) -> List<Bead> {
+  // The rules for marks and for clutter rely on this being all that shows, and nothing else.
+  claim every bead in @outline { result.has(bead) == (bead.height >= @mud_level) }
+  claim every bead in result { @outline.has(bead) }
+
+  @outline.filter(bead => bead.height >= @mud_level)
+}
 
 // To the nearest whole number.
 pub fn Specimen.percent_exposed(self) -> Int {
+  claim 60 <= result <= 100 and (4 * result - @exposed().size).abs() <= 2
+
   (@outline.count(bead => bead.height >= @mud_level) + beads_per_percent / 2) / beads_per_percent
 }
