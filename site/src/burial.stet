@@ -18,6 +18,9 @@ const allowance = 2
 // Finding an outline is slow, so each thing's beads are placed when the page is built.
 const bead_points: List<List<Point>> = Thing.all.map(place_beads)
 
+// Even on the largest car these are under 21 apart, so a mark on it is never far from one.
+const inner_points: List<List<Point>> = Thing.all.map(thing => figures.of(thing).inside(6))
+
 // The points are sent with the page, so they're rounded to keep it small.
 fn place_beads(thing: Thing) -> List<Point> {
   lines.spread(figures.of(thing).outline(), bead_count).map(point => {
@@ -108,6 +111,15 @@ pub fn Specimen.exposed(self) -> List<Bead> {
   claim every bead in result { @outline.has(bead) }
 
   @outline.filter(bead => bead.height >= @mud_level)
+}
+
+// Beads that are scattered over the part that shows, inside its outline.
+pub fn Specimen.exposed_inside(self) -> List<Bead> {
+  claim every bead in result { bead.height >= @mud_level }
+
+  inner_points[Int(@pose.thing)]
+    .map(point => bead_at(@pose, point))
+    .filter(bead => bead.height >= @mud_level)
 }
 
 // To the nearest whole number.

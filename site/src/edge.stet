@@ -72,6 +72,8 @@ fn cut(from: Point, to: Point, shapes: [List<Point>]) -> List<Point> {
   shares.map(share => from.toward(to, share))
 }
 
+pub fn covers(shapes: [List<Point>], point: Point) -> Bool { first_over(shapes, point) is not none }
+
 fn first_over(shapes: [List<Point>], point: Point) -> Size? {
   shapes.find_where(shape => winds_round(shape, point))
 }

@@ -5,6 +5,9 @@ import ./lines { circle, path }
 import ./point { Point }
 import ./things { Thing }
 
+// No figure goes farther than this from the origin.
+const reach = 60
+
 pub type Tone = main | trim | dark | pale
 
 // A part is filled if its width is 0, and is otherwise a line of that width. A detail lies on other
@@ -22,12 +25,24 @@ pub data Part {
 pub data Figure { telltale: Point, telltale_ends: List<Point>, parts: List<Part> }
 
 // The whole edge between the thing and the ground, with the edges of its holes.
-pub fn Figure.outline(self) -> List<List<Point>> {
-  edge.of(@parts.map(part => if part.width == 0.0 {
-    part.line
-  } else {
-    edge.round(part.line, part.width)
-  }))
+pub fn Figure.outline(self) -> List<List<Point>> { edge.of(@shapes()) }
+
+// The points of a square grid that lie on the thing.
+pub fn Figure.inside(self, spacing: Int) -> List<Point> {
+  (shapes, steps) = (@shapes(), reach / spacing)
+  var points = List<Point>()
+  for row in -steps..=steps {
+    for column in -steps..=steps {
+      point = Point { x: F64(column * spacing), y: F64(row * spacing) }
+      if edge.covers(shapes, point) { points.push(point) }
+    }
+  }
+
+  points
+}
+
+fn Figure.shapes(self) -> List<List<Point>> {
+  @parts.map(part => if part.width == 0.0 { part.line } else { edge.round(part.line, part.width) })
 }
 
 fn solid(line: [Point], tone: Tone = :main) -> Part { Part { line, tone } }

@@ -83,7 +83,21 @@ pub fn Target.is_hit_by(self, mark: Spot) -> Bool {
   claim if @specimen.exposed().all(bead => mark.y < @at.y + bead.y - 24) { not result }
   claim if @specimen.exposed().all(bead => mark.y > @at.y + bead.y + 24) { not result }
 
+  // Nor is one on bare mud between its ends. A find is always beside something that shows.
+  claim if result {
+    any bead in @specimen.outline + @specimen.exposed_inside() {
+      bead.height >= @specimen.mud_level
+        and (@at.x + bead.x - mark.x).abs() <= 24
+        and (@at.y + bead.y - mark.y).abs() <= 24
+    }
+  }
+
   box = @bounds()
   box.left - slack <= mark.x <= box.right + slack
     and box.top - slack <= mark.y <= box.bottom + slack
+    and (@is_beside(@specimen.exposed(), mark) or @is_beside(@specimen.exposed_inside(), mark))
+}
+
+fn Target.is_beside(self, beads: [Bead], mark: Spot) -> Bool {
+  beads.any(bead => max((@at.x + bead.x - mark.x).abs(), (@at.y + bead.y - mark.y).abs()) <= slack)
 }

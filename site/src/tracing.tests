@@ -4,6 +4,7 @@ import ./burial { Specimen }
 import ./figures { Part }
 import ./lines
 import ./point { Point }
+import ./pose { Pose }
 import ./things { Thing }
 
 // A short piece of the edge between a thing and the ground.
@@ -61,6 +62,11 @@ fn trace_in(parts: [Part], corner: Point, side: F64) -> List<Step> {
   crossings.chunks(2).map(ends => {
     Step { middle: ends[0].toward(ends[1], 0.5), length: ends[0].distance_to(ends[1]) }
   })
+}
+
+// The point of a figure that ends up at this offset from the middle of the thing.
+pub fn in_figure(pose: Pose, offset: Point) -> Point {
+  offset.turned(-F64(pose.turn).to_radians()) * (100.0 / F64(pose.size))
 }
 
 // Whether a point of the specimen's figure is out of the mud.
