@@ -38,6 +38,13 @@ const branch_sizes = [(60, 40.0, 95.0), (7, 140.0, 260.0)]
 // Every patch gets the same amount of clutter. A piece that would lie on the object is put
 // somewhere else, so it can't hide any of the outline.
 pub fn Scenery.new(seed: Int, target: Target?) -> Scenery {
+  claim result.stones.size == 480 and result.branches.size == 67
+  claim result.stains.size == 16 and result.hairlines.size == 110
+  claim if target is some(object) {
+    result.stones.all(stone => stone.is_clear_of(object.exposed_points()))
+      and result.branches.all(grown => grown.is_clear_of(object.exposed_points()))
+  }
+
   var rng = random.new(seed)
   keep_clear = if target is some(object) { object.exposed_points() } else { [] }
   Scenery {
@@ -48,6 +55,19 @@ pub fn Scenery.new(seed: Int, target: Target?) -> Scenery {
     grain_turn: chance.angle(edit rng),
     stones: stones(edit rng, keep_clear),
     branches: branches(edit rng, keep_clear),
+  }
+}
+
+spec fn Stone.is_clear_of(self, points: [Point]) -> Bool {
+  every point in points { not (point.distance_to(@middle) < @radius + 3.0) }
+}
+
+// A limb's joints are 10 apart, so this leaves room between them too.
+spec fn Branch.is_clear_of(self, points: [Point]) -> Bool {
+  every limb in @limbs {
+    every joint in limb.line {
+      every point in points { not (point.distance_to(joint) < 10.0 + limb.width / 2.0) }
+    }
   }
 }
 
@@ -74,6 +94,9 @@ fn bird_tracks(edit rng: Rng) -> List<Print> {
 }
 
 fn stones(edit rng: Rng, keep_clear: [Point]) -> List<Stone> {
+  claim result.size == 480
+  claim every stone in result { stone.is_clear_of(keep_clear) }
+
   var all = List<Stone>()
   for (count, least, most) in stone_sizes {
     for _ in 0..count {
@@ -99,9 +122,16 @@ fn stones(edit rng: Rng, keep_clear: [Point]) -> List<Stone> {
 }
 
 fn branches(edit rng: Rng, keep_clear: [Point]) -> List<Branch> {
+  claim result.size == 67
+  claim every grown in result { grown.is_clear_of(keep_clear) }
+
   var all = List<Branch>()
-  for (count, least, most) in branch_sizes {
-    for _ in 0..count {
+  for row, (count, least, most) in branch_sizes {
+    invariant all.size == branch_sizes[..row].sum(sizes => sizes.0)
+
+    for done in 0..count {
+      invariant all.size == branch_sizes[..row].sum(sizes => sizes.0) + done
+
       length = chance.between(edit rng, least, most)
       var grown = branch(edit rng, length)
       while grown.touches(keep_clear) { grown = branch(edit rng, length) }

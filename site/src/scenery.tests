@@ -16,14 +16,14 @@ test "an object makes no difference to the mud, or to the amount of clutter" {
 }
 
 test "no stone or branch lies on what shows of an outline" (seed: u32, thing: Thing) {
-  var rng = random.new(seed)
-  outline = object_for(seed, thing).exposed_points()
-  for stone in stones(edit rng, outline) {
+  object = object_for(seed, thing)
+  (scenery, outline) = (Scenery(seed, object), object.exposed_points())
+  for stone in scenery.stones {
     expect stone.line.all(corner => corner.distance_to(stone.middle) <= stone.radius + 0.001)
     expect outline.all(point => point.distance_to(stone.middle) > stone.radius)
   }
 
-  for limb in branches(edit rng, outline).flat_map(grown => grown.limbs) {
+  for limb in scenery.branches.flat_map(grown => grown.limbs) {
     for i in 1..limb.line.size {
       between = limb.line[i - 1].toward(limb.line[i], 0.5)
       expect outline.all(point => point.distance_to(between) > limb.width / 2.0)

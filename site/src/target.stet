@@ -51,6 +51,11 @@ fn reach(beads: [Bead]) -> Int {
 
 // The beads of the outline that show, as points of the patch.
 pub fn Target.exposed_points(self) -> List<Point> {
+  claim result.size == @specimen.exposed().size
+  claim every i, bead in @specimen.exposed() {
+    identical(result[i], Point { x: F64(@at.x + bead.x), y: F64(@at.y + bead.y) })
+  }
+
   @specimen.exposed().map(bead => Spot { x: @at.x + bead.x, y: @at.y + bead.y }.point())
 }
 
