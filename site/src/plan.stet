@@ -26,6 +26,13 @@ pub type Plan { pub readonly patches: List<Patch>, pub readonly twins: List<Twin
       and holds_in(@patches, pair.sparse, :sparse)
       and @patches[pair.rich].target?.specimen == @patches[pair.sparse].target?.specimen
   }
+  // They lie on opposite sides of their patches' middles, so neither is nearer to the edge.
+  claim every pair in @twins {
+    @patches[pair.rich].target is some(one)
+      and @patches[pair.sparse].target is some(other)
+      and one.at.x + other.at.x == 800
+      and one.at.y + other.at.y == 800
+  }
   // No object is in two pairs.
   claim every later in 0..@twins.size {
     every earlier in 0..later {

@@ -41,3 +41,28 @@ test "half of the twins are met in rich ground first, and none at the start of a
 test "a seed always gives the same survey, and another seed gives another" {
   expect Plan(7, :short) == Plan(7, :short) and Plan(7, :short) != Plan(8, :short)
 }
+
+// All that decides how a saved answer is scored, and what its patch looked like.
+fn fingerprint(plan: Plan) -> Int {
+  var numbers = plan.twins.flat_map(pair => [Int(pair.rich), Int(pair.sparse)])
+  for patch in plan.patches {
+    numbers.push(patch.seed)
+    object = patch.target else continue
+    lying = object.specimen.pose
+    numbers.extend([Int(lying.thing), lying.size, lying.turn, lying.rise, lying.ripple])
+    numbers.extend([object.specimen.mud_level, object.at.x, object.at.y])
+    numbers.append(object.specimen.exposed().flat_map(bead => [bead.x, bead.y]))
+  }
+
+  var hash = 0
+  for number in numbers { hash = (hash * 31 + number).floor_mod(1_000_000_007) }
+  hash
+}
+
+// If this fails, saved surveys would come back with other objects in them. Either undo that, or
+// change the storage key in session.stet along with these numbers.
+test "a seed gives the survey that it gave when it was saved under survey-2" {
+  expect Length.all.map(
+    length => [0, 1, 2, (1 << 30) - 1].sum(seed => fingerprint(Plan(seed, length)))
+  ) == [1_700_757_058, 3_089_354_599]
+}
