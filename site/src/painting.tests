@@ -1,9 +1,8 @@
 // What the canvases show of the things.
-import test_tabs { BrowserTab, TestColor, css, open_tab, wait }
+import test_tabs { TestColor, css, open_tab, wait }
 import ./figures
 import ./lines { path }
-import ./logbook { Answer }
-import ./page_helpers { open_survey, short_survey }
+import ./picture { Picture, close_up, open_after }
 import ./plan { Plan }
 import ./point { Point }
 import ./target { Target }
@@ -42,23 +41,10 @@ test "a washed thing stops, and its shadow begins, at the edge that's measured" 
   }
 }
 
-// A canvas that shows a square of a patch, which is `span` across.
-data Picture { tab: BrowserTab, canvas: Text, corner: Point, span: F64 }
-
-// How light the picture is, from 0 to 255, at each of these points of the car that's out of the
-// mud.
+// How light the picture is at each of these points of the car that's out of the mud.
 fn Picture.shades(self, car: Target, points: Str) -> List<F64> {
-  scale = @tab.bounding_box(@canvas).width / @span
-  path(points)
-    .filter(
-      point => car.specimen.pose.height(car.specimen.pose.place(point))
-        > F64(car.specimen.mud_level + 3)
-    )
-    .map(point => {
-      at = (car.at.point() + car.specimen.pose.place(point) - @corner) * scale
-      color = @tab.color_at(@canvas, at.x, at.y)
-      0.3 * F64(color.r) + 0.59 * F64(color.g) + 0.11 * F64(color.b)
-    })
+  (lying, level) = (car.specimen.pose, car.specimen.mud_level)
+  @shades_of(car, path(points).filter(point => lying.height(lying.place(point)) > F64(level + 3)))
 }
 
 // Points of the car's figure.
@@ -82,7 +68,7 @@ fn look_at_car(seed: Int, look: fn(Picture, Target)) {
   patches = Plan(seed, :short).patches
   position = patches.find_where(patch => patch.thing() == :car) else panic("there's no car")
   car = patches[position].target else panic("there's no car")
-  tab = open_survey(short_survey(seed, List.filled(position, Answer { choice: :wave_on, ms: 900 })))
+  tab = open_after(seed, :short, position)
   tab.click("Keep searching")
   wait(500ms)
   look(Picture { tab, canvas: css(".mud"), corner: Point {}, span: 800.0 }, car)
@@ -92,14 +78,7 @@ fn look_at_car(seed: Int, look: fn(Picture, Target)) {
   tab.click("Finish here")
   tab.click("Finish")
   wait(1s)
-  span = F64(car.specimen.pose.size + 70)
-  middle = car.bounds().middle()
-  corner = Point {
-    x: (middle.x - span / 2.0).clamp(0.0, 800.0 - span),
-    y: (middle.y - span / 2.0).clamp(0.0, 800.0 - span),
-  }
-
-  look(Picture { tab, canvas: css(".walked-past li:last-child canvas"), corner, span }, car)
+  look(close_up(tab, css(".walked-past li:last-child canvas"), car), car)
   tab.close()
 }
 

@@ -1,0 +1,47 @@
+// Reads a painted patch back, by the points of the thing that lies in it.
+import test_tabs { BrowserTab, css, wait }
+import ./logbook { Logbook }
+import ./page_helpers { open_survey }
+import ./point { Point }
+import ./route { Length }
+import ./target { Target }
+
+// A canvas that shows a square of a patch, which is `span` across.
+pub data Picture { tab: BrowserTab, canvas: Text, corner: Point, span: F64 }
+
+// How light the picture is, from 0 to 255, at each of these points of the object's figure.
+pub fn Picture.shades_of(self, object: Target, points: [Point]) -> List<F64> {
+  scale = @tab.bounding_box(@canvas).width / @span
+  points.map(point => {
+    at = (object.at.point() + object.specimen.pose.place(point) - @corner) * scale
+    color = @tab.color_at(@canvas, at.x, at.y)
+    0.3 * F64(color.r) + 0.59 * F64(color.g) + 0.11 * F64(color.b)
+  })
+}
+
+// Opens a survey whose first `count` patches have been waved on.
+pub fn open_after(seed: Int, length: Length, count: Size) -> BrowserTab {
+  var book = Logbook(seed, length)
+  for _ in 0..count { expect book.record(book.turn(), :wave_on, 900) }
+  open_survey(book)
+}
+
+// A patch as it's searched, on a sharp screen.
+pub fn search(seed: Int, length: Length, position: Size) -> Picture {
+  tab = open_after(seed, length, position)
+  tab.resize(1280, 800, pixel_ratio: 2.0)
+  wait(1s)
+  tab.click(css(".caption .primary"))
+  Picture { tab, canvas: css(".mud"), corner: Point {}, span: 800.0 }
+}
+
+pub fn close_up(tab: BrowserTab, canvas: Str, object: Target) -> Picture {
+  span = F64(object.specimen.pose.size + 70)
+  middle = object.bounds().middle()
+  corner = Point {
+    x: (middle.x - span / 2.0).clamp(0.0, 800.0 - span),
+    y: (middle.y - span / 2.0).clamp(0.0, 800.0 - span),
+  }
+
+  Picture { tab, canvas, corner, span }
+}

@@ -1,0 +1,105 @@
+// That the pictures show what's measured: each thing above its mud line, and mud below it. They're
+// read by the dark rim round a thing, which has a shade of about 55, where mud has about 130.
+import test_tabs { css, wait }
+import ./burial { Specimen }
+import ./figures
+import ./picture { Picture, close_up, open_after, search }
+import ./plan { Plan }
+import ./point { Point, polar }
+import ./target { Target }
+import ./things { Thing }
+import ./tracing { clearance, trace_round }
+
+with test_tabs
+
+// Its full survey has one of everything.
+const seed = 3
+
+fn object_at(plan: Plan, position: Size) -> Target {
+  plan.patches[position].target else panic("the patch is empty")
+}
+
+fn position_of(plan: Plan, thing: Thing) -> Size {
+  plan.patches.find_where(patch => patch.thing() == thing) else panic("it isn't in the survey")
+}
+
+// Points of the figure that are `gap` outside its outline once it's in a patch, or inside it if
+// that's negative.
+fn beside_outline(specimen: Specimen, gap: F64) -> List<Point> {
+  (parts, scale) = (figures.of(specimen.pose.thing).parts, specimen.pose.scale())
+  trace_round(specimen.pose.thing).filter_map(step => {
+    List
+      .filled_by(8, i => step.middle + polar(F64(45 * i).to_radians(), gap.abs() / scale))
+      .first_where(point => clearance(parts, point) * scale / gap > 0.9)
+  })
+}
+
+// An even sample of the points that are from `low` to `high` above the mud's level. An outline
+// crosses a narrow band in only a few points, which are then repeated.
+fn sample(specimen: Specimen, points: [Point], low: Int, high: Int, count: Size) -> List<Point> {
+  (lying, level) = (specimen.pose, specimen.mud_level)
+  within = points.filter(
+    point => F64(level + low) <= lying.height(lying.place(point)) <= F64(level + high)
+  )
+  expect within.size >= 3
+  List.filled_by(count, i => within[i * within.size / count])
+}
+
+// The grain and the smears move any one pixel, so these tests go by several.
+fn median(take shades: List<F64>) -> F64 {
+  shades.sort_with((a, b) => a < b)
+  shades[shades.size / 2]
+}
+
+fn Picture.expect_to_show(self, object: Target) {
+  specimen = object.specimen
+  (rim, body) = (beside_outline(specimen, 0.7), beside_outline(specimen, -1.0))
+
+  // What's measured as showing is painted, with its rim round it.
+  rim_shades = @shades_of(object, sample(specimen, rim, 2, 999, 24))
+  body_shades = @shades_of(object, sample(specimen, body, 2, 999, 24))
+  expect rim_shades.count(shade => shade < 80.0) >= 20
+  expect median(body_shades) - median(rim_shades) >= 25.0
+
+  // The rim goes under the mud within a few units of the level that's measured.
+  just_above = median(@shades_of(object, sample(specimen, rim, 2, 4, 9)))
+  just_below = median(@shades_of(object, sample(specimen, rim, -4, -2, 9)))
+  expect just_below - just_above >= 25.0
+}
+
+test "every thing is painted in its patch, down to the mud's level and no farther" {
+  set_time_limit(5m)
+  plan = Plan(seed, :full)
+  position = position_of(plan, each(Thing.all))
+  search(seed, :full, position).expect_to_show(object_at(plan, position))
+}
+
+test "and so it is in its close-up" {
+  set_time_limit(5m)
+  objects = Plan(seed, :full).patches.filter_map(patch => patch.target)
+  tab = open_after(seed, :full, 240)
+  wait(2s)
+  for thing in Thing.all {
+    i = objects.find_where(object => object.specimen.pose.thing == thing) else panic("it's missing")
+    close_up(tab, css(".walked-past li:nth-child({i + 1}) canvas"), objects[i])
+      .expect_to_show(objects[i])
+  }
+}
+
+// A seed gives a position the same mud at either length. An object moves the stones and branches,
+// so the two pictures agree only where neither has one.
+test "what's deep in the mud leaves no trace, and what's above it leaves no mud bare" {
+  set_time_limit(2m)
+  (short, full) = (Plan(seed, :short), Plan(seed, :full))
+  position = position_of(short, :car)
+  expect full.patches[position].seed == short.patches[position].seed
+  expect full.patches[position].target is none
+
+  car = object_at(short, position)
+  body = beside_outline(car.specimen, -1.0)
+  points = sample(car.specimen, body, -999, -26, 40) + sample(car.specimen, body, 2, 999, 40)
+  hiding = search(seed, :short, position).shades_of(car, points)
+  bare = search(seed, :full, position).shades_of(car, points)
+  is_same = List.filled_by(80, i => hiding[i] == bare[i])
+  expect is_same[..40].count(it => it) >= 8 and not is_same[40..].has(true)
+}
