@@ -103,3 +103,20 @@ test "what's deep in the mud leaves no trace, and what's above it leaves no mud 
   is_same = List.filled_by(80, i => hiding[i] == bare[i])
   expect is_same[..40].count(it => it) >= 8 and not is_same[40..].has(true)
 }
+
+test "a test object is painted as plainly on its sparse shore as on its rich one" {
+  set_time_limit(5m)
+  plan = Plan(seed, :short)
+
+  // The first pair is from the first two shores, and the last is from the other two.
+  pair = plan.twins[each(0, 5)]
+  specimen = object_at(plan, pair.rich).specimen
+  rim = sample(specimen, beside_outline(specimen, 0.7), 2, 999, 60)
+  body = sample(specimen, beside_outline(specimen, -1.0), 2, 999, 60)
+  twins = [pair.rich, pair.sparse].map(position => {
+    (picture, object) = (search(seed, :short, position), object_at(plan, position))
+    (median(picture.shades_of(object, rim)), median(picture.shades_of(object, body)))
+  })
+
+  expect (twins[0].0 - twins[1].0).abs() <= 6.0 and (twins[0].1 - twins[1].1).abs() <= 6.0
+}
