@@ -9,14 +9,25 @@ import ./target { Target }
 // A canvas that shows a square of a patch, which is `span` across.
 pub data Picture { tab: BrowserTab, canvas: Text, corner: Point, span: F64 }
 
-// How light the picture is, from 0 to 255, at each of these points of the object's figure.
-pub fn Picture.shades_of(self, object: Target, points: [Point]) -> List<F64> {
+// How light the picture is, from 0 to 255, at each of these points of the patch.
+pub fn Picture.shades_at(self, points: [Point]) -> List<F64> {
   scale = @tab.bounding_box(@canvas).width / @span
   points.map(point => {
-    at = (object.at.point() + object.specimen.pose.place(point) - @corner) * scale
+    at = (point - @corner) * scale
     color = @tab.color_at(@canvas, at.x, at.y)
     0.3 * F64(color.r) + 0.59 * F64(color.g) + 0.11 * F64(color.b)
   })
+}
+
+// The same, at points of the object's figure.
+pub fn Picture.shades_of(self, object: Target, points: [Point]) -> List<F64> {
+  @shades_at(points.map(point => object.at.point() + object.specimen.pose.place(point)))
+}
+
+// The grain and the smears move any one pixel, so a test goes by several.
+pub fn median(take shades: List<F64>) -> F64 {
+  shades.sort_with((a, b) => a < b)
+  shades[shades.size / 2]
 }
 
 // Opens a survey whose first `count` patches have been waved on.

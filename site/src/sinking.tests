@@ -3,7 +3,7 @@
 import test_tabs { css, wait }
 import ./burial { Specimen }
 import ./figures
-import ./picture { Picture, close_up, open_after, search }
+import ./picture { Picture, close_up, median, open_after, search }
 import ./plan { Plan }
 import ./point { Point, polar }
 import ./target { Target }
@@ -45,12 +45,6 @@ fn sample(specimen: Specimen, points: [Point], low: Int, high: Int, count: Size)
   List.filled_by(count, i => within[i * within.size / count])
 }
 
-// The grain and the smears move any one pixel, so these tests go by several.
-fn median(take shades: List<F64>) -> F64 {
-  shades.sort_with((a, b) => a < b)
-  shades[shades.size / 2]
-}
-
 fn Picture.expect_to_show(self, object: Target) {
   specimen = object.specimen
   (rim, body) = (beside_outline(specimen, 0.7), beside_outline(specimen, -1.0))
@@ -79,10 +73,25 @@ test "and so it is in its close-up" {
   objects = Plan(seed, :full).patches.filter_map(patch => patch.target)
   tab = open_after(seed, :full, 240)
   wait(2s)
+  expect tab.texts(css(".walked-past h3")) == objects.map(it => it.specimen.pose.thing.title())
   for thing in Thing.all {
     i = objects.find_where(object => object.specimen.pose.thing == thing) else panic("it's missing")
     close_up(tab, css(".walked-past li:nth-child({i + 1}) canvas"), objects[i])
       .expect_to_show(objects[i])
+  }
+}
+
+test "a second look shows the patch that it names" {
+  set_time_limit(2m)
+  objects = Plan(seed, :short).patches.filter_map(patch => patch.target)
+  tab = open_after(seed, :short, 100)
+  tab.click(css(".walked-past li:nth-child(2) button"))
+  picture = Picture { tab, canvas: css(".viewer .quadrat canvas"), corner: Point {}, span: 800.0 }
+  for object in objects[1..3] {
+    wait(1s)
+    expect tab.texts(css(".viewer strong")) == [object.specimen.pose.thing.title()]
+    picture.expect_to_show(object)
+    tab.click("Next")
   }
 }
 

@@ -197,6 +197,12 @@ test "the map shows how far the walk has got and what was found, but no misses y
   places = reservoir.patch_places(:short)
   signs = [found, missed, 49, 55].map(i => sign_at(tab, css(".briefing .route"), places[i], 800.0))
   expect signs == ["found", "passed", "passed", "other"]
+
+  // There's a second map beside the patch.
+  wait(1s)
+  tab.click("Search this shore")
+  beside = [found, missed, 49, 55].map(i => sign_at(tab, css(".locator .route"), places[i], 800.0))
+  expect beside == signs
 }
 
 test "a slow double click on Search this shore doesn't wave on the first patch" {
