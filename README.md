@@ -8,7 +8,7 @@ It's a web page written in Stet, and drawn on 2D canvases. Stet's pages are expe
 one has only been tried in Chromium.
 
     stet run --watch    # serves it at http://127.0.0.1:8080, and needs Node 22.15 or later
-    stet test           # runs the tests, and needs Chromium for those of the page
+    stet test --scripts # runs the tests and test/'s script, and needs Chromium
     stet prove          # proves the claims
     stet release        # writes the site to site/dist
 
@@ -31,15 +31,26 @@ or press **Wave on** (Space). The arrow keys aim and Enter marks, and Escape pau
 
 **Every answer is recorded once.** It's proved that the logbook takes an answer just when it's for
 the patch that's next, that it never changes or drops one, and that it takes none after the survey
-has ended. That the page sends it the right answer and time is only tested, with double clicks, held
-keys, reloads and a second tab. A browser has no lock on its storage, so if two tabs answer within a
-few milliseconds, one answer may replace the other.
+has ended. It's also proved that a pause keeps the time that it's given, and that a survey ends only
+at its last patch or when it's finished early.
+
+Across the whole page, it's proved that one function records answers, that it takes none that's
+timed at under 0.3 s, and that finishing early needs a yes. Those proofs rely on Stet's experimental
+model of a page. That the page sends the logbook the right answer and time is only tested, with
+double clicks, held keys, reloads and a second tab, and so is that misses stay hidden until the end.
+A browser has no lock on its storage, so if two tabs answer within a few milliseconds, one answer may
+replace the other.
 
 **Rich and sparse shores use matched test objects.** It's proved that each test object's twin is in
-the other kind of ground and is the same thing, with the same size, angle and burial, and that the
-report pairs only such twins. It's only tested that every patch has the same amount of clutter, that
-the shores are as rich as is said above, and that half of the pairs are met in rich ground first.
-A rich shore's other objects, and the car, have no twins and are left out of the misses compared.
+the other kind of ground and is the same thing, with the same size, angle and burial, and as far from
+the middle of its patch. It's proved that the report pairs only such twins, and that every patch's
+scenery has the same number of stones and branches. A rich shore's other objects, and the car, have
+no twins and are left out of the misses compared.
+
+It's only tested that the shores are as rich as is said above, that half of the pairs are met in
+rich ground first, that the clutter is painted, and that twins are painted equally plainly. A script
+tests that the same mud looks the same on screen on every shore, styles and all, at three window
+sizes.
 
 **Enough of an object shows to recognize it.** That's taken to mean 60% to 80% of its outline, along
 with the feature that gives it away, such as a key's teeth. The outline is the whole edge between a
@@ -48,30 +59,53 @@ counts, and a line with the thing on both sides doesn't. The percentage in the f
 that edge, by length, and **measuring may be off by 3 points at most.**
 
 An outline is measured at 400 points. It's proved that at least 60% of them are above the mud, along
-with one point of the feature, and that all 400 are inside the patch. The 80% is checked at every
-burial, and a thing that shows too much is posed again. It's only tested that the points give the
-same percentage as a separate tracing of the edge, that the rest of a feature shows (for the eleven
-that have clear ends), that no stone or branch lies on the points, and that the picture agrees with
-them. The 60% was chosen by eye, and not by a trial with people.
+with the points that mark the feature, and that all 400 are inside the patch. It's proved that the
+circle round each stone, and each joint of a branch, is clear of the points that show. The 80% is
+checked at every burial, and a thing that shows too much is posed again.
+
+The proofs stop at those points, and take the geometry that places them and measures distances on
+trust. These are only tested:
+
+- The points give the same percentage as a separate tracing of the edge.
+- Each thing's feature shows from end to end, in 2,000 burials of each. showing.tests says what the
+  feature is. An anchor's is its crown, so a fluke may be buried.
+- A stone stays inside its circle, and a branch is clear between its joints.
+- Each thing is painted where it's measured, and goes under the mud within about 4 units of the
+  measured level, on a patch that's 800 across. That's one pose of each, in its patch and close-up.
+
+The 60% was chosen by eye, and not by a trial with people.
 
 **A buried car looks like a car.** Its windows, door and wheels stand out from its body wherever
 they're above the mud. That's only tested, on seven cars, each in its patch and its close-up.
 
-**The report is true to what happened.** It's proved that a mark on or just beside the outline that
-shows is a find, that one well off to a side of it isn't, and that every object passed is listed as
-either found or missed, and never an empty patch. The counts, the median times, the words, the map
-and the chart are only tested, against figures that were worked out by hand.
+**A find is a mark on or just beside what shows.** It's proved that a mark within 24 units, both
+across and down, of a point of the outline that shows is a find. It's also proved that every find is
+that near to a point that shows, on the outline or on a grid inside it. It's only tested that the grid
+lies on the thing and covers it, so that a mark in the middle of a car counts.
+
+**The report is true to what happened.** These are proved:
+
+- Every object passed is listed as either found or missed, and an empty patch never is.
+- However early a survey ends, each pair whose two patches were passed is compared, just once.
+- Each ground's counts and times come from its own patches, and its misses from test objects alone.
+- Each time is the median of those that it sums up.
+- The verdict on pace is "about as long" just when the change rounds to under 10%, and otherwise has
+  the right direction and the nearest percent. There's none only if a time is missing, or the rich
+  ground's is 0.
+
+The proofs stop at those values. The words, the bars, the table, the map, the chart and the second
+look are only tested, against figures that were worked out by hand.
 
 A survey has only 6 or 12 pairs, so it's a demonstration and not a measurement. The report says so,
 and gives your result even when it goes against the usual one.
 
 ## The code
 
-Everything is in site/src.
+Everything is in site/src, but for the script in test/.
 
 | | |
 |-|-|
-| The rules | `burial`, `target`, `plan`, `logbook`, `findings` and `verdict`, which have the claims |
+| The rules | `burial`, `target`, `plan`, `logbook`, `findings` and `verdict`, which have most of the claims |
 | The world | `things`, `figures`, `edge`, `pose`, `route`, `scenery`, `cracks` and `reservoir` |
 | The state | `session` |
 | The canvases | `paint/` |
@@ -79,7 +113,10 @@ Everything is in site/src.
 
 A survey is saved as a seed and its answers. So a change to how a plan is generated, even to a
 thing's size, would rescore saved surveys, and needs a new storage key in `session`. A survey
-under an earlier key isn't offered.
+under an earlier key isn't offered. A test in plan.tests fails if its seeds give other surveys.
+
+Any mark in the box round an object used to be a find. The key was kept when that was mended, so that
+nobody lost a survey, and such a mark on bare mud in an older survey now reads as a miss.
 
 The page uses Stet's look, dialogs, shortcuts, icons, data table and zoomable frame. It leaves out
 toasts, since a notice over a patch would disturb a timed search, and tabs, since the report reads
