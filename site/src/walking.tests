@@ -127,6 +127,15 @@ test "a pause between two patches stays paused" {
   expect tab.count(css(".mud")) == 0 and progress(tab) == ["Patch 3 of 14"]
 }
 
+test "Space on the Pause button pauses, and doesn't wave the patch on" {
+  tab = looking_at(2)
+  wait(1s)
+  tab.press("tab")
+  expect tab.is_focused("Pause")
+  tab.press("space")
+  expect saved_book(tab).answers.size == 2 and tab.is_visible("Taking a breather")
+}
+
 test "the next shore waits for its briefing to be read, even through a run of Spaces" {
   tab = looking_at(13)
   for _ in 0..3 {
