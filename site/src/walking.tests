@@ -136,6 +136,46 @@ test "Space on the Pause button pauses, and doesn't wave the patch on" {
   expect saved_book(tab).answers.size == 2 and tab.is_visible("Taking a breather")
 }
 
+// What a tab is left with once `act` has had a second to play out.
+fn outcome(is_paused: Bool, act: fn(BrowserTab)) -> (Size, Text) {
+  tab = looking_at(2)
+  if is_paused { tab.click("Pause") }
+  wait(2s)
+  act(tab)
+  wait(1s)
+  left = (saved_book(tab).answers.size, tab.screen())
+  tab.close()
+  left
+}
+
+// Tabs round the page, and gives the name of each button that it comes to.
+fn buttons_in_reach(tab: BrowserTab) -> List<Text> {
+  var names = List<Text>()
+  for _ in 0..10 {
+    tab.press("tab")
+    if tab.count(css("button:focus")) == 0 { continue }
+    name = tab.name_of(css("button:focus"))
+    if not names.has(name) { names.push(name) }
+  }
+
+  expect names.size == tab.count(css("button"))
+  names
+}
+
+test "on any of a survey's buttons, Space and Enter do just what a click does" {
+  set_time_limit(2m)
+  is_paused = each(false, true)
+  var names = List<Text>()
+  _ = outcome(is_paused, tab => names = buttons_in_reach(tab))
+  expect names.size >= 2
+  for name in names {
+    clicked = outcome(is_paused, tab => tab.click(name))
+    for key in ["space", "enter"] {
+      expect outcome(is_paused, tab => tab.press_in(name, key)) == clicked
+    }
+  }
+}
+
 test "the next shore waits for its briefing to be read, even through a run of Spaces" {
   tab = looking_at(13)
   for _ in 0..3 {
