@@ -115,7 +115,13 @@ view Search(patch: Patch) {
     }
   </Quadrat>
   <div class="caption">
-    <button class="icon" aria-label="Pause" on.click={session.pause()}>
+    // Space presses this button when it has the focus, so the page mustn't take that for Wave on.
+    <button
+      class="icon"
+      aria-label="Pause"
+      on.click={session.pause()}
+      on.keydown.space={event.stop_propagation()}
+    >
       <Icon name={icons.pause}/>
     </button>
     <p role="status">{remark(@answered)}</p>
