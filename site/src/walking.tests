@@ -97,6 +97,16 @@ test "a double click, a hasty second press or a held key answers just one patch"
   expect saved_book(tab).answers.size == 3 and progress(tab) == ["Patch 4 of 14"]
 }
 
+test "on a slow device, a second press doesn't wave on a patch that has yet to show" {
+  tab = looking_at(1)
+  wait(1s)
+  tab.set_frame_rate(1)
+  tab.press("space")
+  wait(700ms)
+  tab.press("space")
+  expect saved_book(tab).answers.size == 2
+}
+
 test "a pause, a hidden tab and a reload each cover the patch and stop its clock" {
   tab = looking_at(1)
   wait(1s)
