@@ -11,6 +11,9 @@ import ./views/report { Report }
 claim never uses Logbook.record except [session.answer]
 claim before Logbook.record(_, _, _, ms) { ms >= 300 }
 
+// A patch's clock never starts before the browser has had a frame in which to show it.
+claim before session.start_clock() { Window.next_frame returned _ }
+
 // A survey isn't ended early without a yes.
 claim never uses Logbook.cut_short except [session.cut_short]
 claim before session.cut_short(_) { dialog.confirm returned true }

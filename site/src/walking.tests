@@ -1,4 +1,5 @@
 import json
+import random
 import test_tabs { BrowserTab, css, open_tab, wait }
 import ./helpers { on_mud, on_object }
 import ./logbook { Answer }
@@ -105,6 +106,33 @@ test "on a slow device, a second press doesn't wave on a patch that has yet to s
   wait(700ms)
   tab.press("space")
   expect saved_book(tab).answers.size == 2
+}
+
+// A painted patch waits for a frame to begin, and is on screen once that frame has been drawn. That
+// takes from one frame's time to two.
+test "at any frame rate, a patch is timed from when it's on screen, and takes no answer for 0.3 s" {
+  set_time_limit(2m)
+  tab = looking_at(14)
+  var rng = random.new(1), taken = 0, ignored = 0
+  for _ in 0..16 {
+    rate = [1, 2, 4, 10, 50][rng.below(5)]
+    (frame_ms, since_painted) = (1000 / rate, rng.between(1, 1500))
+    wait(3s)
+    tab.set_frame_rate(rate)
+    tab.press("space")
+    position = saved_book(tab).answers.size
+    wait(250ms + Duration.from_ms(since_painted))
+    tab.press("space")
+    if saved_book(tab).answers.get(position) is some(answer) {
+      expect max(300, since_painted - 2 * frame_ms) <= answer.ms <= since_painted - frame_ms
+      taken += 1
+    } else {
+      expect since_painted - 2 * frame_ms < 300
+      ignored += 1
+    }
+  }
+
+  expect taken >= 4 and ignored >= 4
 }
 
 test "a pause, a hidden tab and a reload each cover the patch and stop its clock" {
