@@ -8,7 +8,7 @@ import ./route { Length }
 // Nobody can search a patch this quickly, so such an answer is a second press for the last one.
 const too_soon = 300ms
 
-// A patch is in view, and its clock runs, only while looking. It's `arriving` until it's painted.
+// A patch's clock runs only while looking. It's `arriving` until the patch is on screen.
 pub type Stance = resting | arriving(Turn) | looking(Turn, since: MonotonicTime) | leaving(Visit)
 
 pub type Screen = home | field | report
@@ -59,6 +59,16 @@ pub fn uncover() {
   if @stance is :resting and not @book.is_finished() { @stance = :arriving(@book.turn()) }
 }
 
+// A patch that's been painted is drawn in the next frame, which can take a slow device a third of a
+// second. The frame after that begins once it's on screen.
+pub action time_once_shown() {
+  restart if running
+
+  _ = await Window.next_frame()
+  _ = await Window.next_frame()
+  start_clock()
+}
+
 pub fn start_clock() {
   if @stance is :arriving(turn) { @stance = :looking(turn, Clock.monotonic()) }
 }
@@ -105,6 +115,7 @@ pub fn pause() {
 
 fn rest() {
   move_on.stop()
+  time_once_shown.stop()
   @stance = :resting
 }
 

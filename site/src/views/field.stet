@@ -103,7 +103,7 @@ view Search(patch: Patch) {
     label="A patch of mud"
     takes_focus={true}
     class.waved={@answered?.answer.choice == :wave_on}
-    on.painted={session.start_clock()}
+    on.painted={session.time_once_shown()}
     on.mark={session.answer(:mark(value))}
   >
     if @answered is some(visit) and visit.answer.choice is :mark(spot) {
