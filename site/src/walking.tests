@@ -263,6 +263,17 @@ test "a survey goes on when nothing can be saved" {
   expect progress(tab) == ["Patch 4 of 14"]
 }
 
+test "a pause doesn't say that the place is saved when storage is full" {
+  tab = looking_at(1)
+  tab.set_storage_full(true)
+  wait(1s)
+  tab.press("space")
+  tab.click("Pause")
+  expect saved_book(tab).answers.size == 1 and progress(tab) == ["Patch 3 of 14"]
+  expect tab.texts(css(".notice p"))
+    == ["The clock is stopped. Your place couldn't be saved, so keep this page open."]
+}
+
 test "starting afresh asks first" {
   tab = looking_at(5)
   tab.click("Pause")
