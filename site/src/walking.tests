@@ -274,6 +274,27 @@ test "a pause doesn't say that the place is saved when storage is full" {
     == ["The clock is stopped. Your place couldn't be saved, so keep this page open."]
 }
 
+test "as storage fills and clears, a pause says that the place is saved just when it is" {
+  set_time_limit(2m)
+  tab = looking_at(15)
+  var rng = random.new(2), answered = 15
+  for _ in 0..14 {
+    is_full = rng.chance(0.5)
+    tab.set_storage_full(is_full)
+    wait(1s)
+    if rng.chance(0.7) {
+      tab.press("space")
+      answered += 1
+    }
+
+    if rng.chance(0.5) { wait(1s) }
+    tab.click("Pause")
+    expect tab.has_text(css(".notice"), "your place is saved") == not is_full
+    if not is_full { expect saved_book(tab).answers.size == answered }
+    tab.click("Keep searching")
+  }
+}
+
 test "starting afresh asks first" {
   tab = looking_at(5)
   tab.click("Pause")
