@@ -17,6 +17,7 @@ pub type Screen = home | field | report
 // Another tab may have answered the patch that's showing here, so this one stops.
 live saved = storage.slot("survey-2", Logbook(0, :short), on.outside_change: rest())
 
+pub live has_save_failed = @saved.has_failed
 pub live book = @saved.value
 live seed = @book.seed
 pub live length = @book.length

@@ -58,7 +58,9 @@ view Briefing(shore: Shore, is_new: Bool) {
         if is_new { {shore.title} } else { "Taking a breather" }
       </h2>
       <p>
-        if not is_new {
+        if not is_new and session.has_save_failed {
+          "The clock is stopped. Your place couldn't be saved, so keep this page open."
+        } else if not is_new {
           "The clock is stopped, and your place is saved."
         } else if shore.ground == :rich {
           "{shore.story} " <strong class="ground">"Expect plenty."</strong>
