@@ -214,6 +214,18 @@ test "on any of a survey's buttons, Space and Enter do just what a click does" {
   }
 }
 
+test "Finish here can be reached by keys straight after a pause" {
+  tab = looking_at(2)
+  wait(1s)
+  tab.press("escape")
+  tab.press("tab")
+  tab.press("tab")
+  expect tab.is_focused("Finish here")
+  wait(1200ms)
+  tab.press("enter")
+  expect tab.is_visible("Finish the survey here?") and tab.count(css(".mud")) == 0
+}
+
 test "the next shore waits for its briefing to be read, even through a run of Spaces" {
   tab = looking_at(13)
   for _ in 0..3 {
