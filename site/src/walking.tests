@@ -226,6 +226,19 @@ test "Finish here can be reached by keys straight after a pause" {
   expect tab.is_visible("Finish the survey here?") and tab.count(css(".mud")) == 0
 }
 
+// Escape brings up a pause, and Space on a shore's last patch brings up the next shore's briefing.
+test "a briefing leaves the focus where it's put, and otherwise gives it to its main button" {
+  key = each("escape", "space")
+  chosen: Text? = each(none, "Home", "Finish here")
+  tab = looking_at(13)
+  wait(1s)
+  tab.press(key)
+  wait(300ms)
+  if chosen is some(name) { tab.focus(name) }
+  wait(5s)
+  expect tab.is_focused(chosen else css(".caption .primary"))
+}
+
 test "the next shore waits for its briefing to be read, even through a run of Spaces" {
   tab = looking_at(13)
   for _ in 0..3 {
