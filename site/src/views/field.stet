@@ -51,6 +51,9 @@ view Briefing(shore: Shore, is_new: Bool) {
     @is_settled = true
   }
 
+  // By then another button may have been chosen, and that one keeps the focus.
+  var has_had_focus = false
+
   <div class="quadrat briefing">
     <RouteMap/>
     <div class="notice">
@@ -70,7 +73,7 @@ view Briefing(shore: Shore, is_new: Bool) {
       </p>
     </div>
   </div>
-  <div class="caption">
+  <div class="caption" on.focusin={@has_had_focus = true}>
     <button class="ghost" on.click={session.go_home()}>"Home"</button>
     if not session.book.answers.is_empty() {
       <button class="ghost" on.click={finish_early()}>"Finish here"</button>
@@ -78,7 +81,7 @@ view Briefing(shore: Shore, is_new: Bool) {
     <button
       class="primary"
       disabled={is_new and shore != :landing and not @is_settled}
-      autofocus={@is_settled}
+      autofocus={@is_settled and not @has_had_focus}
       on.click={session.uncover()}
     >
       if is_new { "Search this shore" } else { "Keep searching" }
