@@ -1,6 +1,7 @@
-import test_tabs { css, open_tab }
+import test_tabs { css, open_tab, wait }
 import ./helpers { on_mud, on_object }
-import ./page_helpers { click_at, is_drawn_at }
+import ./logbook { Answer }
+import ./page_helpers { click_at, is_drawn_at, open_survey, short_survey }
 import ./point { Point }
 import ./practice
 import ./target { Spot }
@@ -55,4 +56,13 @@ test "on a phone, either way up, the patch and its button are both in view" {
   for box in [tab.bounding_box(css(".mud")), tab.bounding_box("Wave on")] {
     expect box.y >= 0.0 and box.y + box.height <= F64(height) and box.x + box.width <= F64(width)
   }
+}
+
+test "in half of a small laptop's screen, the patch is large and its buttons fit under it" {
+  tab = open_survey(short_survey(3, List.filled(50, Answer { choice: :wave_on, ms: 1 })))
+  tab.resize(683, 657)
+  wait(1s)
+  expect not tab.overflows_horizontally(css(".caption"))
+  tab.click("Search this shore")
+  expect tab.bounding_box(css(".mud")).width >= 400.0
 }
