@@ -66,3 +66,21 @@ test "in half of a small laptop's screen, the patch is large and its buttons fit
   tab.click("Search this shore")
   expect tab.bounding_box(css(".mud")).width >= 400.0
 }
+
+test "in any window the buttons fit, and a larger window than a phone's has no smaller a patch" {
+  set_time_limit(5m)
+  tab = open_survey(short_survey(3, List.filled(50, Answer { choice: :wave_on, ms: 1 })))
+  tab.resize(360, 640)
+  wait(1s)
+  if each(false, true) { tab.click("Search this shore") }
+  on_phone = tab.bounding_box(css(".quadrat")).width
+  for width in [320, 360, 568, 640, 641, 700, 760, 800, 801, 896, 897, 1280] {
+    for height in [320, 512, 513, 640, 790, 1100] {
+      tab.resize(width, height)
+      expect not tab.overflows_horizontally(css("html, .caption"))
+      if width >= 360 and height >= 640 {
+        expect tab.bounding_box(css(".quadrat")).width >= on_phone
+      }
+    }
+  }
+}
