@@ -72,9 +72,9 @@ p { margin: 0 }
 
 .field h1 { font-size: 2.2rem; line-height: 1.1 }
 .field .caption button { min-height: 2.9rem; min-width: 2.9rem }
-.field .caption { gap: 0.5rem clamp(0.25rem, 2vw, 0.75rem) }
+.field .caption { flex-wrap: wrap; justify-content: start; gap: 0.5rem clamp(0.25rem, 2vw, 0.75rem) }
 .field .caption .ghost { padding-inline: 0.4rem; font-size: 0.9rem }
-.field .caption .primary { margin-left: auto; padding-inline: clamp(0.75rem, 3vw, 1.5rem) }
+.field .caption .primary { max-width: 100%; white-space: normal; margin-left: auto; padding-inline: clamp(0.75rem, 3vw, 1.5rem) }
 .field .caption p { flex: 1 }
 .keys { margin-top: auto; font-size: 0.85rem; padding-bottom: 1.5rem }
 .progress { color: var(--faded); font-weight: 400 }
@@ -93,7 +93,8 @@ p { margin: 0 }
   .caption kbd, .keys { display: none }
 }
 
-@media (max-width: 56rem) and (orientation: portrait), (max-width: 40rem) {
+/* Where a column beside the patch would leave it too little room, the column goes below. */
+@media (max-width: 56rem) and (orientation: portrait), (max-width: 50rem) and (min-height: 32rem), (max-width: 40rem) {
   .desk {
     --patch: min(100vw - 1rem, 100dvh - 10rem);
     grid-template: "header" "stage" "panel" / var(--patch);
