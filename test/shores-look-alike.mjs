@@ -5,7 +5,8 @@
 import assert from "node:assert/strict";
 import { spawn } from "node:child_process";
 import { once } from "node:events";
-import { mkdtempSync, readFileSync, rmSync } from "node:fs";
+import { mkdtempSync, readFileSync } from "node:fs";
+import { rm } from "node:fs/promises";
 import { createServer } from "node:http";
 import { tmpdir } from "node:os";
 import { extname, join } from "node:path";
@@ -146,5 +147,7 @@ try {
   server.close();
   chromium.kill();
   await closed;
-  rmSync(profile, { recursive: true, force: true, maxRetries: 5 });
+
+  // Chromium's helpers may still be writing. Unlike rmSync, this lists the files again at each try.
+  await rm(profile, { recursive: true, force: true, maxRetries: 10 });
 }
