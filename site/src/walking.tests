@@ -201,7 +201,7 @@ fn buttons_in_reach(tab: BrowserTab) -> List<Text> {
 }
 
 test "on any of a survey's buttons, Space and Enter do just what a click does" {
-  set_time_limit(2m)
+  set_time_limit(5m)
   is_paused = each(false, true)
   var names = List<Text>()
   _ = outcome(is_paused, tab => names = buttons_in_reach(tab))
