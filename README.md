@@ -12,18 +12,32 @@ one has only been tried in Chromium.
     stet prove          # proves the claims
     stet release        # writes the site to site/dist
 
+## Open questions
+
+- **Is a guitar's neck enough to recognize it?** The mud takes part of its sound hole about 6 times
+  in 10, and all of it about 1 in 50, when it looks more like a spade. Keeping the hole clear would
+  change what a seed gives, and so drop saved surveys.
+- **Should twins' visible parts be equally far from the middle?** Their centers are, counting what's
+  buried. What shows of one can be about 75 units nearer, of a patch's 800, though on average that
+  favors neither ground. Matching that would drop saved surveys too.
+- **Should the shelves' pictures have captions?** Their names show only on hover or to a screen
+  reader, so someone with just a keyboard or a touch screen goes by the pictures.
+
 ## How to play
 
 Try the practice patch, and then choose a survey of 100 or 240 patches. Click or tap what you find,
-or press **Wave on** (Space). The arrow keys aim and Enter marks, and Escape pauses.
+or press **Wave on** (Space). The arrow keys aim and Enter marks, and Escape pauses. If you tab to a
+button, Space presses that one.
 
 - You walk four shores: rich, sparse, sparse and rich. Half of a rich shore's patches hold
   something, and about one in twelve of a sparse one's.
 - You get one answer for each patch. A mark on plain mud uses it up, and is a miss if the patch held
   something. Misses are kept from you until the end.
-- A patch is timed only while it's in view. Pausing, leaving the tab or reloading covers it. An
-  answer in its first 0.3 s is taken for a stray second press, and ignored.
-- The browser keeps one survey, so you can come back to it. From a pause you can also finish early.
+- A patch is timed from when it's on screen. Pausing, leaving the tab or reloading covers it and
+  stops its clock, but scrolling away doesn't. An answer in its first 0.3 s is taken for a stray
+  second press, and ignored.
+- The browser keeps one survey, so you can come back to it, and a pause tells you if it couldn't be
+  saved. From a pause you can also finish early.
 
 ## The rules that it keeps
 
@@ -35,17 +49,21 @@ has ended. It's also proved that a pause keeps the time that it's given, and tha
 at its last patch or when it's finished early.
 
 Across the whole page, it's proved that one function records answers, that it takes none that's
-timed at under 0.3 s, and that finishing early needs a yes. Those proofs rely on Stet's experimental
-model of a page. That the page sends the logbook the right answer and time is only tested, with
-double clicks, held keys, reloads and a second tab, and so is that misses stay hidden until the end.
-A browser has no lock on its storage, so if two tabs answer within a few milliseconds, one answer may
-replace the other.
+timed at under 0.3 s, that the clock waits for the browser's next frame, and that finishing early
+needs a yes. Those proofs rely on Stet's experimental model of a page.
+
+That the page sends the logbook the right answer and time is only tested, with double clicks, held
+keys, slow frames, reloads and a second tab. So is that misses stay hidden until the end, and that
+the page asks before a new survey replaces yours.
+
+If two windows show the same patch, only the time in the first to pause or answer is kept. If both
+answer within a few milliseconds, one answer may replace the other, since storage has no lock.
 
 **Rich and sparse shores use matched test objects.** It's proved that each test object's twin is in
-the other kind of ground and is the same thing, with the same size, angle and burial, and as far from
-the middle of its patch. It's proved that the report pairs only such twins, and that every patch's
-scenery has the same number of stones and branches. A rich shore's other objects, and the car, have
-no twins and are left out of the misses compared.
+the other kind of ground and is the same thing, with the same size, angle and burial, and with its
+center as far from the middle of its patch. It's proved that the report pairs only such twins, and
+that every patch's scenery has the same number of stones and branches. A rich shore's other objects,
+and the car, have no twins and are left out of the misses compared.
 
 It's only tested that the shores are as rich as is said above, that half of the pairs are met in
 rich ground first, that the clutter is painted, and that twins are painted equally plainly. A script
