@@ -11,7 +11,8 @@ import ./views/report { Report }
 claim never uses Logbook.record except [session.answer]
 claim before Logbook.record(_, _, _, ms) { ms >= 300 }
 
-// A patch's clock never starts before the browser has had a frame in which to show it.
+// One function starts a patch's clock, and only once the browser has begun a frame to show it in.
+claim never uses Clock.monotonic except [session.start_clock, session.answer, session.pause]
 claim before session.start_clock() { Window.next_frame returned _ }
 
 // A survey isn't ended early without a yes.
