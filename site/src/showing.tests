@@ -3,14 +3,16 @@ import random
 import ./burial { Specimen }
 import ./lines { path }
 import ./plan { Plan }
+import ./point { Point, polar }
 import ./pose { Pose }
 import ./practice
 import ./route { Length }
+import ./target { Spot }
 import ./things { Thing }
 import ./tracing { Step, percent_showing, shows, trace_round }
 
-fn specimen_in(seed: Int, position: Size) -> Specimen {
-  Plan(seed, :short).patches[position].target?.specimen else panic("the patch is empty")
+fn specimen_in(seed: Int, position: Size, length: Length = :short) -> Specimen {
+  Plan(seed, length).patches[position].target?.specimen else panic("the patch is empty")
 }
 
 fn expect_measured(specimen: Specimen, traced: F64) {
@@ -72,6 +74,41 @@ test "enough of a bottle shows" {
   expect bottle.pose == Pose { thing: :bottle, size: 107, turn: 21, rise: 70, ripple: 226 }
   expect 60 <= bottle.percent_exposed() <= 80
   expect_measured(bottle, percent_showing(bottle, trace_round(:bottle)))
+}
+
+const sound_hole = Point { x: -16.0 }
+const rim_of_hole = List.filled_by(360, i => sound_hole + polar(F64(i).to_radians(), 6.0))
+
+test "a guitar that looked like a spade shows its whole sound hole" {
+  guitar = specimen_in(9, 238, length: :full)
+  expect guitar.pose == Pose { thing: :guitar, size: 142, turn: 266, rise: 308, ripple: 165 }
+  expect_fair(guitar, trace_round(:guitar))
+  expect rim_of_hole.all(point => shows(guitar, point))
+}
+
+test "twin guitars both show the whole hole, and are the same in size, angle and burial" {
+  guitar = specimen_in(3, 182, length: :full)
+  expect guitar.pose == Pose { thing: :guitar, size: 134, turn: 101, rise: 57, ripple: 309 }
+  expect specimen_in(3, 222, length: :full) == guitar
+  expect_fair(guitar, trace_round(:guitar))
+  expect rim_of_hole.all(point => shows(guitar, point))
+}
+
+test "a mark anywhere on a guitar's sound hole is a find" {
+  guitar = Plan(6, :short).patches[3].target else panic("the patch is empty")
+  lying = guitar.specimen.pose
+  expect lying == Pose { thing: :guitar, size: 146, turn: 160, rise: 128, ripple: 3 }
+  for point in rim_of_hole + [sound_hole] {
+    expect shows(guitar.specimen, point)
+    at = guitar.at.point() + lying.place(point)
+    expect guitar.is_hit_by(Spot { x: at.x.to_int_clamped(0, 800), y: at.y.to_int_clamped(0, 800) })
+  }
+}
+
+test "a guitar whose hole is only just clear of the mud is left as it lies" {
+  guitar = specimen_in(6, 26, length: :full)
+  expect guitar.pose == Pose { thing: :guitar, size: 124, turn: 51, rise: 35, ripple: 55 }
+  expect guitar.mud_level == -25 and rim_of_hole.all(point => shows(guitar, point))
 }
 
 // The feature that gives each thing away, by a line round it or along it. It's written here from
