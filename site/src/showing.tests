@@ -128,7 +128,7 @@ table feature_of(thing: Thing) -> Str {
   :teapot     => "M 30 2 Q 34 4 36 -8 Q 38 -20 52 -20 Q 45 -14 45 -4 Q 43 18 28 22"  // spout
   :anchor     => "M -22 35 Q -13 42 0 43 Q 13 42 22 35 L 0 25 Z"  // crown
   :sword      => "M -22 -15 L -47 0 L -22 15"  // hilt
-  :guitar     => "M 3 0 L 51 0"  // neck and head
+  :guitar     => "M -22 0 L 51 0"  // sound hole, neck and head
   :bicycle    => "M 22 -14 L 19 -25 L 10 -27"  // handlebars
   :car        => "M 8 -17 L 21 -6 L 40 -3"  // windscreen and bonnet
 }
@@ -140,5 +140,17 @@ test "the feature that gives a thing away shows from end to end" {
   for _ in 0..2000 {
     specimen = burial.bury(edit rng, thing)
     expect points.all(point => shows(specimen, point))
+  }
+}
+
+test "every guitar shows its head, neck and whole sound hole, and 60% to 80% of its outline" {
+  set_time_limit(2m)
+  head_and_neck = path("M -16 -3 L 38 -3 L 38 -4 L 51 -5.5 L 51 5.5 L 38 4 L 38 3 L -16 3 Z")
+  (feature, outline) = (lines.spread([head_and_neck], 150) + rim_of_hole, trace_round(:guitar))
+  var rng = random.new(1)
+  for _ in 0..2000 {
+    guitar = burial.bury(edit rng, :guitar)
+    expect feature.all(point => shows(guitar, point))
+    expect_fair(guitar, outline)
   }
 }
