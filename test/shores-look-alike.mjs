@@ -87,7 +87,7 @@ async function look(send, address, length, position) {
   const answers = Array(position).fill({ choice: "wave_on", ms: 900 });
   const book = JSON.stringify({ seed, length, ms_so_far: 0, answers });
   const { identifier } = await send("Page.addScriptToEvaluateOnNewDocument", {
-    source: `localStorage.setItem("survey-2", ${JSON.stringify(book)})`,
+    source: `localStorage.setItem("survey-3", ${JSON.stringify(book)})`,
   });
   await send("Page.navigate", { url: address });
   await click(send, ".saved");

@@ -23,7 +23,7 @@ pub fn is_drawn_at(tab: BrowserTab, mark: Str, spot: Spot) -> Bool {
 // Opens the page with a survey saved, and goes back into it.
 pub fn open_survey(book: Logbook) -> BrowserTab {
   tab = open_blank_tab()
-  tab.store(:local, "survey-2", json.encode(book))
+  tab.store(:local, "survey-3", json.encode(book))
   tab.visit("/")
   tab.click(css(".saved"))
   tab
@@ -36,7 +36,7 @@ pub fn short_survey(seed: Int, answers: [Answer]) -> Logbook {
 }
 
 pub fn saved_book(tab: BrowserTab) -> Logbook {
-  json.decode<Logbook>(tab.stored(:local, "survey-2") else panic("nothing is saved"))
+  json.decode<Logbook>(tab.stored(:local, "survey-3") else panic("nothing is saved"))
 }
 
 // The name of the sign that's painted at a point of a canvas which is `units` across.

@@ -15,7 +15,7 @@ pub type Screen = home | field | report
 
 // A survey is saved as a seed, so the key has to change whenever what a seed gives does.
 // Another tab may have answered the patch that's showing here, so this one stops.
-live saved = storage.slot("survey-2", Logbook(0, :short), on.outside_change: rest())
+live saved = storage.slot("survey-3", Logbook(0, :short), on.outside_change: rest())
 
 pub live has_save_failed = @saved.has_failed
 pub live book = @saved.value

@@ -270,7 +270,7 @@ test "two tabs that look at the same patch record one answer for it" {
 test "a tab that missed another's answer can't give a second one" {
   tab = looking_at(1)
   ahead = short_survey(seed, List.filled(2, Answer { choice: :wave_on, ms: 1 }))
-  tab.store(:local, "survey-2", json.encode(ahead), is_heard: false)
+  tab.store(:local, "survey-3", json.encode(ahead), is_heard: false)
   wait(1s)
   tab.click("Wave on")
   expect saved_book(tab) == ahead and progress(tab) == ["Patch 3 of 14"]
