@@ -59,9 +59,12 @@ fn known_by(x: F64, y: F64, parts: [Part]) -> Figure {
   Figure { telltale: Point { x, y }, telltale_ends: [], parts }
 }
 
-fn Figure.with_ends(self, ends: Str) -> Figure { Figure { ..self, telltale_ends: path(ends) } }
+fn Figure.with_ends(self, ends: [Point]) -> Figure { Figure { ..self, telltale_ends: ends } }
 
 const door = path("M -8.5 -4 L -8.5 10 L 16 10 L 17 -4 Z")
+
+// It's a little wider than the hole, since the mud's wavy edge can come in between its points.
+const sound_hole_ring = circle(-16, 0, 6.5)
 
 pub fn of(thing: Thing) -> Figure {
   match thing {
@@ -76,7 +79,7 @@ pub fn of(thing: Thing) -> Figure {
       solid(path("M -34 -6 L 34 -6 L 34 34 Q 34 44 24 44 L -24 44 Q -34 44 -34 34 Z")),
       panel(circle(0, 13, 7), :dark),
       panel(path("M -3 15 L 3 15 L 6 33 L -6 33 Z"), :dark),
-    ]).with_ends("M -21 -6 L -21 -20 L 21 -20 L 21 -6")
+    ]).with_ends(path("M -21 -6 L -21 -20 L 21 -20 L 21 -6"))
     :watch => known_by(8, 14, [
       rod(5, circle(0, -39, 10)),
       rod(12, path("M 0 -29 L 0 -20")),
@@ -87,7 +90,7 @@ pub fn of(thing: Thing) -> Figure {
       seam(3, path("M 22 13 L 27 13")),
       seam(3, path("M 0 35 L 0 40")),
       seam(3, path("M -22 13 L -27 13")),
-    ]).with_ends("M -14 3 L -7 8 L 0 13 L 19 -2")
+    ]).with_ends(path("M -14 3 L -7 8 L 0 13 L 19 -2"))
     :spectacles => known_by(0, 8, [
       rod(4, path("M -41 10 L -47 5 L -28 -26 Q -21 -34 -15 -24")),
       rod(4, path("M 41 10 L 47 5 L 28 -26 Q 21 -34 15 -24")),
@@ -116,7 +119,7 @@ pub fn of(thing: Thing) -> Figure {
       rod(6, circle(-35, -17, 11)),
       rod(6, circle(-35, 17, 11)),
       panel(circle(0, 0, 2.5), :dark),
-    ]).with_ends("M -35 -28 L -35 28")
+    ]).with_ends(path("M -35 -28 L -35 28"))
     :spanner => known_by(40, 0, [
       rod(7, circle(-39, 0, 9)),
       solid(path("""
@@ -143,7 +146,7 @@ pub fn of(thing: Thing) -> Figure {
       rod(4, path("M 24 0 L 50 0")),
       rod(4, path("M 24 11 L 49 11")),
       seam(1.5, path("M -42 0 L -16 0")),
-    ]).with_ends("M 25 -11 L 25 11")
+    ]).with_ends(path("M 25 -11 L 25 11"))
     :bottle => known_by(38, 0, [
       solid(path("""
         M -45 -15 L 4 -15 Q 14 -15 22 -6 L 43 -5 L 43 -7 L 50 -7 L 50 7 L 43 7 L 43 5
@@ -199,7 +202,7 @@ pub fn of(thing: Thing) -> Figure {
       seam(3, path("M -36 -7 L -36 7")),
       seam(0.7, path("M -36 -1.5 L 44 -1.5"), tone: :pale),
       seam(0.7, path("M -36 1.5 L 44 1.5"), tone: :pale),
-    ])
+    ]).with_ends(sound_hole_ring)
     :bicycle => known_by(22, -14, [
       rod(3.5, circle(-31, 11, 19), tone: :trim),
       rod(3.5, circle(31, 11, 19), tone: :trim),
