@@ -1,9 +1,9 @@
 // What the canvases show of the things, and of the clutter round them.
-import test_tabs { TestColor, css, open_tab, wait }
+import test_tabs { TestColor, css, open_tab }
 import ./figures
 import ./lines { path }
 import ./paint/brush { away_from_sun }
-import ./picture { Picture, close_up, median, open_after, search }
+import ./picture { Picture, look_at, median, position_of, search }
 import ./plan { Plan }
 import ./point { Point }
 import ./scenery { Scenery }
@@ -65,23 +65,8 @@ fn Picture.expect_to_stand_out(self, car: Target, feature: Str) {
   }
 }
 
-// The car's patch and then its close-up, as they're shown to someone who waves on everything.
 fn look_at_car(seed: Int, look: fn(Picture, Target)) {
-  patches = Plan(seed, :short).patches
-  position = patches.find_where(patch => patch.thing() == :car) else panic("there's no car")
-  car = patches[position].target else panic("there's no car")
-  tab = open_after(seed, :short, position)
-  tab.click("Keep searching")
-  wait(500ms)
-  look(Picture { tab, canvas: css(".mud"), corner: Point {}, span: 800.0 }, car)
-
-  tab.press("space")
-  tab.press("escape")
-  tab.click("Finish here")
-  tab.click("Finish")
-  wait(1s)
-  look(close_up(tab, css(".walked-past li:last-child canvas"), car), car)
-  tab.close()
+  look_at(seed, :short, position_of(Plan(seed, :short), :car), look)
 }
 
 test "a car's windows are plainly a different shade from its body" {

@@ -2,9 +2,11 @@
 import test_tabs { BrowserTab, css, wait }
 import ./logbook { Logbook }
 import ./page_helpers { open_survey }
+import ./plan { Plan }
 import ./point { Point }
 import ./route { Length }
 import ./target { Target }
+import ./things { Thing }
 
 // A canvas that shows a square of a patch, which is `span` across.
 pub data Picture { tab: BrowserTab, canvas: Text, corner: Point, span: F64 }
@@ -55,4 +57,26 @@ pub fn close_up(tab: BrowserTab, canvas: Str, object: Target) -> Picture {
   }
 
   Picture { tab, canvas, corner, span }
+}
+
+pub fn position_of(plan: Plan, thing: Thing) -> Size {
+  plan.patches.find_where(patch => patch.thing() == thing) else panic("it isn't in the survey")
+}
+
+// An object's patch and then its close-up, as they're shown to someone who waves on everything.
+pub fn look_at(seed: Int, length: Length, position: Size, look: fn(Picture, Target)) {
+  object = Plan(seed, length).patches[position].target else panic("the patch is empty")
+  tab = open_after(seed, length, position)
+  wait(1s)
+  tab.click(css(".caption .primary"))
+  wait(500ms)
+  look(Picture { tab, canvas: css(".mud"), corner: Point {}, span: 800.0 }, object)
+
+  tab.press("space")
+  tab.press("escape")
+  tab.click("Finish here")
+  tab.click("Finish")
+  wait(1s)
+  look(close_up(tab, css(".walked-past li:last-child canvas"), object), object)
+  tab.close()
 }

@@ -3,7 +3,7 @@
 import test_tabs { css, wait }
 import ./burial { Specimen }
 import ./figures
-import ./picture { Picture, close_up, median, open_after, search }
+import ./picture { Picture, close_up, median, open_after, position_of, search }
 import ./plan { Plan }
 import ./point { Point, polar }
 import ./target { Target }
@@ -17,10 +17,6 @@ const seed = 3
 
 fn object_at(plan: Plan, position: Size) -> Target {
   plan.patches[position].target else panic("the patch is empty")
-}
-
-fn position_of(plan: Plan, thing: Thing) -> Size {
-  plan.patches.find_where(patch => patch.thing() == thing) else panic("it isn't in the survey")
 }
 
 // Points of the figure that are `gap` outside its outline once it's in a patch, or inside it if
