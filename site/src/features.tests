@@ -1,17 +1,25 @@
 // That the feature which gives a thing away is in its pictures, and not just above the mud's level.
 import test_tabs
-import ./lines { circle }
-import ./picture { Picture, look_at, median }
+import ./burial { Specimen }
+import ./lines { circle, path }
+import ./picture { Picture, look_at, median, position_of }
+import ./plan { Plan }
+import ./point { Point }
 import ./target { Target }
 import ./tracing { shows }
 
 with test_tabs
 
+// The mud's edge is a dark, wet line, which reaches 1.5 above its level.
+fn is_dry(specimen: Specimen, point: Point) -> Bool {
+  specimen.pose.height(specimen.pose.place(point)) >= F64(specimen.mud_level + 2)
+}
+
 // The hole's radius is 6. It's dark out to 5 and the body is light from 7, so it has to be round.
 fn Picture.expect_dark_round_hole(self, guitar: Target) {
   expect guitar.specimen.pose.thing == :guitar
   hole = @shades_of(guitar, lines.spread([circle(-16, 0, 5), circle(-16, 0, 1.5)], 20))
-  body = lines.spread([circle(-16, 0, 7.3)], 16).filter(point => shows(guitar.specimen, point))
+  body = lines.spread([circle(-16, 0, 7.3)], 16).filter(point => is_dry(guitar.specimen, point))
   expect body.size >= 10 and hole.all(shade => shade < 65.0)
   for shade in @shades_of(guitar, body) { expect shade - median(hole) >= 35.0 }
 }
@@ -19,4 +27,25 @@ fn Picture.expect_dark_round_hole(self, guitar: Target) {
 test "a guitar's sound hole is plainly darker than the body round it" {
   set_time_limit(2m)
   look_at(6, :full, 26, (picture, guitar) => picture.expect_dark_round_hole(guitar))
+}
+
+test "however a guitar lies, its hole is dark and round, and the rest of it stays muddy" {
+  set_time_limit(5m)
+  seed = each(1, 2, 3, 4, 9)
+  look_at(seed, :full, position_of(Plan(seed, :full), :guitar), (picture, guitar) => {
+    picture.expect_dark_round_hole(guitar)
+
+    // Clean, the neck would have a shade under 60, and the wood's red would be 120 above its blue.
+    expect picture.shade_along(guitar, "M 5 0 L 36 0") >= 75.0
+    for color in picture.colors_of(guitar, path("M -9 -8 L -9 8 L 47 0")) {
+      expect color.r - color.b <= 100
+    }
+  })
+}
+
+// The usual shade along a line of the object's figure, all of which has to be out of the mud.
+fn Picture.shade_along(self, object: Target, line: Str) -> F64 {
+  points = lines.spread([path(line)], 9)
+  expect points.all(point => shows(object.specimen, point))
+  median(@shades_of(object, points))
 }

@@ -1,5 +1,5 @@
 // Reads a painted patch back, by the points of the thing that lies in it.
-import test_tabs { BrowserTab, css, wait }
+import test_tabs { BrowserTab, TestColor, css, wait }
 import ./logbook { Logbook }
 import ./page_helpers { open_survey }
 import ./plan { Plan }
@@ -11,19 +11,27 @@ import ./things { Thing }
 // A canvas that shows a square of a patch, which is `span` across.
 pub data Picture { tab: BrowserTab, canvas: Text, corner: Point, span: F64 }
 
-// How light the picture is, from 0 to 255, at each of these points of the patch.
-pub fn Picture.shades_at(self, points: [Point]) -> List<F64> {
+// The picture's color at each of these points of the patch.
+fn Picture.colors_at(self, points: [Point]) -> List<TestColor> {
   scale = @tab.bounding_box(@canvas).width / @span
   points.map(point => {
     at = (point - @corner) * scale
-    color = @tab.color_at(@canvas, at.x, at.y)
-    0.3 * F64(color.r) + 0.59 * F64(color.g) + 0.11 * F64(color.b)
+    @tab.color_at(@canvas, at.x, at.y)
   })
 }
 
 // The same, at points of the object's figure.
+pub fn Picture.colors_of(self, object: Target, points: [Point]) -> List<TestColor> {
+  @colors_at(points.map(point => object.at.point() + object.specimen.pose.place(point)))
+}
+
+// How light a color is, from 0 to 255.
+fn shade(color: TestColor) -> F64 { 0.3 * F64(color.r) + 0.59 * F64(color.g) + 0.11 * F64(color.b) }
+
+pub fn Picture.shades_at(self, points: [Point]) -> List<F64> { @colors_at(points).map(shade) }
+
 pub fn Picture.shades_of(self, object: Target, points: [Point]) -> List<F64> {
-  @shades_at(points.map(point => object.at.point() + object.specimen.pose.place(point)))
+  @colors_of(object, points).map(shade)
 }
 
 // The grain and the smears move any one pixel, so a test goes by several.
