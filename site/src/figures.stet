@@ -198,7 +198,7 @@ pub fn of(thing: Thing) -> Figure {
       rod(6, path("M 3 0 L 40 0"), tone: :trim),
       solid(path("M 38 -4 L 51 -5.5 L 51 5.5 L 38 4 Z")),
       seam(6, path("M -8 0 L 3 0"), tone: :trim),
-      panel(circle(-16, 0, 6), :dark),
+      clean(panel(circle(-16, 0, 6), :dark)),
       seam(3, path("M -36 -7 L -36 7")),
       seam(0.7, path("M -36 -1.5 L 44 -1.5"), tone: :pale),
       seam(0.7, path("M -36 1.5 L 44 1.5"), tone: :pale),
