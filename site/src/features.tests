@@ -6,6 +6,7 @@ import ./picture { Picture, look_at, median, position_of }
 import ./plan { Plan }
 import ./point { Point }
 import ./target { Target }
+import ./things { Thing }
 import ./tracing { shows }
 
 with test_tabs
@@ -48,4 +49,56 @@ fn Picture.shade_along(self, object: Target, line: Str) -> F64 {
   points = lines.spread([path(line)], 9)
   expect points.all(point => shows(object.specimen, point))
   median(@shades_of(object, points))
+}
+
+// Two lines of a figure that lie side by side, on a dark marking and on what it's seen against.
+data Contrast { dark: Text, light: Text }
+
+// How each feature that's drawn inside the outline is told from what's round it. It's written here
+// from the pictures, and a new thing needs an arm.
+fn contrasts_of(thing: Thing) -> List<Contrast> {
+  match thing {
+    :watch => [
+      Contrast { dark: "M -14 3 L 0 13", light: "M -17 8 L -3 18" },
+      Contrast { dark: "M 0 13 L 19 -2", light: "M 4 18 L 22 3" },
+    ]
+    :duck => [
+      Contrast {
+        dark: "M 21 -28 L 23 -28 L 22 -26 Z",
+        light: "M 17 -32 L 17 -22 L 27 -22 L 27 -32",
+      },
+    ]
+    :guitar => [Contrast { dark: "M -16 -4 L -16 4", light: "M -12 -9 L -4 -7" }]
+    :car => [Contrast { dark: "M 22 1 L 38 1", light: "M 3 -12 L 10 -8" }]
+    :key | :padlock | :spectacles | :horseshoe | :scissors | :spanner | :fork => []
+    :bottle | :boot | :teapot | :anchor | :sword | :bicycle => []
+  }
+}
+
+fn Picture.expect_contrasts(self, object: Target) {
+  for contrast in contrasts_of(object.specimen.pose.thing) {
+    expect @shade_along(object, contrast.light) - @shade_along(object, contrast.dark) >= 25.0
+  }
+}
+
+test "a pocket watch has a pale face, and hands that are darker" {
+  set_time_limit(2m)
+  look_at(9, :full, 20, (picture, watch) => {
+    expect watch.specimen.pose.thing == :watch
+    picture.expect_contrasts(watch)
+
+    // The face is nearly gray, where the brass under it has far more red than blue.
+    for color in picture.colors_of(watch, path("M 0 0 L -10 24 L 10 24")) {
+      expect color.r - color.b <= 55
+    }
+  })
+}
+
+test "a feature that's drawn inside the outline stands out, in its patch and its close-up" {
+  set_time_limit(5m)
+  thing = each(Thing.all.filter(kind => not contrasts_of(kind).is_empty()))
+  seed = each(2, 3, 6)
+  look_at(seed, :full, position_of(Plan(seed, :full), thing), (picture, object) => {
+    picture.expect_contrasts(object)
+  })
 }
