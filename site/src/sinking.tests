@@ -2,10 +2,12 @@
 // read by the dark rim round a thing, which has a shade of about 55, where mud has about 130.
 import test_tabs { css, wait }
 import ./burial { Specimen }
-import ./figures
+import ./figures { Part }
+import ./lines { path }
 import ./picture { Picture, close_up, median, open_after, position_of, search }
 import ./plan { Plan }
 import ./point { Point, polar }
+import ./showing { feature_of }
 import ./target { Target }
 import ./things { Thing }
 import ./tracing { clearance, trace_round }
@@ -41,6 +43,17 @@ fn sample(specimen: Specimen, points: [Point], low: Int, high: Int, count: Size)
   List.filled_by(count, i => within[i * within.size / count])
 }
 
+// The parts of the outline that the thing's feature is made of.
+fn parts_of_feature(thing: Thing) -> List<Part> {
+  feature = lines.spread([path(feature_of(thing))], 20)
+  parts = figures.of(thing).parts.filter(part => {
+    not part.is_detail and feature.any(point => clearance([part], point) <= 0.5)
+  })
+
+  expect not parts.is_empty()
+  parts
+}
+
 fn Picture.expect_to_show(self, object: Target) {
   specimen = object.specimen
   (rim, body) = (beside_outline(specimen, 0.7), beside_outline(specimen, -1.0))
@@ -50,6 +63,17 @@ fn Picture.expect_to_show(self, object: Target) {
   body_shades = @shades_of(object, sample(specimen, body, 2, 999, 24))
   expect rim_shades.count(shade => shade < 80.0) >= 20
   expect median(body_shades) - median(rim_shades) >= 25.0
+
+  // So is each part of its feature, even one that's as small as a duck's beak.
+  for part in parts_of_feature(specimen.pose.thing) {
+    shades = [rim, body].map(points => {
+      near = points.filter(point => clearance([part], point).abs() * specimen.pose.scale() < 1.2)
+      median(@shades_of(object, sample(specimen, near, 2, 999, 9)))
+    })
+
+    // A dark spectacle frame is about 20 lighter than its rim, and a missing part is no lighter.
+    expect shades[0] < 80.0 and shades[1] - shades[0] >= 15.0
+  }
 
   // The rim goes under the mud within a few units of the level that's measured.
   just_above = median(@shades_of(object, sample(specimen, rim, 2, 4, 9)))
