@@ -12,17 +12,6 @@ one has only been tried in Chromium.
     stet prove          # proves the claims
     stet release        # writes the site to site/dist
 
-## Open questions
-
-- **Is a guitar's neck enough to recognize it?** The mud takes part of its sound hole about 6 times
-  in 10, and all of it about 1 in 50, when it looks more like a spade. Keeping the hole clear would
-  change what a seed gives, and so drop saved surveys.
-- **Should twins' visible parts be equally far from the middle?** Their centers are, counting what's
-  buried. What shows of one can be about 75 units nearer, of a patch's 800, though on average that
-  favors neither ground. Matching that would drop saved surveys too.
-- **Should the shelves' pictures have captions?** Their names show only on hover or to a screen
-  reader, so someone with just a keyboard or a touch screen goes by the pictures.
-
 ## How to play
 
 Try the practice patch, and then choose a survey of 100 or 240 patches. Click or tap what you find,
@@ -63,7 +52,8 @@ answer within a few milliseconds, one answer may replace the other, since storag
 the other kind of ground and is the same thing, with the same size, angle and burial, and with its
 center as far from the middle of its patch. It's proved that the report pairs only such twins, and
 that every patch's scenery has the same number of stones and branches. A rich shore's other objects,
-and the car, have no twins and are left out of the misses compared.
+and the car, have no twins and are left out of the misses compared. Twins are matched by their
+centers, counting what's buried, so what shows of them needn't be equally far from the middle.
 
 It's only tested that the shores are as rich as is said above, that half of the pairs are met in
 rich ground first, that the clutter is painted, and that twins are painted equally plainly. A script
@@ -85,16 +75,26 @@ The proofs stop at those points, and take the geometry that places them and meas
 trust. These are only tested:
 
 - The points give the same percentage as a separate tracing of the edge.
-- Each thing's feature shows from end to end, in 2,000 burials of each. showing.tests says what the
-  feature is. An anchor's is its crown, so a fluke may be buried.
+- Each thing's feature shows at 20 points along it, in 2,000 burials of each. showing.tests says
+  what the feature is. An anchor's is its crown, so a fluke may be buried, and a fork's is its tines,
+  so most of its handle may be. In under 1 burial in 1,000, the root of a teapot's spout or a tip of
+  a sword's guard is a unit or two under.
+- A guitar's feature is its head, its neck and the whole of its sound hole. All three show, right
+  round their edges, in 2,000 burials.
 - A stone stays inside its circle, and a branch is clear between its joints.
 - Each thing is painted where it's measured, and goes under the mud within about 4 units of the
   measured level, on a patch that's 800 across. That's one pose of each, in its patch and close-up.
+- Each thing's feature is there in both of those pictures. One that's drawn inside the outline
+  stands out from what's round it, in three poses of each. Those are a watch's hands, a duck's eye,
+  a guitar's sound hole and a car's windscreen.
 
 The 60% was chosen by eye, and not by a trial with people.
 
 **A buried car looks like a car.** Its windows, door and wheels stand out from its body wherever
 they're above the mud. That's only tested, on seven cars, each in its patch and its close-up.
+
+**A buried guitar's sound hole is dark and round,** with no smears or strings across it, while the
+rest of the guitar is muddy. That's only tested, on six guitars, each in its patch and its close-up.
 
 **A find is a mark on or just beside what shows.** It's proved that a mark within 24 units, both
 across and down, of a point of the outline that shows is a find. It's also proved that every find is
@@ -132,9 +132,6 @@ Everything is in site/src, but for the script in test/.
 A survey is saved as a seed and its answers. So a change to how a plan is generated, even to a
 thing's size, would rescore saved surveys, and needs a new storage key in `session`. A survey
 under an earlier key isn't offered. A test in plan.tests fails if its seeds give other surveys.
-
-Any mark in the box round an object used to be a find. The key was kept when that was mended, so that
-nobody lost a survey, and such a mark on bare mud in an older survey now reads as a miss.
 
 The page uses Stet's look, dialogs, shortcuts, icons, data table and zoomable frame. It leaves out
 toasts, since a notice over a patch would disturb a timed search, and tabs, since the report reads
