@@ -26,7 +26,9 @@ pub fn Picture.colors_of(self, object: Target, points: [Point]) -> List<TestColo
 }
 
 // How light a color is, from 0 to 255.
-fn shade(color: TestColor) -> F64 { 0.3 * F64(color.r) + 0.59 * F64(color.g) + 0.11 * F64(color.b) }
+fn shade(color: TestColor) -> F64 {
+  0.3 * F64(color.r) + 0.59 * F64(color.g) + 0.11 * F64(color.b)
+}
 
 pub fn Picture.shades_at(self, points: [Point]) -> List<F64> { @colors_at(points).map(shade) }
 
