@@ -28,6 +28,45 @@ button, Space presses that one.
 - The browser keeps one survey, so you can come back to it, and a pause tells you if it couldn't be
   saved. From a pause you can also finish early.
 
+## Your record
+
+**Your record** is reached from the home screen and the final survey. Each survey that ends, at its
+last patch or early, gets one line, numbered from 1, oldest first. Above the lines are their totals,
+two verdicts on all of them together, and a chart of the two times.
+
+- A survey that's under way, or replaced before it ends, adds nothing. One that was saved before
+  there was a record gets its line if or when it has ended.
+- The browser keeps the record apart from the saved survey, so its lines and verdicts outlast that.
+- Starting a new survey asks first. If the old one's line is saved, it says that only the pictures
+  will be lost.
+- **Clear the record** asks first, and leaves the saved survey alone. A cleared line never returns.
+- If the record can't be saved, the page says so, and doesn't promise that a line is kept.
+
+## What's more than chance
+
+The final survey gives two verdicts on that survey alone. The record adds up each count over its
+surveys, keeping the halves apart, and then applies the same rules.
+
+**The coin rule.** Two counts differ by more than chance if a fair coin, tossed as many times as
+their sum, would split at least that unevenly, either way, less than 1 time in 20. So 6 to 0 and
+61 to 39 do, and 5 to 0 and 60 to 40 don't.
+
+**Misses.** Count the pairs of test objects that were missed only in sparse ground, and those missed
+only in rich. If they differ by more than chance, you miss more in that ground. Otherwise it could
+be chance.
+
+**Pace.** A survey has two halves: Ferry Landing with The Long Flats, and Drowned Village with Heron
+Reach. In each, take the sparse shore's median time for waving on an empty patch. Count the rich
+shore's empty patches that were waved on after longer than that, and after less. A tie counts for
+neither. Times are compared in milliseconds, and this median isn't rounded. A half counts nothing
+unless at least 10 of its sparse shore's empty patches were waved on.
+
+You give up sooner where finds are rare if "longer" wins by the coin rule in both halves, and you
+keep looking longer there if "less" does. Otherwise it could be chance or practice.
+
+**These rules treat patches as independent, so no verdict is certain.** A tired or distracted spell
+slows a whole run of patches, and the rules count each of them as fresh evidence.
+
 ## The rules that it keeps
 
 **Each patch holds one target or none.** A patch's type has room for no more.
