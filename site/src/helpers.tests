@@ -1,4 +1,6 @@
-import ./plan { Patch }
+import ./logbook { Answer }
+import ./plan { Patch, Plan }
+import ./route { Shore }
 import ./target { Spot }
 
 // The middle of what shows of the patch's object.
@@ -10,4 +12,45 @@ pub fn on_object(patch: Patch) -> Spot {
 // A corner of the patch that's far from any object in it.
 pub fn on_mud(patch: Patch) -> Spot {
   if (patch.target?.at.x else 0) < 400 { Spot { x: 795, y: 5 } } else { Spot { x: 5, y: 5 } }
+}
+
+// A short survey in which every object is found, and each shore's empty patches take the same time.
+// The times are in the order that the shores are walked.
+pub fn at_pace(seed: Int, shore_ms: [u32]) -> List<Answer> {
+  Plan(seed, :short).patches.map(patch => {
+    if patch.target is none {
+      Answer { choice: :wave_on, ms: shore_ms[Int(patch.shore)] }
+    } else {
+      Answer { choice: :mark(on_object(patch)), ms: 700 }
+    }
+  })
+}
+
+pub fn sooner_in_sparse(seed: Int) -> List<Answer> { at_pace(seed, [3000, 2000, 2000, 3000]) }
+pub fn slow_start(seed: Int) -> List<Answer> { at_pace(seed, [4000, 2000, 2000, 2000]) }
+
+// Gives up sooner in sparse ground but for one patch on each rich shore, and misses three test
+// objects there.
+pub fn leaning(seed: Int) -> List<Answer> {
+  plan = Plan(seed, :short)
+  var answers = sooner_in_sparse(seed)
+  for shore in [Shore.landing, Shore.village] {
+    empty = plan.patches.find_where(patch => patch.shore == shore and patch.target is none)
+    answers[empty else panic("the shore is full")].ms = 1000
+  }
+
+  for pair in plan.twins[..3] { answers[pair.sparse].choice = :wave_on }
+  answers
+}
+
+// Keeps one pace, and misses one pair only in rich ground, by a wrong mark, and two in both.
+pub fn even_paced(seed: Int) -> List<Answer> {
+  plan = Plan(seed, :short)
+  var answers = at_pace(seed, [2000, 2000, 2000, 2000])
+  answers[plan.twins[0].rich].choice = :mark(on_mud(plan.patches[plan.twins[0].rich]))
+  for pair in plan.twins[2..4] {
+    for position in [pair.rich, pair.sparse] { answers[position].choice = :wave_on }
+  }
+
+  answers
 }

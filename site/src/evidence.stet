@@ -1,0 +1,121 @@
+// The counts that tell whether a difference between the grounds is more than chance, and the two
+// verdicts that follow from them.
+import ./coin { beats, is_rare_split }
+import ./findings { Findings, Visit }
+import ./route { Ground, Shore }
+
+// A sparse shore has no usual time until this many of its empty patches have been waved on.
+pub const least_waved_on = 10
+
+// How many of a rich shore's empty patches were waved on after longer than the sparse shore's
+// median time, and how many after less.
+pub data Half { longer: Size = 0, less: Size = 0 }
+
+pub fn Half.new(rich_ms: [Int], sparse_ms: [Int]) -> Half {
+  // The median isn't rounded, so with an even number of times it may fall between two milliseconds.
+  spec in_order = sparse_ms.sorted()
+  spec middle = sparse_ms.size / 2
+  claim if sparse_ms.size < 10 {
+    result.longer == 0 and result.less == 0
+  } else if sparse_ms.size % 2 == 1 {
+    result.longer == rich_ms.count(ms => ms > in_order[middle])
+      and result.less == rich_ms.count(ms => ms < in_order[middle])
+  } else {
+    result.longer == rich_ms.count(ms => 2 * ms > in_order[middle - 1] + in_order[middle])
+      and result.less == rich_ms.count(ms => 2 * ms < in_order[middle - 1] + in_order[middle])
+  }
+
+  // Someone who takes the same time over every patch gives no evidence either way.
+  claim if rich_ms.all(ms => sparse_ms.all(other => other == ms)) {
+    result.longer == 0 and result.less == 0
+  }
+
+  if sparse_ms.size < least_waved_on { return Half {} }
+  times = sparse_ms.sorted()
+  twice_median = times[(times.size - 1) / 2] + times[times.size / 2]
+  Half {
+    longer: rich_ms.count(ms => 2 * ms > twice_median),
+    less: rich_ms.count(ms => 2 * ms < twice_median),
+  }
+}
+
+// Each half is named for its rich shore. The other two counts are of pairs of test objects, by
+// where they were missed.
+pub data Evidence {
+  landing: Half = Half {},
+  village: Half = Half {},
+  only_sparse: Size = 0,
+  only_rich: Size = 0,
+}
+
+pub fn Evidence.new(survey: Findings) -> Evidence {
+  claim result.landing
+    == Half(giving_up_times(survey.visits, :landing), giving_up_times(survey.visits, :flats))
+  claim result.village
+    == Half(giving_up_times(survey.visits, :village), giving_up_times(survey.visits, :reach))
+
+  // A pair that was missed in both grounds, or in neither, counts for nothing.
+  claim result.only_sparse == survey.comparisons.count(
+    pair => pair.sparse.outcome is :walked_past | :mismarked
+      and pair.rich.outcome is not :walked_past | :mismarked
+  )
+  claim result.only_rich == survey.comparisons.count(
+    pair => pair.rich.outcome is :walked_past | :mismarked
+      and pair.sparse.outcome is not :walked_past | :mismarked
+  )
+
+  (visits, pairs) = (survey.visits, survey.comparisons)
+  Evidence {
+    landing: Half(giving_up_times(visits, :landing), giving_up_times(visits, :flats)),
+    village: Half(giving_up_times(visits, :village), giving_up_times(visits, :reach)),
+    only_sparse: pairs.count(it => it.sparse.outcome.is_miss() and not it.rich.outcome.is_miss()),
+    only_rich: pairs.count(it => it.rich.outcome.is_miss() and not it.sparse.outcome.is_miss()),
+  }
+}
+
+fn giving_up_times(visits: [Visit], shore: Shore) -> List<Int> {
+  // They're the times of this shore's empty patches that were waved on, and of no others.
+  claim result == visits
+    .filter(it => it.patch.shore == shore and it.outcome == :clear)
+    .map(it => Int(it.answer.ms))
+
+  visits
+    .filter(visit => visit.patch.shore == shore and visit.outcome == :clear)
+    .map(visit => Int(visit.answer.ms))
+}
+
+// The ground where empty patches are given up on sooner, or none if it could be chance or practice.
+pub fn Evidence.gives_up_sooner_in(self) -> Ground? {
+  spec are_both_rare =
+    is_rare_split(@landing.longer, @landing.less) and is_rare_split(@village.longer, @village.less)
+  claim (result == :sparse)
+    == (are_both_rare and @landing.longer > @landing.less and @village.longer > @village.less)
+  claim (result == :rich)
+    == (are_both_rare and @landing.longer < @landing.less and @village.longer < @village.less)
+
+  // A slow start or a tired finish shows in just one half, and is never put down to the ground.
+  claim if @landing.longer == @landing.less or @village.longer == @village.less { result is none }
+
+  if beats(@landing.longer, @landing.less) and beats(@village.longer, @village.less) {
+    :sparse
+  } else if beats(@landing.less, @landing.longer) and beats(@village.less, @village.longer) {
+    :rich
+  } else {
+    none
+  }
+}
+
+// The ground where more is missed, or none if it could be chance.
+pub fn Evidence.misses_more_in(self) -> Ground? {
+  spec is_rare = is_rare_split(@only_sparse, @only_rich)
+  claim (result == :sparse) == (is_rare and @only_sparse > @only_rich)
+  claim (result == :rich) == (is_rare and @only_sparse < @only_rich)
+
+  if beats(@only_sparse, @only_rich) {
+    :sparse
+  } else if beats(@only_rich, @only_sparse) {
+    :rich
+  } else {
+    none
+  }
+}

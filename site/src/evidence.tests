@@ -1,0 +1,67 @@
+import ./helpers { at_pace, even_paced, leaning, on_mud, slow_start, sooner_in_sparse }
+import ./logbook { Answer }
+import ./plan { Plan }
+
+fn from(seed: Int, answers: [Answer]) -> Evidence {
+  Evidence(Findings(Plan(seed, :short), answers))
+}
+
+// Each half is longer to less, and the misses are only sparse to only rich.
+fn counts(landing: (Size, Size), village: (Size, Size), misses: (Size, Size) = (0, 0)) -> Evidence {
+  Evidence {
+    landing: Half { longer: landing.0, less: landing.1 },
+    village: Half { longer: village.0, less: village.1 },
+    only_sparse: misses.0,
+    only_rich: misses.1,
+  }
+}
+
+test "a survey's counts are those that were worked out by hand" {
+  expect from(6, sooner_in_sparse(6)) == counts((7, 0), (7, 0))
+  expect from(6, at_pace(6, [2000, 3000, 3000, 2000])) == counts((0, 7), (0, 7))
+  expect from(6, slow_start(6)) == counts((7, 0), (0, 0))
+  expect from(7, leaning(7)) == counts((6, 1), (6, 1), misses: (3, 0))
+  expect from(8, even_paced(8)) == counts((0, 0), (0, 0), misses: (0, 1))
+}
+
+test "each rich shore is set against its own sparse shore" {
+  expect from(6, at_pace(6, [3000, 4000, 1000, 2000])) == counts((0, 7), (7, 0))
+}
+
+test "a half counts nothing until 10 of its sparse shore's empty patches have been waved on" {
+  var answers = sooner_in_sparse(6)
+  expect from(6, answers[..23]) == counts((0, 0), (0, 0))
+  expect from(6, answers[..24]) == counts((7, 0), (0, 0))
+
+  // An empty patch that's marked isn't waved on, in either ground.
+  patches = Plan(6, :short).patches
+  rich = patches.find_where(patch => patch.target is none) else panic("none is empty")
+  answers[rich].choice = :mark(on_mud(patches[rich]))
+  expect from(6, answers[..24]) == counts((6, 0), (0, 0))
+  answers[14].choice = :mark(on_mud(patches[14]))
+  expect from(6, answers[..24]) == counts((0, 0), (0, 0))
+}
+
+test "a tie counts for neither, and a median between two milliseconds ties with nothing" {
+  rich = [1999, 2000, 2000, 2001]
+  sparse = [9000, 2001, 300, 2000, 9000, 300, 300, 9000, 300, 9000]
+  expect Half(rich, sparse) == Half { longer: 1, less: 3 }
+  expect Half(rich, sparse + [300]) == Half { longer: 1, less: 1 }
+  expect Half([], sparse) == Half {}
+}
+
+test "pace is more than chance only if the same count wins in both halves" {
+  expect counts((7, 0), (6, 0)).gives_up_sooner_in() == :sparse
+  expect counts((0, 6), (1, 8)).gives_up_sooner_in() == :rich
+  for (one, other) in [((70, 0), (0, 0)), ((7, 0), (6, 1)), ((7, 0), (0, 7)), ((0, 7), (0, 5))] {
+    expect counts(one, other).gives_up_sooner_in() is none
+    expect counts(other, one).gives_up_sooner_in() is none
+  }
+}
+
+test "misses are more than chance whichever way they go" {
+  verdicts = [(6, 0), (0, 6), (6, 1), (0, 5), (0, 0)].map(
+    misses => counts((7, 0), (7, 0), misses: misses).misses_more_in()
+  )
+  expect verdicts == [some(:sparse), some(:rich), none, none, none]
+}
