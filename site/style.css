@@ -187,6 +187,16 @@ p { margin: 0 }
 .track { grid-column: 1 / -1; height: 0.7rem; border-radius: 3px; background: var(--rule) }
 .track div { height: 100%; border-radius: inherit; background: var(--ground) }
 
+/* The verdicts come straight after the headline, so on a phone they're above the map. */
+.report > header { grid-auto-flow: dense }
+.verdicts { grid-column: 1 / -1 }
+.verdict { padding: 1.25rem 1.5rem 1.5rem; border-radius: var(--radius); background: var(--raised) }
+.verdict h2 { font-size: 1.5rem; line-height: 1.2; color: var(--ground, var(--chalk)) }
+.verdict ul { margin: 0; padding: 0; list-style: none; border-bottom: 1px solid var(--rule) }
+.verdict li { display: flex; flex-wrap: wrap; justify-content: space-between; gap: 0 1rem; margin: 0; padding-block: 0.5rem; border-top: 1px solid var(--rule) }
+.verdict strong { font-variant-numeric: tabular-nums }
+.verdict .rule { font-size: 0.85rem }
+
 .cards { display: grid; grid-template-columns: repeat(auto-fill, minmax(9.5rem, 1fr)); gap: 1.75rem 1rem; margin: 0.5rem 0 0; padding: 0; list-style: none }
 .cards > li { margin: 0; font-size: 0.85rem }
 .cards h3 { margin-top: 0.4rem; font-size: 1.15rem }

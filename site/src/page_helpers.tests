@@ -39,6 +39,16 @@ pub fn saved_book(tab: BrowserTab) -> Logbook {
   json.decode<Logbook>(tab.stored(:local, "survey-3") else panic("nothing is saved"))
 }
 
+// The two verdicts that are showing, on pace and then on misses.
+pub fn verdicts(tab: BrowserTab) -> List<Text> { tab.texts(css(".verdict h2")) }
+
+// The counts behind them: the two halves, and then the misses only in sparse and only in rich ground.
+pub fn counts(tab: BrowserTab) -> List<Text> { tab.texts(css(".verdict strong")) }
+
+pub const sooner = "You give up sooner where finds are rare, by more than chance."
+pub const pace_by_chance = "Any difference in your pace could be chance or practice."
+pub const misses_by_chance = "Any difference in your misses could be chance."
+
 // The name of the sign that's painted at a point of a canvas which is `units` across.
 pub fn sign_at(tab: BrowserTab, canvas: Str, at: Point, units: F64) -> Text {
   scale = tab.bounding_box(canvas).width / units

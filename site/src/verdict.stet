@@ -1,7 +1,7 @@
 // Puts a survey's figures into words. It reports what happened, even if that isn't what usually
 // does.
 import ./findings { Findings, Tally, Visit }
-import ./route { Length }
+import ./route { Ground, Length }
 
 // A smaller change in pace than this, in percent, isn't worth calling a difference.
 const least_change = 10
@@ -85,6 +85,18 @@ pub fn on_misses(rich: Tally, sparse: Tally) -> Text {
 
 fn count(number: Int) -> Text {
   if number == 0 { "none" } else { "{number}" }
+}
+
+pub table on_pace_and_chance(gives_up_sooner_in: Ground?) -> Str {
+  some(:sparse) => "You give up sooner where finds are rare, by more than chance."
+  some(:rich) => "You keep looking longer where finds are rare, by more than chance."
+  none => "Any difference in your pace could be chance or practice."
+}
+
+pub table on_misses_and_chance(misses_more_in: Ground?) -> Str {
+  some(:sparse) => "You miss more in sparse ground, by more than chance."
+  some(:rich) => "You miss more in rich ground, by more than chance."
+  none => "Any difference in your misses could be chance."
 }
 
 pub fn place_of(visit: Visit, length: Length) -> Text {

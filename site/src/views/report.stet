@@ -1,4 +1,5 @@
 // The final survey.
+import ../evidence { Evidence }
 import ../session
 import ../verdict
 import ./comparison { Bars, Figures }
@@ -6,6 +7,7 @@ import ./gallery { Twins, WalkedPast }
 import ./route_map { RouteMap }
 import ./start { Start }
 import ./timeline { Timeline }
+import ./verdicts { Verdicts }
 
 pub view Report() {
   live rich = session.findings.tally(:rich)
@@ -19,6 +21,7 @@ pub view Report() {
         <p class="lede">{verdict.on_totals(session.findings)}</p>
         <p class="lede">{verdict.on_misses(@rich, @sparse)}</p>
       </div>
+      <Verdicts counts={Evidence(session.findings)} scope="This survey alone"/>
       <div><RouteMap shows_misses={true}/><Legend/></div>
     </header>
     <Bars rich={@rich} sparse={@sparse}/>

@@ -1,0 +1,50 @@
+// Whether the differences in pace and misses are more than chance, and the counts behind that.
+import ../evidence { Evidence, Half, least_waved_on }
+import ../route { Shore }
+import ../verdict
+
+pub view Verdicts(counts: Evidence, scope: Str) {
+  live sooner_in = counts.gives_up_sooner_in()
+  live more_in = counts.misses_more_in()
+
+  <div class="side-by-side verdicts">
+    <section class="verdict on-pace {@sooner_in?.name else "chance"}">
+      <p class="eyebrow">"Pace · {scope}"</p>
+      <h2>{verdict.on_pace_and_chance(@sooner_in)}</h2>
+      <p class="hint">
+        "Did an empty patch in rich ground get a longer or a shorter look than you usually gave one "
+        "on the neighboring sparse shore?"
+      </p>
+      <ul>
+        <HalfCounts rich={:landing} sparse={:flats} half={counts.landing}/>
+        <HalfCounts rich={:village} sparse={:reach} half={counts.village}/>
+      </ul>
+      <p class="hint rule">
+        "Both rich shores have to lean the same way, further than a tossed coin is likely to. Ties "
+        "don't count, and nor does a shore until {least_waved_on} of its neighbor's empty patches are waved on."
+      </p>
+    </section>
+    <section class="verdict on-misses {@more_in?.name else "chance"}">
+      <p class="eyebrow">"Misses · {scope}"</p>
+      <h2>{verdict.on_misses_and_chance(@more_in)}</h2>
+      <p class="hint">
+        "Each test object lay once in each kind of ground. If you missed it just once, where was that?"
+      </p>
+      <ul>
+        <li><span>"Only in sparse ground"</span> " " <strong>"{counts.only_sparse.with_commas()} missed"</strong></li>
+        <li><span>"Only in rich ground"</span> " " <strong>"{counts.only_rich.with_commas()} missed"</strong></li>
+      </ul>
+      <p class="hint rule">
+        "It's more than chance if a tossed coin would split that unevenly less than 1 time in 20. "
+        "Even then, no verdict is certain."
+      </p>
+    </section>
+  </div>
+}
+
+view HalfCounts(rich: Shore, sparse: Shore, half: Half) {
+  <li>
+    <span>"{rich.title}, against {sparse.title}"</span> " "
+    <strong>"{half.longer.with_commas()} longer, {half.less.with_commas()} shorter"</strong>
+  </li>
+}
