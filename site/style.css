@@ -36,6 +36,7 @@ p { margin: 0 }
 .ground { color: var(--ground) }
 .hint { color: var(--faded) }
 .lede { font-size: 1.08rem; line-height: 1.55; color: #dcd1ba }
+.unsaved { padding: 0.6rem 0.9rem; border-left: 3px solid var(--missed); border-radius: var(--radius); background: var(--raised) }
 
 /* A square patch as large as the window allows, with a column beside it. */
 

@@ -1,5 +1,6 @@
 import widgets/dialog
 import widgets/shortcuts { Command }
+import ./archive
 import ./logbook { Logbook }
 import ./session
 import ./views/field { Field }
@@ -19,12 +20,13 @@ claim before session.start_clock() { Window.next_frame returned _ }
 claim never uses Logbook.cut_short except [session.cut_short]
 claim before session.cut_short(_) { dialog.confirm returned true }
 
-// Nothing else can save over a logbook.
+// Nothing else can save over a logbook or the record.
 claim never uses Storage.set except [
   session.start,
   session.answer,
   session.pause,
   session.cut_short,
+  archive.bring_up_to_date,
 ]
 
 type Shortcut = wave_on | pause

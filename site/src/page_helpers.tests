@@ -1,7 +1,8 @@
 import json
-import test_tabs { BrowserTab, css, open_blank_tab }
+import test_tabs { BrowserTab, css, open_blank_tab, wait }
 import ./logbook { Answer, Logbook }
 import ./point { Point }
+import ./record { Record }
 import ./target { Spot }
 
 // Clicks a spot of the patch that's showing, at whatever size it's drawn.
@@ -37,6 +38,26 @@ pub fn short_survey(seed: Int, answers: [Answer]) -> Logbook {
 
 pub fn saved_book(tab: BrowserTab) -> Logbook {
   json.decode<Logbook>(tab.stored(:local, "survey-3") else panic("nothing is saved"))
+}
+
+// How many patches each line of the saved record has.
+pub fn saved_lines(tab: BrowserTab) -> List<Size> {
+  text = tab.stored(:local, "record") else return []
+  json.decode<Record>(text).lines.map(line => line.patches)
+}
+
+// Waves on the patch that a survey was paused at.
+pub fn answer_one(tab: BrowserTab) {
+  wait(1s)
+  tab.click(css(".caption .primary"))
+  wait(3s)
+  tab.press("space")
+  wait(1s)
+}
+
+pub fn finish_here(tab: BrowserTab) {
+  tab.click("Finish here")
+  tab.click("Finish")
 }
 
 // The two verdicts that are showing, on pace and then on misses.

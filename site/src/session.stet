@@ -1,8 +1,10 @@
 // The survey that's under way, and where the volunteer is in it.
 import storage
+import ./archive
 import ./findings { Findings, Outcome, Visit }
 import ./logbook { Choice, Logbook, Turn }
 import ./plan { Plan }
+import ./record
 import ./route { Length }
 
 // Nobody can search a patch this quickly, so such an answer is a second press for the last one.
@@ -15,7 +17,7 @@ pub type Screen = home | field | report
 
 // A survey is saved as a seed, so the key has to change whenever what a seed gives does.
 // Another tab may have answered the patch that's showing here, so this one stops.
-live saved = storage.slot("survey-3", Logbook(0, :short), on.outside_change: rest())
+live saved = storage.slot("survey-3", Logbook(0, :short), on.outside_change: catch_up())
 
 pub live has_save_failed = @saved.has_failed
 pub live book = @saved.value
@@ -23,6 +25,7 @@ live seed = @book.seed
 pub live length = @book.length
 pub live plan = Plan(@seed, @length)
 pub live findings = Findings(@plan, @book.answers)
+pub live line = record.line_for(@book)
 
 var is_at_home = true
 pub var stance = Stance.resting
@@ -43,7 +46,13 @@ pub live position: Size = match @stance {
 }
 
 pub fn start(length: Length) {
+  // The old survey may have ended in another tab, unheard. This is its last chance of a line.
+  @saved.read_again()
+  update_record()
   @saved.set(Logbook(Random.below(1 << 30), length))
+
+  // If storage was full, the old survey has just made room.
+  update_record()
   carry_on()
 }
 
@@ -54,7 +63,10 @@ pub fn go_home() {
   @is_at_home = true
 }
 
-pub fn cut_short(turn: Turn) { @saved.change(it => it.cut_short(turn)) }
+pub fn cut_short(turn: Turn) {
+  @saved.change(it => it.cut_short(turn))
+  update_record()
+}
 
 pub fn uncover() {
   if @stance is :resting and not @book.is_finished() { @stance = :arriving(@book.turn()) }
@@ -87,6 +99,8 @@ pub fn answer(choice: Choice) {
   } else {
     rest()
   }
+
+  update_record()
 }
 
 // A miss has to look and feel just like the answer that would have been right, or it would tell.
@@ -119,6 +133,16 @@ fn rest() {
   time_once_shown.stop()
   @stance = :resting
 }
+
+fn catch_up() {
+  rest()
+  update_record()
+}
+
+fn update_record() { archive.bring_up_to_date(@line) }
+
+// The saved survey may have ended before there was a record, or while that couldn't be saved.
+task update_record_on_opening { update_record() }
 
 // Time spent in another tab isn't time spent searching.
 task pause_when_hidden {

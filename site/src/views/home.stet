@@ -6,6 +6,7 @@ import ../things { Thing }
 import ./pictures { Cross, Lifted, Ring, Washed }
 import ./quadrat { Quadrat }
 import ./start { Start }
+import ./unsaved { Unsaved }
 
 pub view Home() {
   <div class="desk home">
@@ -24,6 +25,7 @@ pub view Home() {
         <li>"Click what you find, or wave the patch on. There's no going back."</li>
         <li>"At the end you'll see everything that you walked past."</li>
       </ol>
+      <Unsaved/>
       <Start/>
       <h2 class="eyebrow">"Reported missing"</h2>
       <div class="shelf">

@@ -7,6 +7,7 @@ import ./gallery { Twins, WalkedPast }
 import ./route_map { RouteMap }
 import ./start { Start }
 import ./timeline { Timeline }
+import ./unsaved { Unsaved }
 import ./verdicts { Verdicts }
 
 pub view Report() {
@@ -20,6 +21,7 @@ pub view Report() {
         <h1 tabindex="-1" autofocus>{verdict.headline(@rich, @sparse)}</h1>
         <p class="lede">{verdict.on_totals(session.findings)}</p>
         <p class="lede">{verdict.on_misses(@rich, @sparse)}</p>
+        <Unsaved/>
       </div>
       <Verdicts counts={Evidence(session.findings)} scope="This survey alone"/>
       <div><RouteMap shows_misses={true}/><Legend/></div>

@@ -1,16 +1,27 @@
 // The buttons that begin a survey, or go back to the one that's saved.
 import widgets/dialog
+import ../archive
 import ../route { Length }
 import ../session
+
+fn what_will_be_lost() -> Str {
+  has_line = session.line is some(line) and archive.lines.has(line)
+  if not has_line {
+    "Only one survey is kept, so the one that you have now will be lost."
+  } else if archive.has_save_failed {
+    "Your record couldn't be saved, so the survey that you have now may be lost altogether."
+  } else {
+    "The survey that you have now is in your record, so only its pictures will be lost."
+  }
+}
 
 action start(length: Length) {
   skip if running
 
   if not session.book.answers.is_empty() {
-    detail = "Only one survey is kept, so the one that you have now will be lost."
     if not await dialog.confirm(
       "Start a new survey?",
-      detail: detail,
+      detail: what_will_be_lost(),
       accept: "Start afresh",
       is_destructive: true,
     ) {

@@ -1,0 +1,112 @@
+// When a survey gets its line in the saved record, and what the page promises about that.
+import json
+import test_tabs { BrowserTab, css, open_blank_tab, open_tab, wait }
+import ./helpers { leaning, sooner_in_sparse }
+import ./page_helpers {
+  answer_one, finish_here, open_survey, saved_book, saved_lines, short_survey,
+}
+
+with test_tabs
+
+const all_lost = "Only one survey is kept, so the one that you have now will be lost."
+const pictures_lost = "only its pictures will be lost."
+const unsaved = "Your record couldn't be saved."
+
+fn one_patch_to_go() -> BrowserTab { open_survey(short_survey(6, sooner_in_sparse(6)[..99])) }
+
+test "a survey gets its line with its last answer, even if the page is closed at once" {
+  tab = one_patch_to_go()
+  tab.click("Keep searching")
+  wait(1s)
+  expect saved_lines(tab) == []
+  tab.press("space")
+  expect saved_lines(tab) == [100]
+  tab.reload()
+  tab.click("See your results")
+  expect saved_lines(tab) == [100] and tab.count(css(".unsaved")) == 0
+}
+
+test "a survey that's finished early gets its line, and one that's replaced doesn't" {
+  tab = open_survey(short_survey(6, leaning(6)[..23]))
+  finish_here(tab)
+  expect saved_lines(tab) == [23]
+  tab.click("Full survey")
+  expect tab.has_text(css("dialog"), pictures_lost)
+  tab.click("Start afresh")
+  answer_one(tab)
+  tab.click("Pause")
+  tab.click("Home")
+  tab.click("Short survey")
+  expect tab.has_text(css("dialog"), all_lost)
+  tab.click("Start afresh")
+  expect saved_lines(tab) == [23]
+}
+
+test "a survey that ended before there was a record gets its line as the page opens" {
+  answers = List.filled(20, `{"choice":"wave_on","ms":900}`).join(",")
+  tab = open_blank_tab()
+  opening = `{"seed":40,"length":"short","ms_so_far":0,"is_cut_short":true,"answers":[`
+  tab.store(:local, "survey-3", opening + answers + "]}")
+  tab.visit("/")
+  expect saved_lines(tab) == [20] and saved_book(tab).answers.size == 20
+}
+
+test "a survey that's ended by an older page, in another tab, gets its line before it's replaced" {
+  is_heard = each(true, false)
+  tab = one_patch_to_go()
+  tab.click("Home")
+  tab.store(
+    :local,
+    "survey-3",
+    json.encode(short_survey(6, sooner_in_sparse(6))),
+    is_heard: is_heard,
+  )
+  expect saved_lines(tab).size == if is_heard { 1 } else { 0 }
+  tab.click("Short survey")
+  tab.click("Start afresh")
+  expect saved_lines(tab) == [100]
+}
+
+test "two tabs that both end a survey give it one line" {
+  (first, second) = (one_patch_to_go(), open_tab("/"))
+  second.click("Carry on")
+  for tab in [first, second] { tab.click("Keep searching") }
+  wait(1s)
+  for tab in [first, second] { tab.press("space") }
+  wait(1s)
+  for tab in [first, second] { tab.reload() }
+  expect saved_lines(first) == [100]
+}
+
+test "if nothing can be saved, the final survey says so, and no line is promised" {
+  tab = one_patch_to_go()
+  tab.set_storage_full(true)
+  answer_one(tab)
+  expect tab.texts(css("h1")) == ["Where finds were rare, you gave up 33% sooner."]
+  expect tab.has_text(css(".report .unsaved"), unsaved) and saved_lines(tab) == []
+  tab.click("Short survey")
+  expect tab.has_text(css("dialog"), "may be lost altogether")
+    and not tab.has_text(css("dialog"), pictures_lost)
+}
+
+test "a line that couldn't be saved is saved once there's room, even after its survey is replaced" {
+  tab = one_patch_to_go()
+  tab.set_storage_full(true)
+  answer_one(tab)
+  tab.click("Short survey")
+  tab.click("Start afresh")
+  tab.click("Home")
+  expect tab.has_text(css(".home .unsaved"), unsaved)
+  tab.set_storage_full(false)
+  tab.click("Short survey")
+  tab.click("Home")
+  expect saved_lines(tab) == [100] and tab.count(css(".unsaved")) == 0
+}
+
+test "a line that's already saved is still promised when storage is full" {
+  tab = open_survey(short_survey(6, sooner_in_sparse(6)))
+  tab.set_storage_full(true)
+  tab.reload()
+  tab.click("Short survey")
+  expect tab.has_text(css("dialog"), pictures_lost) and tab.count(css(".unsaved")) == 0
+}
