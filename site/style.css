@@ -70,6 +70,10 @@ p { margin: 0 }
 .starts button { flex-direction: column; gap: 0.1rem; height: auto; padding: 0.8rem 0.5rem; font-size: 1.1rem; white-space: normal }
 .starts small { font-size: 0.8rem; font-weight: 400; color: inherit }
 .starts .saved { grid-column: 1 / -1 }
+.open-record { gap: 0.6rem; min-height: 2.75rem; padding-inline: 1.25rem }
+.open-record small { font-weight: 400; color: var(--faded) }
+.home .open-record { margin-block: -1.4rem 0.5rem }
+.summary button { justify-self: start }
 
 .field h1 { font-size: 2.2rem; line-height: 1.1 }
 .field .caption button { min-height: 2.9rem; min-width: 2.9rem }
@@ -215,6 +219,19 @@ dialog.viewer { display: grid; gap: 0.75rem; width: max(20rem, min(100dvh - 12re
 .viewer .latest { grid-template-columns: 3.5rem 1fr; font-size: 0.9rem }
 .viewer .quadrat { width: 100% }
 
+/* Your record. */
+
+.record > .summary, .totals { margin-bottom: -1.75rem }
+.record .lede { max-width: 48rem }
+.record .back { margin: -1rem 0 0 -0.75rem }
+.totals { display: grid; grid-template-columns: repeat(4, 1fr); gap: 1rem clamp(1rem, 3.75vw, 3rem); margin-top: 0 }
+.totals > div { display: grid; align-content: space-between; padding-top: 0.6rem; border-top: 2px solid var(--ground, var(--rule)) }
+.totals dt { font-size: 0.9rem; font-weight: 400; color: var(--faded) }
+.totals .ground { white-space: nowrap }
+.totals dd { margin: 0; font: 500 clamp(1.3rem, 3vw, 2.1rem) var(--font-heading); color: var(--chalk) }
+
 @media (max-width: 40rem) {
   .report { gap: 2.5rem; padding: 1.5rem 1rem 3rem }
+  .record > .summary, .totals { margin-bottom: -1rem }
+  .totals { grid-template-columns: 1fr 1fr }
 }

@@ -5,6 +5,7 @@ import ./logbook { Logbook }
 import ./session
 import ./views/field { Field }
 import ./views/home { Home }
+import ./views/record { YourRecord }
 import ./views/report { Report }
 
 // These cover every handler, action and task. One function records answers, and it takes none in a
@@ -65,6 +66,7 @@ view Page() {
       :home => <Home/>
       :field => <Field/>
       :report => <Report key={session.book.turn()}/>
+      :record => <YourRecord/>
     }
     <dialog.ConfirmDialog/>
   </main>

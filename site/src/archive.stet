@@ -7,6 +7,7 @@ live saved = storage.slot("record", Record(), shows_notice: false)
 
 pub live has_save_failed = @saved.has_failed
 pub live lines = @saved.value.lines
+pub live totals = @saved.value.totals()
 
 // Saves the record if it lacks this line, or if its last save failed.
 pub fn bring_up_to_date(line: Line?) {

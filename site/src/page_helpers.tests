@@ -24,10 +24,15 @@ pub fn is_drawn_at(tab: BrowserTab, mark: Str, spot: Spot) -> Bool {
 // Opens the page with a survey saved, and goes back into it.
 pub fn open_survey(book: Logbook) -> BrowserTab {
   tab = open_blank_tab()
-  tab.store(:local, "survey-3", json.encode(book))
+  load_survey(tab, book)
+  tab
+}
+
+// Saves a survey in place of the last, and opens the page on it.
+pub fn load_survey(tab: BrowserTab, book: Logbook) {
+  tab.store(:local, "survey-3", json.encode(book), is_heard: false)
   tab.visit("/")
   tab.click(css(".saved"))
-  tab
 }
 
 pub fn short_survey(seed: Int, answers: [Answer]) -> Logbook {

@@ -13,7 +13,7 @@ const too_soon = 300ms
 // A patch's clock runs only while looking. It's `arriving` until the patch is on screen.
 pub type Stance = resting | arriving(Turn) | looking(Turn, since: MonotonicTime) | leaving(Visit)
 
-pub type Screen = home | field | report
+pub type Screen = home | field | report | record
 
 // A survey is saved as a seed, so the key has to change whenever what a seed gives does.
 // Another tab may have answered the patch that's showing here, so this one stops.
@@ -28,9 +28,12 @@ pub live findings = Findings(@plan, @book.answers)
 pub live line = record.line_for(@book)
 
 var is_at_home = true
+var is_record_open = false
 pub var stance = Stance.resting
 
-pub live screen: Screen = if @is_at_home {
+pub live screen: Screen = if @is_record_open {
+  :record
+} else if @is_at_home {
   :home
 } else if @book.is_finished() and @stance is :resting {
   :report
@@ -56,7 +59,13 @@ pub fn start(length: Length) {
   carry_on()
 }
 
-pub fn carry_on() { @is_at_home = false }
+pub fn carry_on() {
+  @is_at_home = false
+  close_record()
+}
+
+pub fn open_record() { @is_record_open = true }
+pub fn close_record() { @is_record_open = false }
 
 pub fn go_home() {
   pause()

@@ -5,7 +5,7 @@ import ../target { Spot }
 import ../things { Thing }
 import ./pictures { Cross, Lifted, Ring, Washed }
 import ./quadrat { Quadrat }
-import ./start { Start }
+import ./start { OpenRecord, Start }
 import ./unsaved { Unsaved }
 
 pub view Home() {
@@ -27,6 +27,7 @@ pub view Home() {
       </ol>
       <Unsaved/>
       <Start/>
+      <OpenRecord/>
       <h2 class="eyebrow">"Reported missing"</h2>
       <div class="shelf">
         for thing in Thing.all { <Washed thing={thing}/> }

@@ -5,7 +5,7 @@ import ../verdict
 import ./comparison { Bars, Figures }
 import ./gallery { Twins, WalkedPast }
 import ./route_map { RouteMap }
-import ./start { Start }
+import ./start { OpenRecord, Start }
 import ./timeline { Timeline }
 import ./unsaved { Unsaved }
 import ./verdicts { Verdicts }
@@ -22,6 +22,7 @@ pub view Report() {
         <p class="lede">{verdict.on_totals(session.findings)}</p>
         <p class="lede">{verdict.on_misses(@rich, @sparse)}</p>
         <Unsaved/>
+        <OpenRecord/>
       </div>
       <Verdicts counts={Evidence(session.findings)} scope="This survey alone"/>
       <div><RouteMap shows_misses={true}/><Legend/></div>

@@ -1,4 +1,4 @@
-// The buttons that begin a survey, or go back to the one that's saved.
+// The buttons that begin a survey, go back to the one that's saved, or open the record.
 import widgets/dialog
 import ../archive
 import ../route { Length }
@@ -52,4 +52,11 @@ pub view Start(offers_saved: Bool = true) {
       </button>
     }
   </div>
+}
+
+pub view OpenRecord() {
+  <button class="open-record" aria-label="Your record" on.click={session.open_record()}>
+    "Your record"
+    if not archive.lines.is_empty() { <small>{archive.lines.size.with_noun("survey", "surveys")}</small> }
+  </button>
 }

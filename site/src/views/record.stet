@@ -1,0 +1,106 @@
+// Your record: every survey that has ended, and what they come to together.
+import fields
+import extra/data_table
+import icons { Icon }
+import ../archive
+import ../record { Line, Totals }
+import ../session
+import ../verdict { seconds }
+import ./start { Start }
+import ./unsaved { Unsaved }
+import ./verdicts { Verdicts }
+
+pub view YourRecord() {
+  <article class="report record">
+    <div class="summary">
+      <button class="ghost back" on.click={session.close_record()}>
+        <Icon name={icons.arrow_left}/> "Back"
+      </button>
+      <p class="eyebrow">"Anything in the Mud"</p>
+      <h1 tabindex="-1" autofocus>"Your record"</h1>
+      <p class="lede">
+        if archive.lines.is_empty() {
+          "Nothing here yet. Walk a survey to its last patch, or finish it early, and it gets a line. "
+          "As the lines add up, they'll show what's more than chance."
+        } else {
+          "You've finished {archive.lines.size.with_noun("survey", "surveys")}."
+        }
+      </p>
+      <Unsaved/>
+    </div>
+    if archive.lines.is_empty() {
+      <section class="again"><Start/></section>
+    } else {
+      <Sums totals={archive.totals}/>
+      <Verdicts counts={archive.totals.evidence} scope="All surveys together"/>
+      <Lines/>
+    }
+  </article>
+}
+
+fn out_of(part: Int, whole: Int) -> Text { "{part.with_commas()} of {whole.with_commas()}" }
+
+view Sums(totals: Totals) {
+  <dl class="totals">
+    <div><dt>"Patches checked"</dt><dd>{totals.patches.with_commas()}</dd></div>
+    <div><dt>"Things found"</dt><dd>{out_of(totals.found, totals.things)}</dd></div>
+    <div class="rich">
+      <dt>"Test objects missed in " <span class="ground">"rich ground"</span></dt>
+      <dd>{out_of(totals.missed_in_rich, totals.pairs)}</dd>
+    </div>
+    <div class="sparse">
+      <dt>"Test objects missed in " <span class="ground">"sparse ground"</span></dt>
+      <dd>{out_of(totals.missed_in_sparse, totals.pairs)}</dd>
+    </div>
+  </dl>
+}
+
+pub data Row {
+  survey: Text,
+  patches: Int,
+  found: Text,
+  rich_time: Text,
+  sparse_time: Text,
+  rich_missed: Text,
+  sparse_missed: Text,
+}
+
+pub Row is fields.Fields
+
+fn rows(lines: [Line]) -> List<Row> {
+  List.filled_by(lines.size, i => {
+    line = lines[i]
+    Row {
+      survey: "{i + 1}. {line.length.title}",
+      patches: line.patches,
+      found: out_of(line.found, line.things),
+      rich_time: seconds(line.rich.giving_up_ms),
+      sparse_time: seconds(line.sparse.giving_up_ms),
+      rich_missed: out_of(line.rich.tests_missed, line.pairs),
+      sparse_missed: out_of(line.sparse.tests_missed, line.pairs),
+    }
+  })
+}
+
+view Lines() {
+  live columns = [
+    data_table.column("survey", "Survey", sortable: false),
+    data_table.column("patches", "Patches", sortable: false, numeric: true),
+    data_table.column("found", "Found", sortable: false, numeric: true),
+    data_table.column("rich_time", "Time in rich", sortable: false, numeric: true),
+    data_table.column("sparse_time", "Time in sparse", sortable: false, numeric: true),
+    data_table.column("rich_missed", "Missed in rich", sortable: false, numeric: true),
+    data_table.column("sparse_missed", "Missed in sparse", sortable: false, numeric: true),
+  ]
+  live table = data_table.table(rows(archive.lines), row => row.survey, @columns)
+
+  <section class="lines">
+    <h2>"Every survey"</h2>
+    <p class="hint">
+      "Each time is how long you usually looked before giving up on an empty patch. The misses are "
+      "of test objects alone."
+    </p>
+    <data_table.Table table={@table} label="Your surveys, oldest first"/>
+    if @table.page_count > 1 { <data_table.Footer table={@table}/> }
+  </section>
+}
