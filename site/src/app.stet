@@ -2,10 +2,11 @@ import widgets/dialog
 import widgets/shortcuts { Command }
 import ./archive
 import ./logbook { Logbook }
+import ./record { Record }
 import ./session
 import ./views/field { Field }
 import ./views/home { Home }
-import ./views/record { YourRecord }
+import ./views/your_record { YourRecord }
 import ./views/report { Report }
 
 // These cover every handler, action and task. One function records answers, and it takes none in a
@@ -21,6 +22,10 @@ claim before session.start_clock() { Window.next_frame returned _ }
 claim never uses Logbook.cut_short except [session.cut_short]
 claim before session.cut_short(_) { dialog.confirm returned true }
 
+// Nor is the record cleared without one.
+claim never uses Record.clear except [archive.clear]
+claim before archive.clear() { dialog.confirm returned true }
+
 // Nothing else can save over a logbook or the record.
 claim never uses Storage.set except [
   session.start,
@@ -28,6 +33,7 @@ claim never uses Storage.set except [
   session.pause,
   session.cut_short,
   archive.bring_up_to_date,
+  archive.clear,
 ]
 
 type Shortcut = wave_on | pause

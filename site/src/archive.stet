@@ -17,3 +17,5 @@ pub fn bring_up_to_date(line: Line?) {
     @saved.change(_ => {})
   }
 }
+
+pub fn clear() { @saved.change(it => it.clear()) }

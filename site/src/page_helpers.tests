@@ -65,6 +65,9 @@ pub fn finish_here(tab: BrowserTab) {
   tab.click("Finish")
 }
 
+// The record's lines that are showing.
+pub fn lines(tab: BrowserTab) -> List<Text> { tab.texts(css(".lines tbody tr")) }
+
 // The two verdicts that are showing, on pace and then on misses.
 pub fn verdicts(tab: BrowserTab) -> List<Text> { tab.texts(css(".verdict h2")) }
 

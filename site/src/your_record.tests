@@ -2,15 +2,14 @@
 import test_tabs { BrowserTab, css, open_tab, wait }
 import ./helpers { even_paced, leaning, slow_start, sooner_in_sparse }
 import ./page_helpers {
-  answer_one, counts, finish_here, load_survey, misses_by_chance, open_survey, pace_by_chance,
-  saved_book, short_survey, sooner, verdicts,
+  answer_one, counts, finish_here, lines, load_survey, misses_by_chance, open_survey,
+  pace_by_chance, saved_book, short_survey, sooner, verdicts,
 }
 import ./plan { Plan }
 import ./findings { Findings }
 
 with test_tabs
 
-fn lines(tab: BrowserTab) -> List<Text> { tab.texts(css(".lines tbody tr")) }
 fn totals(tab: BrowserTab) -> List<Text> { tab.texts(css(".totals dd")) }
 
 test "an empty record says how to fill it, and a survey can be started from there" {

@@ -55,8 +55,5 @@ pub view Start(offers_saved: Bool = true) {
 }
 
 pub view OpenRecord() {
-  <button class="open-record" aria-label="Your record" on.click={session.open_record()}>
-    "Your record"
-    if not archive.lines.is_empty() { <small>{archive.lines.size.with_noun("survey", "surveys")}</small> }
-  </button>
+  <button class="open-record" on.click={session.open_record()}>"Your record"</button>
 }

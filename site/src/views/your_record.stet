@@ -2,6 +2,7 @@
 import fields
 import extra/data_table
 import icons { Icon }
+import widgets/dialog
 import ../archive
 import ../record { Line, Totals }
 import ../session
@@ -34,8 +35,18 @@ pub view YourRecord() {
       <Sums totals={archive.totals}/>
       <Verdicts counts={archive.totals.evidence} scope="All surveys together"/>
       <Lines/>
+      <div><button on.click={ask_to_clear()}>"Clear the record"</button></div>
     }
   </article>
+}
+
+action ask_to_clear() {
+  skip if running
+
+  detail = "Every line will be lost for good. The survey that you have now isn't touched."
+  if await dialog.confirm("Clear the record?", detail: detail, accept: "Clear", is_destructive: true) {
+    archive.clear()
+  }
 }
 
 fn out_of(part: Int, whole: Int) -> Text { "{part.with_commas()} of {whole.with_commas()}" }
