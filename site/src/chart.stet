@@ -1,4 +1,5 @@
-// Lays out the chart of how long each patch was searched, in the order that they were walked.
+// Lays out the charts of search times: a survey's, patch by patch, and the record's, survey by
+// survey.
 import ./findings { Visit, median_ms }
 import ./point { Point }
 import ./route { Shore }
@@ -12,12 +13,15 @@ pub const floor = height - 28.0
 
 pub data Chart { width: F64, bar_count: Int, top_seconds: Int }
 
-// The scale fits nineteen patches in twenty, so that one long stare doesn't flatten the rest. It's
-// an even number of seconds, so that the line halfway up is at a whole one.
 pub fn Chart.new(visits: [Visit], width: F64) -> Chart {
-  times = visits.map(visit => Int(visit.answer.ms)).sorted()
-  tall = times.get(times.size * 19 / 20) else 0
-  Chart { width, bar_count: max(visits.size, 1), top_seconds: 2 * (tall / 2000 + 1) }
+  fitting(visits.map(visit => Int(visit.answer.ms)), visits.size, width)
+}
+
+// The scale fits nineteen times in twenty, so that one long stare doesn't flatten the rest. It's
+// an even number of seconds, so that the line halfway up is at a whole one.
+pub fn fitting(times: [Int], bar_count: Int, width: F64) -> Chart {
+  tall = times.sorted().get(times.size * 19 / 20) else 0
+  Chart { width, bar_count: max(bar_count, 1), top_seconds: 2 * (tall / 2000 + 1) }
 }
 
 pub fn Chart.bar_width(self) -> F64 { (@width - left) / F64(@bar_count) }
@@ -30,8 +34,21 @@ pub fn Chart.y_of(self, ms: Int) -> F64 {
   floor - (floor - top) * min(F64(ms) / F64(@top_seconds) / 1000.0, 1.0)
 }
 
-pub fn Chart.tip_of(self, visit: Visit) -> Point {
-  Point { x: @x_of(visit.position) + @bar_width() / 2.0, y: @y_of(Int(visit.answer.ms)) }
+pub fn Chart.point_at(self, position: Int, ms: Int) -> Point {
+  Point { x: @x_of(position) + @bar_width() / 2.0, y: @y_of(ms) }
+}
+
+pub fn Chart.tip_of(self, visit: Visit) -> Point { @point_at(visit.position, Int(visit.answer.ms)) }
+
+// Which bars, counting from 1, have their numbers written below them. They're the first, and as
+// many round ones as have room.
+pub fn Chart.numbers(self) -> List<Int> {
+  var step = 1
+  while step <= @bar_count and F64(step) * @bar_width() < 44.0 {
+    step = if "{step}".starts_with("2") { step / 2 * 5 } else { step * 2 }
+  }
+
+  List.filled_by(@bar_count, i => i + 1).filter(number => number == 1 or number % step == 0)
 }
 
 // The bars of one shore, which are those from `first` to just before `end`.

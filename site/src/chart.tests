@@ -18,3 +18,10 @@ test "each shore that was walked has a stretch, with its own time for giving up"
   ]
   expect stretches([]).is_empty() and Chart([], 400.0).top_seconds == 2
 }
+
+test "surveys are numbered as closely as there's room for" {
+  expect fitting([], 3, 358.0).numbers() == [1, 2, 3]
+  expect fitting([], 30, 358.0).numbers() == [1, 5, 10, 15, 20, 25, 30]
+  expect fitting([], 200, 358.0).numbers() == [1, 50, 100, 150, 200]
+  expect fitting([], 200, 0.0).numbers() == [1]
+}

@@ -5,7 +5,7 @@ import ./evidence { Evidence, Half }
 import ./findings { Findings, Tally }
 import ./logbook { Logbook }
 import ./plan { Plan }
-import ./route { Length }
+import ./route { Ground, Length }
 
 // Tells one survey from another. A seed may come up twice, so the first answer's time goes with it.
 pub data SurveyId { seed: Int, first_ms: u32? }
@@ -25,6 +25,8 @@ pub data Line {
   sparse: Figures,
   evidence: Evidence,
 }
+
+pub fn Line.on(self, ground: Ground) -> Figures { if ground == :rich { @rich } else { @sparse } }
 
 pub fn line_for(book: Logbook) -> Line? {
   // A line gives misses away, so a survey has one just when it has ended.

@@ -1,11 +1,12 @@
 // What the record's screen shows.
 import test_tabs { BrowserTab, css, open_tab, wait }
-import ./helpers { even_paced, leaning, slow_start, sooner_in_sparse }
+import ./helpers { at_pace, even_paced, leaning, slow_start, sooner_in_sparse }
 import ./page_helpers {
   answer_one, counts, finish_here, lines, load_survey, misses_by_chance, open_survey,
-  pace_by_chance, saved_book, short_survey, sooner, verdicts,
+  pace_by_chance, saved_book, short_survey, sign_at, sooner, verdicts,
 }
 import ./plan { Plan }
+import ./point { Point }
 import ./findings { Findings }
 
 with test_tabs
@@ -118,4 +119,31 @@ test "a line outlasts its survey, and one that's under way shows nothing" {
   tab.reload()
   tab.click("Your record")
   expect tab.screen() == before and lines(tab).size == 1 and verdicts(tab)[0] == sooner
+}
+
+test "the chart has each survey's two times, at any width, and follows another tab's survey" {
+  tab = open_survey(short_survey(6, sooner_in_sparse(6)))
+  load_survey(tab, short_survey(7, sooner_in_sparse(7)[..10]))
+  finish_here(tab)
+  tab.click("Your record")
+  wait(100ms)
+  load_survey(open_tab("/"), short_survey(8, at_pace(8, [1000, 5000, 5000, 1000])))
+  expect lines(tab)[1].ends_with("3.0 s – 0 of 0 0 of 0")
+
+  canvas = css(".record canvas")
+  for window_width in [1280, 390] {
+    tab.resize(window_width, 800)
+    wait(100ms)
+
+    // The scale runs to 6 s, over the 194 pixels above 212. The second survey had no sparse time.
+    width = tab.bounding_box(canvas).width
+    signs = [(0, 3.0), (0, 2.0), (1, 3.0), (1, 2.0), (1, 0.0), (2, 1.0), (2, 5.0)].map(
+      ((position, seconds)) => {
+        x = 36.0 + (width - 36.0) * (F64(position) + 0.5) / 3.0
+        sign_at(tab, canvas, Point { x, y: 212.0 - 194.0 * seconds / 6.0 }, width)
+      }
+    )
+
+    expect signs == ["rich", "sparse", "rich", "other", "other", "rich", "sparse"]
+  }
 }

@@ -7,19 +7,25 @@ import ./brush { Pen, stroke, trace }
 import ./color { shadow, sunlight }
 
 pub fn paint(canvas: HTMLCanvasElement, visits: [Visit]) {
-  (width, sharpness) = (F64(canvas.client_width), window.device_pixel_ratio)
-  pen = brush.prepare(
-    canvas,
-    (width * sharpness).to_int_clamped(1, 8000),
-    (chart.height * sharpness).to_int_clamped(1, 2000),
-    width,
-  ) else return
-  layout = Chart(visits, width)
-  pen.font = "13px system-ui, sans-serif"
-  paint_scale(pen, layout)
+  layout = Chart(visits, F64(canvas.client_width))
+  pen = begin(canvas, layout) else return
   for visit in visits { paint_bar(pen, layout, visit) }
   for stretch in chart.stretches(visits) { paint_stretch(pen, layout, stretch) }
   for visit in visits { paint_sign(pen, layout, visit) }
+}
+
+// Sizes a chart's canvas, and paints its scale.
+pub fn begin(canvas: HTMLCanvasElement, layout: Chart) -> Pen? {
+  sharpness = window.device_pixel_ratio
+  pen = try brush.prepare(
+    canvas,
+    (layout.width * sharpness).to_int_clamped(1, 8000),
+    (chart.height * sharpness).to_int_clamped(1, 2000),
+    layout.width,
+  )
+  pen.font = "13px system-ui, sans-serif"
+  paint_scale(pen, layout)
+  pen
 }
 
 fn paint_scale(pen: Pen, layout: Chart) {

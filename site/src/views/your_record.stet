@@ -1,9 +1,12 @@
 // Your record: every survey that has ended, and what they come to together.
+import browser
 import fields
 import extra/data_table
 import icons { Icon }
 import widgets/dialog
 import ../archive
+import ../chart
+import ../paint/trend
 import ../record { Line, Totals }
 import ../session
 import ../verdict { seconds }
@@ -34,6 +37,7 @@ pub view YourRecord() {
     } else {
       <Sums totals={archive.totals}/>
       <Verdicts counts={archive.totals.evidence} scope="All surveys together"/>
+      <Trend/>
       <Lines/>
       <div><button on.click={ask_to_clear()}>"Clear the record"</button></div>
     }
@@ -64,6 +68,27 @@ view Sums(totals: Totals) {
       <dd>{out_of(totals.missed_in_sparse, totals.pairs)}</dd>
     </div>
   </dl>
+}
+
+view Trend() {
+  <section class="timeline">
+    <h2>"Survey by survey"</h2>
+    <p class="hint">
+      "How long you usually looked before giving up on an empty patch. Any time that runs off the "
+      "scale stops at the top."
+    </p>
+    <canvas
+      key={archive.lines}
+      role="img"
+      aria-label="A chart of the two times before giving up, survey by survey. They're also in the table below."
+      style.height="{chart.height}px"
+      on.mount={ResizeObserver(_ => trend.paint(element, archive.lines)).observe(element)}
+    ></canvas>
+    <p class="legend">
+      <span class="rich ground">"● Rich ground"</span>
+      <span class="sparse ground">"◆ Sparse ground"</span>
+    </p>
+  </section>
 }
 
 pub data Row {
@@ -108,10 +133,9 @@ view Lines() {
   <section class="lines">
     <h2>"Every survey"</h2>
     <p class="hint">
-      "Each time is how long you usually looked before giving up on an empty patch. The misses are "
-      "of test objects alone."
+      "The times are those before giving up, and the misses are of test objects alone."
     </p>
     <data_table.Table table={@table} label="Your surveys, oldest first"/>
-    if @table.page_count > 1 { <data_table.Footer table={@table}/> }
+    if archive.lines.size > (data_table.Query {}).page_size { <data_table.Footer table={@table}/> }
   </section>
 }
