@@ -1,3 +1,4 @@
+import random
 import ./helpers { at_pace, even_paced, leaning, on_mud, slow_start, sooner_in_sparse }
 import ./logbook { Answer }
 import ./plan { Plan }
@@ -64,4 +65,18 @@ test "misses are more than chance whichever way they go" {
     misses => counts((7, 0), (7, 0), misses: misses).misses_more_in()
   )
   expect verdicts == [some(:sparse), some(:rich), none, none, none]
+}
+
+// Each time is from 1 s to 5 s, and a slow starter takes twice as long on the first shore.
+test "players whose pace ignores the ground are seldom told of a difference, even if they start slowly" {
+  slowness = each(1, 2)
+  var rng = random.new(1), told = 0
+  for _ in 0..2000 {
+    times = [7, 33, 32, 7].map(count => List.filled_by(count, _ => rng.between(1000, 5000)))
+    landing = Half(times[0].map(ms => slowness * ms), times[1])
+    survey = Evidence { landing, village: Half(times[3], times[2]) }
+    if survey.gives_up_sooner_in() is not none { told += 1 }
+  }
+
+  expect told < 2000 / 50
 }

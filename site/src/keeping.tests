@@ -3,7 +3,8 @@ import json
 import test_tabs { BrowserTab, css, open_blank_tab, open_tab, wait }
 import ./helpers { leaning, sooner_in_sparse }
 import ./page_helpers {
-  answer_one, finish_here, open_survey, saved_book, saved_lines, short_survey,
+  answer_one, counts, finish_here, lines, load_survey, open_survey, saved_book, saved_lines,
+  short_survey,
 }
 
 with test_tabs
@@ -109,4 +110,39 @@ test "a line that's already saved is still promised when storage is full" {
   tab.reload()
   tab.click("Short survey")
   expect tab.has_text(css("dialog"), pictures_lost) and tab.count(css(".unsaved")) == 0
+}
+
+test "a survey whose end wasn't saved, though its line was, has one line when it ends again" {
+  tab = open_survey(short_survey(6, leaning(6)[..23]))
+  finish_here(tab)
+  load_survey(tab, short_survey(6, leaning(6)[..23]))
+  answer_one(tab)
+  tab.click("Pause")
+  finish_here(tab)
+  expect saved_lines(tab) == [24]
+}
+
+test "a record that can't be read is set aside, and a new one is begun" {
+  tab = one_patch_to_go()
+  tab.store(:local, "record", `{"lines":7}`)
+  answer_one(tab)
+  expect saved_lines(tab) == [100] and tab.stored(:local, "record.unread") == `{"lines":7}`
+}
+
+test "a line that was saved by this version still reads the same" {
+  tab = open_blank_tab()
+  tab.store(
+    :local,
+    "record",
+    """
+      \{"lines":[\{"id":\{"seed":6,"first_ms":700},"length":"full","patches":200,"things":30,"found":25,
+      "pairs":9,"rich":\{"giving_up_ms":3100,"tests_missed":1},"sparse":\{"tests_missed":3},
+      "evidence":\{"landing":\{"longer":14,"less":1},"village":\{"longer":5,"less":4},
+      "only_sparse":2,"only_rich":0}}],"cleared":[]}
+      """,
+  )
+  tab.visit("/")
+  tab.click("Your record")
+  expect lines(tab) == ["1. Full survey 200 25 of 30 3.1 s – 1 of 9 3 of 9"]
+  expect counts(tab) == ["14 longer, 1 shorter", "5 longer, 4 shorter", "2 missed", "0 missed"]
 }
