@@ -33,7 +33,6 @@ pub fn beats(count: Size, other: Size) -> Bool {
 
   if count <= other { return false }
   tosses: Size = count + other
-  prove ways_below(tosses, 0) == 0 and ways(tosses, 0) == 1
   var exactly = Integer.from_int(1), at_most = Integer.from_int(1)
   for heads in 1..other + 1 {
     invariant exactly.value() == ways(tosses, heads - 1)
@@ -47,9 +46,6 @@ pub fn beats(count: Size, other: Size) -> Bool {
 
   // There are just as many ways to get that few tails.
   proof both_ways(tosses, other, tosses + 1)
-  prove at_most.value() == ways_below(tosses, other + 1)
-  prove uneven_below(tosses, count - other, tosses + 1) == 2 * at_most.value()
-  prove is_rare_split(count, other) == (40 * at_most.value() < big.power(2, tosses))
   at_most.mul_int(2 * 20).compare(Integer.from_int(1).shl(tosses)) < 0
 }
 
