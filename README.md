@@ -2,7 +2,8 @@
 
 The reservoir is empty, and you're the volunteer who checks its bed for lost things, from keys to an
 entire car. Some shores are rich and others almost bare. At the end you see everything that you
-walked past, and whether your eye gave up sooner where finds were rare.
+walked past, and whether your eye gave up sooner where finds were rare. A record adds up your
+surveys, and says what's more than chance.
 
 It's a web page written in Stet, and drawn on 2D canvases. Stet's pages are experimental, and this
 one has only been tried in Chromium.
@@ -31,8 +32,8 @@ button, Space presses that one.
 ## Your record
 
 **Your record** is reached from the home screen and the final survey. Each survey that ends, at its
-last patch or early, gets one line, numbered from 1, oldest first. Above the lines are their totals,
-two verdicts on all of them together, and a chart of the two times.
+last patch or early, gets one line, numbered from 1, oldest first and 25 to a page. Above the lines
+are their totals, two verdicts on all of them together, and a chart of the two times.
 
 - A survey that's under way, or replaced before it ends, adds nothing. One that was saved before
   there was a record gets its line if or when it has ended.
@@ -40,7 +41,14 @@ two verdicts on all of them together, and a chart of the two times.
 - Starting a new survey asks first. If the old one's line is saved, it says that only the pictures
   will be lost.
 - **Clear the record** asks first, and leaves the saved survey alone. A cleared line never returns.
-- If the record can't be saved, the page says so, and doesn't promise that a line is kept.
+  For that, the browser still keeps each cleared survey's seed and the time of its first answer,
+  which are what tell one survey from another.
+- If the record can't be saved, the page says so, and doesn't promise that a line is kept. It tries
+  again at each answer and new survey. It won't save over what another tab has saved meanwhile, so
+  then it goes on failing, and saying so, until it's reloaded.
+- A survey can end twice, if its end couldn't be saved or two tabs answer its last patch at once. It
+  still has one line, with the later figures.
+- A record that can't be read shows as empty. At the next save it's set aside, as `record.unread`.
 
 ## What's more than chance
 
@@ -156,21 +164,39 @@ look are only tested, against figures that were worked out by hand.
 A survey has only 6 or 12 pairs, so it's a demonstration and not a measurement. The report says so,
 and gives your result even when it goes against the usual one.
 
+**Each survey that ends is in the record just once, until it's cleared.** It's proved that a line
+can be made just when its survey has ended, so none gives away a miss early, and that it has the
+figures that the final survey is drawn from. It's proved that entering a line adds it unless that
+survey's was cleared, that it changes no other survey's, that no survey has two, and that a record
+never takes back one that it has cleared. Across the whole page, it's proved that clearing needs a
+yes.
+
+That the page enters each line and saves it is only tested, with reloads, a second tab, full storage
+and a survey from the earlier page. So are the words that say what will be lost. Storage has no
+lock, so if two tabs change the record within a few milliseconds, one change may be lost.
+
+**A difference is called more than chance just when the rules above say so.** It's proved that the
+coin rule is worked out exactly, for counts of any size, and that each verdict follows from its
+counts just as those rules say, in both directions. It's proved that a survey's counts are those
+that the rules describe, and that the record's totals are the sums of its lines. The sentences, the
+table and the chart that show them are only tested, on records of up to 200 surveys.
+
 ## The code
 
 Everything is in site/src, but for the script in test/.
 
 | | |
 |-|-|
-| The rules | `burial`, `target`, `plan`, `logbook`, `findings` and `verdict`, which have most of the claims |
+| The rules | `burial`, `target`, `plan`, `logbook`, `findings`, `verdict`, `coin`, `evidence` and `record`, which have most of the claims |
 | The world | `things`, `figures`, `edge`, `pose`, `route`, `scenery`, `cracks` and `reservoir` |
-| The state | `session` |
+| The state | `session`, and `archive` for the record |
 | The canvases | `paint/` |
 | The screens | `app` and `views/` |
 
 A survey is saved as a seed and its answers. So a change to how a plan is generated, even to a
 thing's size, would rescore saved surveys, and needs a new storage key in `session`. A survey
-under an earlier key isn't offered. A test in plan.tests fails if its seeds give other surveys.
+under an earlier key isn't offered. A test in plan.tests fails if its seeds give other surveys. The
+record holds figures and not answers, so its key stays as it is.
 
 The page uses Stet's look, dialogs, shortcuts, icons, data table and zoomable frame. It leaves out
 toasts, since a notice over a patch would disturb a timed search, and tabs, since the report reads
