@@ -71,7 +71,8 @@ pub fn lines(tab: BrowserTab) -> List<Text> { tab.texts(css(".lines tbody tr")) 
 // The two verdicts that are showing, on pace and then on misses.
 pub fn verdicts(tab: BrowserTab) -> List<Text> { tab.texts(css(".verdict h2")) }
 
-// The counts behind them: the two halves, and then the misses only in sparse and only in rich ground.
+// The counts behind them: the two halves, and then the misses only in sparse and only in rich
+// ground.
 pub fn counts(tab: BrowserTab) -> List<Text> { tab.texts(css(".verdict strong")) }
 
 pub const sooner = "You give up sooner where finds are rare, by more than chance."

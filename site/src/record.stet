@@ -26,7 +26,9 @@ pub data Line {
   evidence: Evidence,
 }
 
-pub fn Line.on(self, ground: Ground) -> Figures { if ground == :rich { @rich } else { @sparse } }
+pub fn Line.on(self, ground: Ground) -> Figures {
+  if ground == :rich { @rich } else { @sparse }
+}
 
 pub fn line_for(book: Logbook) -> Line? {
   // A line gives misses away, so a survey has one just when it has ended.

@@ -89,14 +89,14 @@ fn count(number: Int) -> Text {
 
 pub table on_pace_and_chance(gives_up_sooner_in: Ground?) -> Str {
   some(:sparse) => "You give up sooner where finds are rare, by more than chance."
-  some(:rich) => "You keep looking longer where finds are rare, by more than chance."
-  none => "Any difference in your pace could be chance or practice."
+  some(:rich)   => "You keep looking longer where finds are rare, by more than chance."
+  none          => "Any difference in your pace could be chance or practice."
 }
 
 pub table on_misses_and_chance(misses_more_in: Ground?) -> Str {
   some(:sparse) => "You miss more in sparse ground, by more than chance."
-  some(:rich) => "You miss more in rich ground, by more than chance."
-  none => "Any difference in your misses could be chance."
+  some(:rich)   => "You miss more in rich ground, by more than chance."
+  none          => "Any difference in your misses could be chance."
 }
 
 pub fn place_of(visit: Visit, length: Length) -> Text {

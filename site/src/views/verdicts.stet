@@ -31,8 +31,14 @@ pub view Verdicts(counts: Evidence, scope: Str) {
         "Each test object lay once in each kind of ground. If you missed it just once, where was that?"
       </p>
       <ul>
-        <li><span>"Only in sparse ground"</span> " " <strong>"{counts.only_sparse.with_commas()} missed"</strong></li>
-        <li><span>"Only in rich ground"</span> " " <strong>"{counts.only_rich.with_commas()} missed"</strong></li>
+        <li>
+          <span>"Only in sparse ground"</span> " "
+          <strong>"{counts.only_sparse.with_commas()} missed"</strong>
+        </li>
+        <li>
+          <span>"Only in rich ground"</span> " "
+          <strong>"{counts.only_rich.with_commas()} missed"</strong>
+        </li>
       </ul>
       <p class="hint rule">
         "It's more than chance if a tossed coin would split that unevenly less than 1 time in 20. "

@@ -1,8 +1,8 @@
 // Your record: every survey that has ended, and what they come to together.
 import browser
 import fields
-import extra/data_table
 import icons { Icon }
+import extra/data_table
 import widgets/dialog
 import ../archive
 import ../chart
@@ -48,7 +48,12 @@ action ask_to_clear() {
   skip if running
 
   detail = "Every line will be lost for good. The survey that you have now isn't touched."
-  if await dialog.confirm("Clear the record?", detail: detail, accept: "Clear", is_destructive: true) {
+  if await dialog.confirm(
+    "Clear the record?",
+    detail: detail,
+    accept: "Clear",
+    is_destructive: true,
+  ) {
     archive.clear()
   }
 }
