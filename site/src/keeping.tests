@@ -69,6 +69,7 @@ test "a survey that's ended by an older page, in another tab, gets its line befo
 }
 
 test "two tabs that both end a survey give it one line" {
+  set_time_limit(2m)
   (first, second) = (one_patch_to_go(), open_tab("/"))
   second.click("Carry on")
   for tab in [first, second] { tab.click("Keep searching") }

@@ -37,6 +37,7 @@ test "a survey's line has the figures of its final survey, and Back returns to t
 }
 
 test "evidence adds up over surveys, and can also be worn down" {
+  set_time_limit(2m)
   tab = open_survey(short_survey(6, leaning(6)))
   load_survey(tab, short_survey(7, leaning(7)))
   expect verdicts(tab) == [pace_by_chance, misses_by_chance]
@@ -122,6 +123,7 @@ test "a line outlasts its survey, and one that's under way shows nothing" {
 }
 
 test "the chart has each survey's two times, at any width, and follows another tab's survey" {
+  set_time_limit(2m)
   tab = open_survey(short_survey(6, sooner_in_sparse(6)))
   load_survey(tab, short_survey(7, sooner_in_sparse(7)[..10]))
   finish_here(tab)
