@@ -75,6 +75,10 @@ keep looking longer there if "less" does. Otherwise it could be chance or practi
 **These rules treat patches as independent, so no verdict is certain.** A tired or distracted spell
 slows a whole run of patches, and the rules count each of them as fresh evidence.
 
+**Checking the record after every survey makes it likelier that chance will pass for a difference.**
+The 1 in 20 is for a single look, and the rules make no allowance for more. Over many surveys, a
+player with no real difference is likelier than that to see "more than chance" at some point.
+
 ## The rules that it keeps
 
 **Each patch holds one target or none.** A patch's type has room for no more.
