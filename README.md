@@ -29,6 +29,21 @@ button, Space presses that one.
 - The browser keeps one survey, so you can come back to it, and a pause tells you if it couldn't be
   saved. From a pause you can also finish early.
 
+## Practice
+
+The home screen has a patch to practice on, which takes any number of marks. Its thing isn't named
+or ringed until you find it or press **Show me**.
+
+- Once the saved survey has ended, the patches that you missed in it come first, in the order that
+  you met them and just as they lay. That includes any where you marked plain mud and there was
+  something to find. The caption says where each was. The usual patches follow, from the anchor on.
+- **A survey that's under way offers none,** since its misses are kept from you until the end.
+- **Practice on these,** under "Everything you walked past", opens the home screen at the first.
+- Practice saves nothing, and changes nothing in your survey, its results or your record. It starts
+  from the first patch again after a reload, or when you come back to the home screen.
+- It also starts over whenever the misses on offer change, as when another tab ends the saved survey
+  or replaces it. With none on offer before or after, it stays where it is.
+
 ## Your record
 
 **Your record** is reached from the home screen and the final survey. Each survey that ends, at its
