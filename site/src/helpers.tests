@@ -54,3 +54,13 @@ pub fn even_paced(seed: Int) -> List<Answer> {
 
   answers
 }
+
+// Seed 6, with everything found but the guitar and the car, which are waved on, and the teapot,
+// where the mark is on mud. There's also a mark on the second patch, which is empty.
+pub fn three_misses() -> List<Answer> {
+  plan = Plan(6, :short)
+  var answers = sooner_in_sparse(6)
+  for position in [3, 64] { answers[position].choice = :wave_on }
+  for position in [1, 45] { answers[position].choice = :mark(on_mud(plan.patches[position])) }
+  answers
+}
