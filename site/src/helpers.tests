@@ -61,6 +61,9 @@ pub fn three_misses() -> List<Answer> {
   plan = Plan(6, :short)
   var answers = sooner_in_sparse(6)
   for position in [3, 64] { answers[position].choice = :wave_on }
-  for position in [1, 45] { answers[position].choice = :mark(on_mud(plan.patches[position])) }
+  for position in [1, 45] {
+    answers[position].choice = :mark(on_mud(plan.patches[position]))
+  }
+
   answers
 }

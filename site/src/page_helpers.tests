@@ -28,11 +28,22 @@ pub fn open_survey(book: Logbook) -> BrowserTab {
   tab
 }
 
+// Opens the page with a survey saved, and stays on the home screen.
+pub fn open_home(book: Logbook) -> BrowserTab {
+  tab = open_blank_tab()
+  load_home(tab, book)
+  tab
+}
+
 // Saves a survey in place of the last, and opens the page on it.
 pub fn load_survey(tab: BrowserTab, book: Logbook) {
+  load_home(tab, book)
+  tab.click(css(".saved"))
+}
+
+fn load_home(tab: BrowserTab, book: Logbook) {
   tab.store(:local, "survey-3", json.encode(book), is_heard: false)
   tab.visit("/")
-  tab.click(css(".saved"))
 }
 
 pub fn short_survey(seed: Int, answers: [Answer]) -> Logbook {

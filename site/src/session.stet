@@ -4,6 +4,7 @@ import ./archive
 import ./findings { Findings, Outcome, Visit }
 import ./logbook { Choice, Logbook, Turn }
 import ./plan { Plan }
+import ./practice
 import ./record
 import ./route { Length }
 
@@ -26,6 +27,7 @@ pub live length = @book.length
 pub live plan = Plan(@seed, @length)
 pub live findings = Findings(@plan, @book.answers)
 pub live line = record.line_for(@book)
+pub live misses_to_practice = practice.misses_in(@book)
 
 var is_at_home = true
 var is_record_open = false

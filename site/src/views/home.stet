@@ -1,8 +1,10 @@
 // The first screen, which has a patch to practice on.
-import ../findings
+import ../findings { Visit }
 import ../practice
+import ../session
 import ../target { Spot }
 import ../things { Thing }
+import ../verdict
 import ./pictures { Cross, Lifted, Ring, Washed }
 import ./quadrat { Quadrat }
 import ./start { OpenRecord, Start }
@@ -18,7 +20,8 @@ pub view Home() {
         "Check it a patch at a time, and see what happens to your eye when finds become rare."
       </p>
     </header>
-    <Practice/>
+    // Another tab may end or replace the survey, and then no patch or mark is carried over.
+    <Practice key={session.misses_to_practice} misses={session.misses_to_practice}/>
     <section class="panel">
       <ol class="rules">
         <li>"Each patch holds one lost thing, or none."</li>
@@ -38,13 +41,24 @@ pub view Home() {
 
 type Attempt = looking | wrong(Spot) | found | shown
 
-view Practice() {
+view Practice(misses: List<Visit>) {
   var round: Size = 0
   var attempt = Attempt.looking
-  live patch = practice.patch(@round)
+  live offer = practice.offer(misses, @round)
+  live patch = @offer.patch()
   live is_over = @attempt is :found | :shown
+  live invitation: Text = match @offer {
+    :missed(visit) => {
+      place = verdict.place_of(visit, session.length)
+      "You missed this one: {place} ({@round + 1} of {misses.size})."
+    }
+    :usual(_) => "Try one."
+  }
 
+  // These are all that the player can do here, and neither can change the survey or the record.
   fn mark(spot: Spot) {
+    claim never uses Storage
+
     if @is_over { return }
     @attempt = if findings.judge(@patch.target, :mark(spot)) == :found {
       :found
@@ -54,6 +68,8 @@ view Practice() {
   }
 
   fn go_on() {
+    claim never uses Storage
+
     if @is_over { (@round, @attempt) = (@round + 1, :looking) } else { @attempt = :shown }
   }
 
@@ -78,7 +94,7 @@ view Practice() {
     <div class="caption">
       <p role="status">
         match @attempt {
-          :looking => <strong>"Try one. "</strong>
+          :looking => <strong>"{@invitation} "</strong>
           :wrong(_) => <strong>"Not there. "</strong>
           :found => <strong>"{thing.title()}! "</strong>
           :shown => <strong>"{thing.title()}. "</strong>

@@ -1,0 +1,111 @@
+// Practice on the patches that were missed in the saved survey.
+import test_tabs { BrowserTab, TestColor, css, wait }
+import ./helpers { on_mud, on_object, sooner_in_sparse, three_misses }
+import ./logbook { Answer }
+import ./page_helpers { click_at, finish_here, is_drawn_at, open_home, open_survey, short_survey }
+import ./plan { Patch, Plan }
+import ./point { Point }
+import ./practice
+
+with test_tabs
+
+const first_of_three = "You missed this one: Ferry Landing, patch 4 (1 of 3)."
+
+fn caption(tab: BrowserTab) -> Text { tab.texts(css(".caption strong")).join(" ") }
+fn marks(tab: BrowserTab) -> Int { tab.count(css(".ring, .lifted, .cross")) }
+
+fn skip(tab: BrowserTab) {
+  tab.click("Show me")
+  tab.click("Try another")
+}
+
+fn waved_on(count: Size) -> List<Answer> {
+  List.filled(count, Answer { choice: :wave_on, ms: 900 })
+}
+
+// The colors that are showing on a grid over the mud, and round the edge of this patch's object.
+fn picture(tab: BrowserTab, patch: Patch) -> List<TestColor> {
+  object = patch.target else panic("the patch is empty")
+  grid = List.filled_by(16, i => Point { x: F64(i % 4) + 0.5, y: F64(i / 4) + 0.5 } * 200.0)
+  edge = object.exposed_points().chunks(20).map(run => run[0])
+  scale = tab.bounding_box(css(".mud")).width / 800.0
+  (grid + edge).map(at => tab.color_at(css(".mud"), at.x * scale, at.y * scale))
+}
+
+// Expects an unmarked practice patch with this caption, which turns out to hold this thing.
+fn expect_offer(tab: BrowserTab, words: Str, thing: Str) {
+  expect caption(tab) == words and marks(tab) == 0
+  tab.click("Show me")
+  expect caption(tab) == thing
+}
+
+test "a patch that was missed comes first, and isn't named or ringed until it's found" {
+  tab = open_home(short_survey(6, three_misses()))
+  guitar = Plan(6, :short).patches[3]
+  expect tab.texts(css(".stage"))
+    == ["{first_of_three} Something is half buried here. Click on it. Show me"]
+  expect marks(tab) == 0 and not tab.name_of(css(".mud")).contains("guitar")
+
+  click_at(tab, on_mud(guitar))
+  expect caption(tab) == "Not there." and is_drawn_at(tab, css(".cross"), on_mud(guitar))
+  expect tab.count(css(".ring")) == 0
+  click_at(tab, on_object(guitar))
+  expect caption(tab) == "A guitar!" and tab.count(css(".lifted")) == 1
+}
+
+test "the other misses follow in order, then the usual patches, and a reload starts again" {
+  set_time_limit(2m)
+  tab = open_home(short_survey(6, three_misses()))
+  skip(tab)
+  expect_offer(tab, "You missed this one: The Long Flats, patch 32 (2 of 3).", "A teapot.")
+  expect is_drawn_at(tab, css(".ring"), on_object(Plan(6, :short).patches[45]))
+  tab.click("Try another")
+  expect_offer(tab, "You missed this one: Heron Reach, patch 15 (3 of 3).", "An entire car.")
+  tab.click("Try another")
+  expect_offer(tab, "Try one.", "An anchor.")
+  expect is_drawn_at(tab, css(".ring"), on_object(practice.patch(0)))
+  tab.click("Try another")
+  expect_offer(tab, "Try one.", "A key.")
+
+  tab.reload()
+  expect_offer(tab, first_of_three, "A guitar.")
+}
+
+test "each missed patch looks just as it did in the survey" {
+  set_time_limit(2m)
+  (plan, answers, positions) = (Plan(6, :short), three_misses(), [3, 45, 64])
+  searched = positions.map(position => {
+    walker = open_survey(short_survey(6, answers[..position]))
+    walker.click("Keep searching")
+    colors = picture(walker, plan.patches[position])
+    walker.close()
+    colors
+  })
+
+  tab = open_home(short_survey(6, answers))
+  for i, position in positions {
+    expect picture(tab, plan.patches[position]) == searched[i]
+    skip(tab)
+    expect picture(tab, plan.patches[position]) != searched[i]
+  }
+}
+
+test "a survey gives no miss away while it's under way, and offers them once it's finished early" {
+  set_time_limit(2m)
+  tab = open_home(short_survey(6, waved_on(4)))
+  expect_offer(tab, "Try one.", "An anchor.")
+  tab.click("Carry on")
+  finish_here(tab)
+
+  tab.reload()
+  expect_offer(tab, "You missed this one: Ferry Landing, patch 1 (1 of 2).", "A boot.")
+  tab.click("Try another")
+  expect_offer(tab, "You missed this one: Ferry Landing, patch 4 (2 of 2).", "A guitar.")
+  tab.click("Try another")
+  expect_offer(tab, "Try one.", "An anchor.")
+}
+
+test "with everything found, the home screen opens on the usual anchor" {
+  tab = open_home(short_survey(6, sooner_in_sparse(6)))
+  expect_offer(tab, "Try one.", "An anchor.")
+}
