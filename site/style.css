@@ -70,9 +70,9 @@ p { margin: 0 }
 .starts button { flex-direction: column; gap: 0.1rem; height: auto; padding: 0.8rem 0.5rem; font-size: 1.1rem; white-space: normal }
 .starts small { font-size: 0.8rem; font-weight: 400; color: inherit }
 .starts .saved { grid-column: 1 / -1 }
-.open-record { min-height: 2.75rem; padding-inline: 1.25rem }
+.open-record, .practice { min-height: 2.75rem; padding-inline: 1.25rem }
 .home .open-record { margin-block: -1.4rem 0.5rem }
-.summary button { justify-self: start }
+.summary button, .practice { justify-self: start }
 
 .field h1 { font-size: 2.2rem; line-height: 1.1 }
 .field .caption button { min-height: 2.9rem; min-width: 2.9rem }

@@ -2,7 +2,9 @@
 import test_tabs { BrowserTab, TestColor, css, wait }
 import ./helpers { on_mud, on_object, sooner_in_sparse, three_misses }
 import ./logbook { Answer }
-import ./page_helpers { click_at, finish_here, is_drawn_at, open_home, open_survey, short_survey }
+import ./page_helpers {
+  click_at, finish_here, is_drawn_at, lines, open_home, open_survey, short_survey,
+}
 import ./plan { Patch, Plan }
 import ./point { Point }
 import ./practice
@@ -105,7 +107,39 @@ test "a survey gives no miss away while it's under way, and offers them once it'
   expect_offer(tab, "Try one.", "An anchor.")
 }
 
-test "with everything found, the home screen opens on the usual anchor" {
+test "with everything found, there's just the usual anchor, and no button in the results" {
   tab = open_home(short_survey(6, sooner_in_sparse(6)))
   expect_offer(tab, "Try one.", "An anchor.")
+  tab.click("See your results")
+  expect tab.has_text(css(".walked-past"), "Nothing at all.")
+  expect not tab.is_visible("Practice on these")
+}
+
+fn saved(tab: BrowserTab) -> List<Text?> {
+  ["survey-3", "record"].map(key => tab.stored(:local, key))
+}
+
+test "practice changes no result and no record, and the results lead back to its first patch" {
+  set_time_limit(2m)
+  tab = open_survey(short_survey(6, three_misses()))
+  (results, before) = (tab.screen(), saved(tab))
+  tab.click("Practice on these")
+  for position in [3, 45, 64] {
+    click_at(tab, on_object(Plan(6, :short).patches[position]))
+    expect tab.count(css(".lifted")) == 1
+    tab.click("Try another")
+  }
+
+  tab.click("See your results")
+  expect tab.screen() == results and saved(tab) == before
+  expect tab.has_text(css(".summary"), "found 18 of the 21 lost things")
+  expect tab.texts(css(".walked-past h3")) == ["A guitar", "A teapot", "An entire car"]
+  tab.click("Your record")
+  expect lines(tab).size == 1 and lines(tab)[0].starts_with("1. Short survey 100 18 of 21 ")
+
+  for label in ["Clear the record", "Clear", "Back"] { tab.click(label) }
+  cleared = saved(tab)
+  tab.click("Practice on these")
+  expect_offer(tab, first_of_three, "A guitar.")
+  expect saved(tab) == cleared
 }

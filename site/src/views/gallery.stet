@@ -17,6 +17,7 @@ pub view WalkedPast() {
     if @missed.is_empty() {
       <p class="hint">"Nothing at all. If it was in the mud, you saw it."</p>
     } else {
+      <button class="practice" on.click={session.go_home()}>"Practice on these"</button>
       <p class="hint">"Choose one to see its whole patch again."</p>
       <ul class="cards">
         for i, visit in @missed {
