@@ -58,6 +58,8 @@ p { margin: 0 }
 .caption p { color: var(--faded) }
 .caption strong { color: var(--chalk) }
 .caption button { flex: none }
+.caption .long { padding-block: 0.5rem }
+.caption .count { white-space: nowrap }
 
 .shelf { display: grid; grid-template-columns: repeat(auto-fill, minmax(2.6rem, 1fr)); gap: 0.3rem }
 .home .shelf { grid-template-columns: repeat(6, 1fr) }

@@ -1,7 +1,7 @@
 // Practice on the patches that were missed in the saved survey.
 import test_tabs { BrowserTab, TestColor, css, wait }
 import ./helpers { on_mud, on_object, sooner_in_sparse, three_misses }
-import ./logbook { Answer }
+import ./logbook { Answer, Logbook }
 import ./page_helpers {
   click_at, finish_here, is_drawn_at, lines, open_home, open_survey, short_survey,
 }
@@ -142,4 +142,37 @@ test "practice changes no result and no record, and the results lead back to its
   tab.click("Practice on these")
   expect_offer(tab, first_of_three, "A guitar.")
   expect saved(tab) == cleared
+}
+
+// Expects the caption and its button to be side by side under the patch, and wholly in the window.
+fn expect_caption_fits(tab: BrowserTab) {
+  (words, button) = (tab.bounding_box(css(".caption p")), tab.bounding_box(css(".caption button")))
+  expect not tab.overflows_horizontally(css("html, .caption, .caption p, .caption button"))
+  expect not words.overlaps(button) and not words.overlaps(tab.bounding_box(css(".mud")))
+  for box in [words, button] {
+    expect box.x >= 0.0 and box.x + box.width <= 390.0 and box.y + box.height <= 800.0
+  }
+}
+
+test "all 43 misses of a full survey are offered as the results list them, and fit a phone" {
+  set_time_limit(5m)
+  var book = Logbook(9, :full)
+  for _ in 0..240 { expect book.record(book.turn(), :wave_on, 900) }
+  tab = open_survey(book)
+  tab.resize(390, 800)
+  (things, places) = (tab.texts(css(".walked-past h3")), tab.texts(css(".walked-past .ground")))
+  expect things.size == 43
+  expect things[0] == "A bicycle" and places[0] == "Ferry Landing, patch 4"
+  expect things[42] == "A guitar" and places[42] == "Drowned Village, patch 29"
+
+  tab.click("Practice on these")
+  expect tab.bounding_box(css("h1")).y > 0.0
+  for i, place in places {
+    expect_caption_fits(tab)
+    expect_offer(tab, "You missed this one: {place} ({i + 1} of 43).", "{things[i]}.")
+    expect_caption_fits(tab)
+    tab.click("Try another")
+  }
+
+  expect_offer(tab, "Try one.", "An anchor.")
 }

@@ -47,13 +47,6 @@ view Practice(misses: List<Visit>) {
   live offer = practice.offer(misses, @round)
   live patch = @offer.patch()
   live is_over = @attempt is :found | :shown
-  live invitation: Text = match @offer {
-    :missed(visit) => {
-      place = verdict.place_of(visit, session.length)
-      "You missed this one: {place} ({@round + 1} of {misses.size})."
-    }
-    :usual(_) => "Try one."
-  }
 
   // These are all that the player can do here, and neither can change the survey or the record.
   fn mark(spot: Spot) {
@@ -92,9 +85,13 @@ view Practice(misses: List<Visit>) {
       }
     </Quadrat>
     <div class="caption">
-      <p role="status">
+      <p role="status" class.long={@offer is :missed(_)}>
         match @attempt {
-          :looking => <strong>"{@invitation} "</strong>
+          :looking if @offer is :missed(visit) => <strong>
+            "You missed this one: {verdict.place_of(visit, session.length)} "
+            <span class="count">"({@round + 1} of {misses.size})."</span> " "
+          </strong>
+          :looking => <strong>"Try one. "</strong>
           :wrong(_) => <strong>"Not there. "</strong>
           :found => <strong>"{thing.title()}! "</strong>
           :shown => <strong>"{thing.title()}. "</strong>
