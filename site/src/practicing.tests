@@ -1,9 +1,10 @@
 // Practice on the patches that were missed in the saved survey.
-import test_tabs { BrowserTab, TestColor, css, wait }
+import json
+import test_tabs { BrowserTab, TestColor, css, open_tab, wait }
 import ./helpers { on_mud, on_object, sooner_in_sparse, three_misses }
 import ./logbook { Answer, Logbook }
 import ./page_helpers {
-  click_at, finish_here, is_drawn_at, lines, open_home, open_survey, short_survey,
+  answer_one, click_at, finish_here, is_drawn_at, lines, open_home, open_survey, short_survey,
 }
 import ./plan { Patch, Plan }
 import ./point { Point }
@@ -174,5 +175,75 @@ test "all 43 misses of a full survey are offered as the results list them, and f
     tab.click("Try another")
   }
 
+  expect_offer(tab, "Try one.", "An anchor.")
+}
+
+fn start_afresh(tab: BrowserTab) {
+  tab.click("Short survey")
+  tab.click("Start afresh")
+}
+
+test "when another tab replaces the survey, the usual anchor takes the missed patch's place" {
+  set_time_limit(2m)
+  tab = open_tab("/")
+  anchor = picture(tab, practice.patch(0))
+  tab.store(:local, "survey-3", json.encode(short_survey(6, three_misses())))
+
+  // It may be on the first patch, unmarked, or have the teapot ringed.
+  expect caption(tab) == first_of_three
+  if each(false, true) {
+    skip(tab)
+    tab.click("Show me")
+    expect caption(tab) == "A teapot." and marks(tab) == 1
+  }
+
+  start_afresh(open_tab("/"))
+  expect picture(tab, practice.patch(0)) == anchor
+  expect_offer(tab, "Try one.", "An anchor.")
+}
+
+test "another tab's survey leaves the usual patch alone, until it ends with a miss" {
+  set_time_limit(2m)
+  tab = open_home(short_survey(6, waved_on(3)))
+  skip(tab)
+  tab.click("Show me")
+
+  other = open_tab("/")
+  other.click("Carry on")
+  answer_one(other)
+  expect tab.is_visible("4 of 100 patches checked") and caption(tab) == "A key."
+  other.click("Pause")
+  finish_here(other)
+  expect_offer(tab, "You missed this one: Ferry Landing, patch 1 (1 of 2).", "A boot.")
+}
+
+test "a survey that's replaced by one with as many misses starts at that one's first" {
+  set_time_limit(2m)
+  tab = open_home(short_survey(6, three_misses()))
+  tab.click("Show me")
+  var answers = three_misses()
+  answers[0].choice = :wave_on
+  answers[3] = sooner_in_sparse(6)[3]
+  tab.store(:local, "survey-3", json.encode(short_survey(6, answers)))
+  boot = picture(tab, Plan(6, :short).patches[0])
+  expect_offer(tab, "You missed this one: Ferry Landing, patch 1 (1 of 3).", "A boot.")
+  tab.reload()
+  expect picture(tab, Plan(6, :short).patches[0]) == boot
+}
+
+// Such a tab has the only copy of its survey, so it doesn't take another tab's in place of it.
+test "a survey whose end couldn't be saved offers its misses for as long as it has its results" {
+  set_time_limit(2m)
+  tab = open_survey(short_survey(6, waved_on(4)))
+  tab.set_storage_full(true)
+  finish_here(tab)
+  tab.click("Practice on these")
+  expect_offer(tab, "You missed this one: Ferry Landing, patch 1 (1 of 2).", "A boot.")
+  tab.set_storage_full(false)
+  start_afresh(open_tab("/"))
+  expect caption(tab) == "A boot."
+  tab.click("See your results")
+  expect tab.texts(css(".walked-past h3")) == ["A boot", "A guitar"]
+  tab.reload()
   expect_offer(tab, "Try one.", "An anchor.")
 }
