@@ -43,6 +43,8 @@ or ringed until you find it or press **Show me**.
   from the first patch again after a reload, or when you come back to the home screen.
 - It also starts over whenever the misses on offer change, as when another tab ends the saved survey
   or replaces it. With none on offer before or after, it stays where it is.
+- A tab that couldn't save its survey has the only copy, so it keeps both the results and their
+  practice patches until it's reloaded, even if another tab starts afresh.
 
 ## Your record
 
@@ -183,6 +185,20 @@ look are only tested, against figures that were worked out by hand.
 A survey has only 6 or 12 pairs, so it's a demonstration and not a measurement. The report says so,
 and gives your result even when it goes against the usual one.
 
+**A patch that you're told you missed is one that you did miss, just as it lay.** It's proved that a
+survey that has ended offers just the misses that its final survey lists, in the order that they
+were met, and that one under way offers none. It's proved that each is the patch that the survey's
+seed gives at a place that was answered, that it held something, and that the answer wasn't a mark
+on that. It's proved that each has one round, and that the usual patches then begin from their first.
+
+That the page shows those patches, paints them as it did in the survey and gives the right place in
+the caption is only tested. So is that it starts over when another tab changes them.
+
+**Practice changes nothing in your survey, its results or your record.** It's proved that the two
+functions behind a practice mark, **Show me** and **Try another** never use the browser's storage,
+which is where both are kept. That the page calls nothing else for them, and that **Practice on
+these** changes nothing either, is only tested, by comparing what's saved and shown before and after.
+
 **Each survey that ends is in the record just once, until it's cleared.** It's proved that a line
 can be made just when its survey has ended, so none gives away a miss early, and that it has the
 figures that the final survey is drawn from. It's proved that entering a line adds it unless that
@@ -206,7 +222,7 @@ Everything is in site/src, but for the script in test/.
 
 | | |
 |-|-|
-| The rules | `burial`, `target`, `plan`, `logbook`, `findings`, `verdict`, `coin`, `evidence` and `record`, which have most of the claims |
+| The rules | `burial`, `target`, `plan`, `logbook`, `findings`, `verdict`, `coin`, `evidence`, `record` and `practice`, which have most of the claims |
 | The world | `things`, `figures`, `edge`, `pose`, `route`, `scenery`, `cracks` and `reservoir` |
 | The state | `session`, and `archive` for the record |
 | The canvases | `paint/` |
