@@ -98,23 +98,32 @@ player with no real difference is likelier than that to see "more than chance" a
 
 ## The rules that it keeps
 
+Three limits apply to all of them:
+
+- **What's on screen is only tested.** The proofs cover what's worked out, and not the words, tables,
+  charts and pictures that show it.
+- **Saving is only tested,** with reloads, a second tab and full storage. Storage has no lock, so if
+  two tabs save within a few milliseconds, an answer or a change to the record may be lost.
+- **A proof "across the whole page"** relies on Stet's experimental model of a page.
+
 **Each patch holds one target or none.** A patch's type has room for no more.
 
-**Every answer is recorded once.** It's proved that the logbook takes an answer just when it's for
-the patch that's next, that it never changes or drops one, and that it takes none after the survey
-has ended. It's also proved that a pause keeps the time that it's given, and that a survey ends only
-at its last patch or when it's finished early.
+**Every answer is recorded once.** It's proved that a survey takes an answer just when it's for the
+patch that's next, that it never changes or drops one, and that it takes none after it has ended.
+It's proved that it adds up the times that it's given for a patch, before and after a pause, and that
+it ends only at its last patch or when it's finished early.
 
-Across the whole page, it's proved that one function records answers, that it takes none that's
-timed at under 0.3 s, that the clock waits for the browser's next frame, and that finishing early
-needs a yes. Those proofs rely on Stet's experimental model of a page.
+Across the whole page, it's proved that no answer is taken that's timed at under 0.3 s, and that
+finishing early needs a yes.
 
-That the page sends the logbook the right answer and time is only tested, with double clicks, held
-keys, slow frames, reloads and a second tab. So is that misses stay hidden until the end, and that
-the page asks before a new survey replaces yours.
+These are only tested:
 
-If two windows show the same patch, only the time in the first to pause or answer is kept. If both
-answer within a few milliseconds, one answer may replace the other, since storage has no lock.
+- The page passes on the right answer and time, through double clicks, held keys and slow frames.
+- A patch's clock starts once it's on screen. The proof says only that it waits for a frame.
+- Misses stay hidden until the end.
+- The page asks before a new survey replaces yours.
+
+If two windows show the same patch, only the time in the first to pause or answer is kept.
 
 **Rich and sparse shores use matched test objects.** It's proved that each test object's twin is in
 the other kind of ground and is the same thing, with the same size, angle and burial, and with its
@@ -175,46 +184,44 @@ lies on the thing and covers it, so that a mark in the middle of a car counts.
 - However early a survey ends, each pair whose two patches were passed is compared, just once.
 - Each ground's counts and times come from its own patches, and its misses from test objects alone.
 - Each time is the median of those that it sums up.
-- The verdict on pace is "about as long" just when the change rounds to under 10%, and otherwise has
-  the right direction and the nearest percent. There's none only if a time is missing, or the rich
-  ground's is 0.
+- The headline compares the two grounds' times before giving up. It's "about as long" just when the
+  change rounds to under 10%, and otherwise has the right direction and the nearest percent. It makes
+  no comparison only if a time is missing, or the rich ground's is 0.
 
-The proofs stop at those values. The words, the bars, the table, the map, the chart and the second
-look are only tested, against figures that were worked out by hand.
+The headline doesn't say whether a change is more than chance. The verdicts below it do.
 
 A survey has only 6 or 12 pairs, so it's a demonstration and not a measurement. The report says so,
 and gives your result even when it goes against the usual one.
 
 **A patch that you're told you missed is one that you did miss, just as it lay.** It's proved that a
-survey that has ended offers just the misses that its final survey lists, in the order that they
-were met, and that one under way offers none. It's proved that each is the patch that the survey's
-seed gives at a place that was answered, that it held something, and that the answer wasn't a mark
-on that. It's proved that each has one round, and that the usual patches then begin from their first.
+survey offers nothing for practice while it's under way, and then just the misses that its results
+list, in the order that you met them. Each is a patch of that survey that you answered, and held
+something that you didn't find. It's proved that each comes up once, before the usual patches.
 
-That the page shows those patches, paints them as it did in the survey and gives the right place in
-the caption is only tested. So is that it starts over when another tab changes them.
+It's only tested that the patch looks as it did in the survey, that its caption gives the right
+place, and that practice starts over when another tab changes the misses.
 
-**Practice changes nothing in your survey, its results or your record.** It's proved that the two
-functions behind a practice mark, **Show me** and **Try another** never use the browser's storage,
-which is where both are kept. That the page calls nothing else for them, and that **Practice on
-these** changes nothing either, is only tested, by comparing what's saved and shown before and after.
+**Practice changes nothing in your survey, its results or your record.** Both are kept in the
+browser's storage, and it's proved that the code for a practice mark, **Show me** and **Try another**
+never uses that. It's only tested that the page runs no other code for them, and that **Practice on
+these** changes nothing either.
 
-**Each survey that ends is in the record just once, until it's cleared.** It's proved that a line
-can be made just when its survey has ended, so none gives away a miss early, and that it has the
-figures that the final survey is drawn from. It's proved that entering a line adds it unless that
-survey's was cleared, that it changes no other survey's, that no survey has two, and that a record
-never takes back one that it has cleared. Across the whole page, it's proved that clearing needs a
-yes.
+**Each survey that ends is in the record just once, until it's cleared.** These are proved:
 
-That the page enters each line and saves it is only tested, with reloads, a second tab, full storage
-and a survey from the earlier page. So are the words that say what will be lost. Storage has no
-lock, so if two tabs change the record within a few milliseconds, one change may be lost.
+- A line can be made just when its survey has ended, and it has the same figures as the results.
+- Entering a line adds it, unless it was cleared before, and changes no other survey's.
+- No survey has two lines, and a cleared line is never taken back.
+- Across the whole page, **Clear the record** needs a yes.
+
+It's only tested that the page enters each line, and keeps those that it has. While the record can't
+be saved, closing or reloading the page may lose its new lines. The words that say what a new survey
+will lose are only tested too, and can be wrong if another tab changes the survey while the question
+is open (see REVIEWS.md).
 
 **A difference is called more than chance just when the rules above say so.** It's proved that the
 coin rule is worked out exactly, for counts of any size, and that each verdict follows from its
 counts just as those rules say, in both directions. It's proved that a survey's counts are those
-that the rules describe, and that the record's totals are the sums of its lines. The sentences, the
-table and the chart that show them are only tested, on records of up to 200 surveys.
+that the rules describe, and that the record's totals are the sums of its lines.
 
 ## The code
 
