@@ -1,9 +1,12 @@
 // What the page asks before a new survey replaces one that has answers.
+import json
 import test_tabs { BrowserTab, css, open_tab, wait }
 import ./helpers { sooner_in_sparse }
+import ./logbook { Logbook }
 import ./page_helpers {
-  answer_one, finish_here, open_survey, saved_book, saved_lines, short_survey,
+  answer_one, finish_here, open_home, open_survey, saved_book, saved_lines, short_survey,
 }
+import ./record { Record }
 
 with test_tabs
 
@@ -65,4 +68,96 @@ test "a tab that couldn't save warns of the survey that another tab has saved, a
 
   for label in ["Short survey", "Start afresh"] { tab.click(label) }
   expect saved_book(tab).answers.is_empty() and saved_lines(tab) == [22]
+}
+
+// How this tab stands to what another one saves. A tab that's frozen doesn't hear of it, and one
+// that couldn't save doesn't take it.
+type Link = heard | unheard | unsaved
+type Own = empty | under_way | ended
+
+// What the other tab leaves in storage.
+type Change = answers_more | starts_another | ends_another | ends_another_with_no_line
+
+fn waved_on(seed: Int, count: Size, is_ended: Bool = false) -> Logbook {
+  var book = Logbook(seed, :short)
+  for _ in 0..count { expect book.record(book.turn(), :wave_on, 900) }
+  if is_ended { book.cut_short(book.turn()) }
+  book
+}
+
+// A tab on the home screen, whose own survey is seed 6's unless it's empty.
+fn tab_with(own: Own, link: Link) -> BrowserTab {
+  count: Size = if own == :empty { 0 } else { 3 }
+  if link != :unsaved {
+    return open_home(waved_on(6, count, is_ended: own == :ended))
+  }
+
+  tab = open_home(waved_on(6, count))
+  tab.set_storage_full(true)
+  tab.click(if own == :empty { "Short survey" } else { "Carry on" })
+  if own == :under_way {
+    answer_one(tab)
+    tab.click("Pause")
+  }
+
+  if own == :ended { finish_here(tab) }
+  tab.click(if own == :ended { "Practice on these" } else { "Home" })
+  tab.set_storage_full(false)
+  tab
+}
+
+// Saves what another tab would, and returns the words that are true of losing it.
+fn save_elsewhere(tab: BrowserTab, change: Change, link: Link) -> Text {
+  is_heard = link != :unheard
+  book = match change {
+    :answers_more => waved_on(6, 9)
+    :starts_another => waved_on(7, 3)
+    :ends_another | :ends_another_with_no_line => waved_on(7, 8, is_ended: true)
+  }
+
+  var kept = Record()
+  if change == :ends_another {
+    kept.enter(record.line_for(book) else panic("it hasn't ended"))
+  }
+
+  tab.store(:local, "record", json.encode(kept), is_heard: is_heard)
+  tab.store(:local, "survey-3", json.encode(book), is_heard: is_heard)
+
+  // A tab that takes up a survey that has ended gives it its line.
+  if change == :ends_another or (book.is_finished() and link != :unsaved) {
+    "only its pictures will be lost."
+  } else {
+    "{book.answers.size} of 100 patches checked will be lost."
+  }
+}
+
+test "whatever another tab saves, and whenever, it's replaced only after a yes to the truth" {
+  set_time_limit(5m)
+  (link, own) = (each(Link.all), each(Own.all))
+  for change in Change.all {
+    for is_asking in [false, true] {
+      if is_asking and own == :empty { continue }
+      tab = tab_with(own, link)
+      if is_asking { tab.click("Full survey") }
+      truth = save_elsewhere(tab, change, link)
+      theirs = saved_book(tab)
+      tab.click(if is_asking { "Start afresh" } else { "Full survey" })
+      expect saved_book(tab) == theirs and question(tab).contains(truth)
+
+      tab.click("Start afresh")
+      expect saved_book(tab).length == :full and saved_book(tab).answers.is_empty()
+      tab.close()
+    }
+  }
+}
+
+test "pictures aren't all that's lost if the record is cleared while the question is open" {
+  tab = open_home(waved_on(6, 3, is_ended: true))
+  tab.click("Full survey")
+  var cleared = json.decode<Record>(tab.stored(:local, "record") else panic("there's no record"))
+  cleared.clear()
+  tab.store(:local, "record", json.encode(cleared), is_heard: each(true, false))
+  tab.click("Start afresh")
+  expect saved_book(tab).answers.size == 3
+  expect question(tab).contains("the one that you have now will be lost.")
 }
