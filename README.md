@@ -28,6 +28,12 @@ button, Space presses that one.
   second press, and ignored.
 - The browser keeps one survey, so you can come back to it, and a pause tells you if it couldn't be
   saved. From a pause you can also finish early.
+- A new survey asks first if it would replace one that has answers. The question is about the survey
+  that's really saved, and says how many patches are checked if that's under way. A tab that couldn't
+  save warns of its own survey as well.
+- If what you'd lose has changed by the time you say yes, nothing is replaced and you're asked again.
+  That's when another tab has answered a patch, ended the survey, put one with answers in its place
+  or cleared its line. If there's no longer anything to lose, the new survey just begins.
 
 ## Practice
 
@@ -55,8 +61,8 @@ are their totals, two verdicts on all of them together, and a chart of the two t
 - A survey that's under way, or replaced before it ends, adds nothing. One that was saved before
   there was a record gets its line if or when it has ended.
 - The browser keeps the record apart from the saved survey, so its lines and verdicts outlast that.
-- Starting a new survey asks first. If the old one's line is saved, it says that only the pictures
-  will be lost.
+- If a survey's line is saved, the question before a new survey says that only its pictures will be
+  lost.
 - **Clear the record** asks first, and leaves the saved survey alone. A cleared line never returns.
   For that, the browser still keeps each cleared survey's seed and the time of its first answer,
   which are what tell one survey from another.
@@ -121,9 +127,14 @@ These are only tested:
 - The page passes on the right answer and time, through double clicks, held keys and slow frames.
 - A patch's clock starts once it's on screen. The proof says only that it waits for a frame.
 - Misses stay hidden until the end.
-- The page asks before a new survey replaces yours.
 
 If two windows show the same patch, only the time in the first to pause or answer is kept.
+
+**No survey with answers is replaced until you've been told truly what you'll lose, and said yes.**
+It's proved that the surveys to warn of hold every answer of this tab's survey and of the saved one.
+Across the whole page, it's proved that a new survey begins only after the page has found nothing to
+lose, or after a yes to its warning of what it found. It's only tested that it reads storage rightly,
+that the warning's words are true, and that it looks again after the yes.
 
 **Rich and sparse shores use matched test objects.** It's proved that each test object's twin is in
 the other kind of ground and is the same thing, with the same size, angle and burial, and with its
@@ -214,9 +225,7 @@ these** changes nothing either.
 - Across the whole page, **Clear the record** needs a yes.
 
 It's only tested that the page enters each line, and keeps those that it has. While the record can't
-be saved, closing or reloading the page may lose its new lines. The words that say what a new survey
-will lose are only tested too, and can be wrong if another tab changes the survey while the question
-is open (see REVIEWS.md).
+be saved, closing or reloading the page may lose its new lines.
 
 **A difference is called more than chance just when the rules above say so.** It's proved that the
 coin rule is worked out exactly, for counts of any size, and that each verdict follows from its
@@ -229,7 +238,7 @@ Everything is in site/src, but for the script in test/.
 
 | | |
 |-|-|
-| The rules | `burial`, `target`, `plan`, `logbook`, `findings`, `verdict`, `coin`, `evidence`, `record` and `practice`, which have most of the claims |
+| The rules | `burial`, `target`, `plan`, `logbook`, `findings`, `verdict`, `coin`, `evidence`, `record`, `loss` and `practice`, which have most of the claims |
 | The world | `things`, `figures`, `edge`, `pose`, `route`, `scenery`, `cracks` and `reservoir` |
 | The state | `session`, and `archive` for the record |
 | The canvases | `paint/` |

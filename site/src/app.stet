@@ -2,6 +2,7 @@ import widgets/dialog
 import widgets/shortcuts { Command }
 import ./archive
 import ./logbook { Logbook }
+import ./loss
 import ./record { Record }
 import ./session
 import ./views/field { Field }
@@ -25,6 +26,14 @@ claim before session.cut_short(_) { dialog.confirm returned true }
 // Nor is the record cleared without one.
 claim never uses Record.clear except [archive.clear]
 claim before archive.clear() { dialog.confirm returned true }
+
+// A new survey begins only if there was nothing to lose, or after a yes to the warning of what was.
+claim before session.start(_) {
+  any session.losses() returned losses {
+    losses.is_empty()
+      or any dialog.confirm(detail: words) returned true { words.ends_with(loss.warning(losses)) }
+  }
+}
 
 // Nothing else can save over a logbook or the record.
 claim never uses Storage.set except [

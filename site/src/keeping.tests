@@ -9,7 +9,6 @@ import ./page_helpers {
 
 with test_tabs
 
-const all_lost = "Only one survey is kept, so the one that you have now will be lost."
 const pictures_lost = "only its pictures will be lost."
 const unsaved = "Your record couldn't be saved."
 
@@ -38,7 +37,7 @@ test "a survey that's finished early gets its line, and one that's replaced does
   tab.click("Pause")
   tab.click("Home")
   tab.click("Short survey")
-  expect tab.has_text(css("dialog"), all_lost)
+  expect tab.has_text(css("dialog"), "a survey with 1 of 240 patches checked will be lost.")
   tab.click("Start afresh")
   expect saved_lines(tab) == [23]
 }
@@ -100,7 +99,11 @@ test "a line that couldn't be saved is saved once there's room, even after its s
   tab.click("Home")
   expect tab.has_text(css(".home .unsaved"), unsaved)
   tab.set_storage_full(false)
+
+  // The new survey wasn't saved either, so the old one is still there to be asked about.
   tab.click("Short survey")
+  expect tab.has_text(css("dialog"), "a survey with 99 of 100 patches checked will be lost.")
+  tab.click("Start afresh")
   tab.click("Home")
   expect saved_lines(tab) == [100] and tab.count(css(".unsaved")) == 0
 }

@@ -146,6 +146,7 @@ test "whatever another tab saves, and whenever, it's replaced only after a yes t
 
       tab.click("Start afresh")
       expect saved_book(tab).length == :full and saved_book(tab).answers.is_empty()
+      tab.store(:local, "record", none, is_heard: false)
       tab.close()
     }
   }
@@ -160,4 +161,22 @@ test "pictures aren't all that's lost if the record is cleared while the questio
   tab.click("Start afresh")
   expect saved_book(tab).answers.size == 3
   expect question(tab).contains("the one that you have now will be lost.")
+}
+
+test "a pause in another tab, or a new survey there with no answers, needs no second question" {
+  tab = open_home(waved_on(6, 3))
+  tab.click("Full survey")
+  var paused = waved_on(6, 3)
+  paused.pause(paused.turn(), 500)
+  tab.store(:local, "survey-3", json.encode(each(paused, waved_on(7, 0))))
+  tab.click("Start afresh")
+  expect tab.texts(css(".progress")) == ["Patch 1 of 30"]
+}
+
+test "a double click on Start afresh doesn't answer the second question" {
+  tab = open_home(waved_on(6, 3))
+  tab.click("Full survey")
+  tab.store(:local, "survey-3", json.encode(waved_on(6, 4)))
+  tab.double_click("Start afresh")
+  expect saved_book(tab) == waved_on(6, 4)
 }

@@ -1,8 +1,10 @@
 // The survey that's under way, and where the volunteer is in it.
+import json
 import storage
 import ./archive
 import ./findings { Findings, Outcome, Visit }
 import ./logbook { Choice, Logbook, Turn }
+import ./loss { Loss }
 import ./plan { Plan }
 import ./practice
 import ./record
@@ -17,8 +19,10 @@ pub type Stance = resting | arriving(Turn) | looking(Turn, since: MonotonicTime)
 pub type Screen = home | field | report | record
 
 // A survey is saved as a seed, so the key has to change whenever what a seed gives does.
+const key = "survey-3"
+
 // Another tab may have answered the patch that's showing here, so this one stops.
-live saved = storage.slot("survey-3", Logbook(0, :short), on.outside_change: catch_up())
+live saved = storage.slot(key, Logbook(0, :short), on.outside_change: catch_up())
 
 pub live has_save_failed = @saved.has_failed
 pub live book = @saved.value
@@ -50,10 +54,24 @@ pub live position: Size = match @stance {
   :resting => @book.answers.size
 }
 
-pub fn start(length: Length) {
+// What a new survey would replace, if it were started now.
+pub fn losses() -> List<Loss> {
   // The old survey may have ended in another tab, unheard. This is its last chance of a line.
   @saved.read_again()
   update_record()
+
+  // A slot whose save has failed no longer follows what's stored.
+  stored = json.try_decode<Logbook>(Storage.get(:local, key) else "")
+  loss.at_stake(@book, stored).map(old_book => Loss {
+    seed: old_book.seed,
+    length: old_book.length,
+    answers: old_book.answers,
+    standing: archive.standing_of(record.line_for(old_book)),
+    is_own: old_book == @book,
+  })
+}
+
+pub fn start(length: Length) {
   @saved.set(Logbook(Random.below(1 << 30), length))
 
   // If storage was full, the old survey has just made room.

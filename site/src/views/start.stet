@@ -1,32 +1,29 @@
 // The buttons that begin a survey, go back to the one that's saved, or open the record.
 import widgets/dialog
-import ../archive
+import ../loss
 import ../route { Length }
 import ../session
 
-fn what_will_be_lost() -> Str {
-  has_line = session.line is some(line) and archive.lines.has(line)
-  if not has_line {
-    "Only one survey is kept, so the one that you have now will be lost."
-  } else if archive.has_save_failed {
-    "Your record couldn't be saved, so the survey that you have now may be lost altogether."
-  } else {
-    "The survey that you have now is in your record, so only its pictures will be lost."
-  }
-}
-
+// Another tab may change what's saved while the question is open, so a yes counts only if it would
+// still lose just what it was told of.
 action start(length: Length) {
   skip if running
 
-  if not session.book.answers.is_empty() {
+  var opening = ""
+  loop {
+    losses = session.losses()
+    if losses.is_empty() { break }
     if not await dialog.confirm(
       "Start a new survey?",
-      detail: what_will_be_lost(),
+      detail: opening + loss.warning(losses),
       accept: "Start afresh",
       is_destructive: true,
     ) {
       return
     }
+
+    if session.losses() == losses { break }
+    opening = "What's saved has changed, so nothing was replaced. "
   }
 
   session.start(length)
