@@ -1,8 +1,10 @@
 // The final survey's verdicts on what's more than chance.
-import test_tabs { css }
+import test_tabs { BrowserTab, css }
 import ./helpers { at_pace, leaning, slow_start, sooner_in_sparse }
+import ./logbook { Answer }
 import ./page_helpers {
-  counts, misses_by_chance, open_survey, pace_by_chance, short_survey, sooner, verdicts,
+  counts, finish_here, lines, misses_by_chance, open_survey, pace_by_chance, short_survey, sooner,
+  verdicts,
 }
 import ./plan { Plan }
 
@@ -51,4 +53,46 @@ test "the verdicts are near the headline, on a phone too" {
     tab.resize(width, 800)
     expect tab.bounding_box(css(".on-pace h2")).y < 700.0
   }
+}
+
+// Expects these two times in the bars, the figures and the record's line, under this headline.
+fn expect_times(tab: BrowserTab, rich: Str, sparse: Str, headline: Str) {
+  expect tab.texts(css("h1")) == [headline]
+  expect tab.texts(css(".pace strong")) == [rich, sparse]
+  expect tab.texts(css("tbody tr"))[1] == "Time before giving up on an empty patch {rich} {sparse}"
+  tab.click("Your record")
+  expect lines(tab).size == 1 and lines(tab)[0].contains(" {rich} {sparse} ")
+}
+
+fn speeding_up() -> List<Answer> { at_pace(6, [5000, 4000, 1500, 2000]) }
+
+test "someone who gives up sooner in both halves, and speeds up between them, is told sooner" {
+  tab = open_survey(short_survey(6, speeding_up()))
+  expect verdicts(tab)[0] == sooner
+  expect_times(tab, "3.5 s", "2.8 s", "Where finds were rare, you gave up 21% sooner.")
+}
+
+test "a change of pace at halfway isn't put down to the ground" {
+  (shore_ms, rich, sparse, headline): (List<u32>, Str, Str, Str) = each(
+    (
+      [2000, 2500, 5000, 4000],
+      "3.0 s",
+      "3.8 s",
+      "Where finds were rare, you kept looking 25% longer.",
+    ),
+    ([4000, 4000, 2000, 2000], "3.0 s", "3.0 s", "You looked about as long where finds were rare."),
+    ([3000, 2000, 2000, 3000], "3.0 s", "2.0 s", "Where finds were rare, you gave up 33% sooner."),
+  )
+  expect_times(open_survey(short_survey(6, at_pace(6, shore_ms))), rich, sparse, headline)
+}
+
+test "a half counts once three empty patches have been waved on at each of its shores" {
+  (patches, rich, sparse, headline) = each(
+    (88, "5.0 s", "4.0 s", "Where finds were rare, you gave up 20% sooner."),
+    (90, "3.5 s", "2.8 s", "Where finds were rare, you gave up 21% sooner."),
+    (14, "5.0 s", "–", "There's too little here to compare your pace."),
+  )
+  tab = open_survey(short_survey(6, speeding_up()[..patches]))
+  finish_here(tab)
+  expect_times(tab, rich, sparse, headline)
 }
