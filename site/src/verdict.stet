@@ -1,5 +1,6 @@
 // Puts a survey's figures into words. It reports what happened, even if that isn't what usually
 // does.
+import ./evidence { Evidence }
 import ./findings { Findings, Tally, Visit }
 import ./route { Ground, Length }
 
@@ -61,6 +62,13 @@ pub fn headline(rich: Tally, sparse: Tally) -> Text {
     :steady => "You looked about as long where finds were rare."
     :unknown => "There's too little here to compare your pace."
   }
+}
+
+// Whatever a survey's times are, its headline never points the opposite way to its verdict on pace.
+pub proof fn headline_follows_verdict(survey: Findings) {
+  spec change = pace(survey.tally(:rich).giving_up_ms, survey.tally(:sparse).giving_up_ms)
+  claim if Evidence(survey).gives_up_sooner_in() == :sparse { change is not :later(_) }
+  claim if Evidence(survey).gives_up_sooner_in() == :rich { change is not :sooner(_) }
 }
 
 pub fn on_totals(survey: Findings) -> Text {
