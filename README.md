@@ -52,6 +52,19 @@ or ringed until you find it or press **Show me**.
 - A tab that couldn't save its survey has the only copy, so it keeps both the results and their
   practice patches until it's reloaded, even if another tab starts afresh.
 
+## The two times before giving up
+
+The headline, the bars, the figures and the record all use the same two times, one for each ground.
+
+- A survey has two halves: Ferry Landing with The Long Flats, and Drowned Village with Heron Reach.
+  A half counts if each of its shores has at least three empty patches that were waved on.
+- A ground's time is the average of its shores' medians for waving those on, over the halves that
+  count. The average is rounded down to a millisecond, and the medians aren't rounded before that.
+- If neither half counts, it's the median of all that ground's empty patches that were waved on.
+- **Older lines in the record keep their figures,** which are always that last kind of median, since
+  a line doesn't hold its survey's answers. The line of the survey that's still saved is brought up
+  to date as the page opens, so it agrees with its results.
+
 ## Your record
 
 **Your record** is reached from the home screen and the final survey. Each survey that ends, at its
@@ -86,11 +99,10 @@ their sum, would split at least that unevenly, either way, less than 1 time in 2
 only in rich. If they differ by more than chance, you miss more in that ground. Otherwise it could
 be chance.
 
-**Pace.** A survey has two halves: Ferry Landing with The Long Flats, and Drowned Village with Heron
-Reach. In each, take the sparse shore's median time for waving on an empty patch. Count the rich
-shore's empty patches that were waved on after longer than that, and after less. A tie counts for
-neither. Times are compared in milliseconds, and this median isn't rounded. A half counts nothing
-unless at least 10 of its sparse shore's empty patches were waved on.
+**Pace.** In each half of the survey, take the sparse shore's median time for waving on an empty
+patch. Count the rich shore's empty patches that were waved on after longer than that, and after
+less. A tie counts for neither. Times are compared in milliseconds, and this median isn't rounded. A
+half counts nothing here unless at least 10 of its sparse shore's empty patches were waved on.
 
 You give up sooner where finds are rare if "longer" wins by the coin rule in both halves, and you
 keep looking longer there if "less" does. Otherwise it could be chance or practice.
@@ -194,10 +206,13 @@ lies on the thing and covers it, so that a mark in the middle of a car counts.
 - Every object passed is listed as either found or missed, and an empty patch never is.
 - However early a survey ends, each pair whose two patches were passed is compared, just once.
 - Each ground's counts and times come from its own patches, and its misses from test objects alone.
-- Each time is the median of those that it sums up.
+- The two times before giving up follow the rule above. Each other time is the median of those that
+  it sums up.
 - The headline compares the two grounds' times before giving up. It's "about as long" just when the
   change rounds to under 10%, and otherwise has the right direction and the nearest percent. It makes
   no comparison only if a time is missing, or the rich ground's is 0.
+- A survey's headline never points the opposite way to its verdict on pace. It may still say "about
+  as long" above a verdict of more than chance, if the change is steady but small.
 
 The headline doesn't say whether a change is more than chance. The verdicts below it do.
 

@@ -1,8 +1,8 @@
 // The counts that tell whether a difference between the grounds is more than chance, and the two
 // verdicts that follow from them.
 import ./coin { beats, is_rare_split }
-import ./findings { Findings, Visit }
-import ./route { Ground, Shore }
+import ./findings { Findings, doubled_middle, giving_up_times, twice_median }
+import ./route { Ground }
 
 // A sparse shore has no usual time until this many of its empty patches have been waved on.
 pub const least_waved_on = 10
@@ -31,11 +31,50 @@ pub fn Half.new(rich_ms: [Int], sparse_ms: [Int]) -> Half {
   }
 
   if sparse_ms.size < least_waved_on { return Half {} }
-  times = sparse_ms.sorted()
-  twice_median = times[(times.size - 1) / 2] + times[times.size / 2]
+  twice_usual = twice_median(sparse_ms)
   Half {
-    longer: rich_ms.count(ms => 2 * ms > twice_median),
-    less: rich_ms.count(ms => 2 * ms < twice_median),
+    longer: rich_ms.count(ms => 2 * ms > twice_usual),
+    less: rich_ms.count(ms => 2 * ms < twice_usual),
+  }
+}
+
+// A half whose counts differ by more than chance has at least three times on each shore, and its
+// rich shore's median isn't on the other side of its sparse shore's.
+pub proof fn median_leans_with_counts(rich_ms: [Int], sparse_ms: [Int]) {
+  spec half = Half(rich_ms, sparse_ms)
+  claim if is_rare_split(half.longer, half.less) {
+    rich_ms.size >= 3
+      and sparse_ms.size >= 3
+      and (half.longer <= half.less or doubled_middle(rich_ms) >= doubled_middle(sparse_ms))
+      and (half.longer >= half.less or doubled_middle(rich_ms) <= doubled_middle(sparse_ms))
+  }
+
+  coin.takes_three_tosses(half.longer, half.less)
+  if not rich_ms.is_empty() and not sparse_ms.is_empty() {
+    most_side_with_median(rich_ms, doubled_middle(sparse_ms))
+  }
+}
+
+// If the median is on one side of a time, no more of the times are on the other.
+proof fn most_side_with_median(times: [Int], twice_ms: Int) {
+  require not times.is_empty()
+
+  spec above = times.count(ms => 2 * ms > twice_ms)
+  spec below = times.count(ms => 2 * ms < twice_ms)
+  claim above + below <= times.size
+  claim if doubled_middle(times) < twice_ms { above <= below }
+  claim if doubled_middle(times) > twice_ms { below <= above }
+
+  spec in_order = times.sorted()
+  spec half = (times.size + 1) / 2
+  if doubled_middle(times) < twice_ms {
+    prove in_order[..half].count(ms => 2 * ms < twice_ms) == half
+    prove in_order.count(ms => 2 * ms < twice_ms) >= half
+  }
+
+  if doubled_middle(times) > twice_ms {
+    prove in_order[times.size - half..].count(ms => 2 * ms > twice_ms) == half
+    prove in_order.count(ms => 2 * ms > twice_ms) >= half
   }
 }
 
@@ -71,17 +110,6 @@ pub fn Evidence.new(survey: Findings) -> Evidence {
     only_sparse: pairs.count(it => it.sparse.outcome.is_miss() and not it.rich.outcome.is_miss()),
     only_rich: pairs.count(it => it.rich.outcome.is_miss() and not it.sparse.outcome.is_miss()),
   }
-}
-
-fn giving_up_times(visits: [Visit], shore: Shore) -> List<Int> {
-  // They're the times of this shore's empty patches that were waved on, and of no others.
-  claim result == visits
-    .filter(it => it.patch.shore == shore and it.outcome == :clear)
-    .map(it => Int(it.answer.ms))
-
-  visits
-    .filter(visit => visit.patch.shore == shore and visit.outcome == :clear)
-    .map(visit => Int(visit.answer.ms))
 }
 
 // The ground where empty patches are given up on sooner, or none if it could be chance or practice.

@@ -2,7 +2,7 @@
 // compare.
 import ./logbook { Answer, Choice }
 import ./plan { Patch, Plan }
-import ./route { Ground }
+import ./route { Ground, Shore }
 import ./target { Target }
 
 // `mismarked` is a mark on mud in a patch that did hold something, and `false_mark` is one in a
@@ -122,8 +122,8 @@ pub fn Findings.new(plan: Plan, answers: [Answer]) -> Findings {
   }
 }
 
-// The figures for one kind of ground. A time is a median in milliseconds, so that one long
-// interruption doesn't skew it, and is none if there was nothing to time.
+// The figures for one kind of ground. A time is in milliseconds, and is none if there was nothing
+// to time. It comes from medians, so that one long interruption doesn't skew it.
 pub data Tally {
   patches: Int,
   objects: Int,
@@ -144,7 +144,7 @@ pub fn Findings.tally(self, ground: Ground) -> Tally {
   claim result.patches == walked.size
   claim result.objects == walked.count(visit => visit.patch.target is not none)
   claim result.false_marks == walked.count(visit => visit.outcome is :false_mark | :mismarked)
-  claim result.giving_up_ms == median_ms(walked.filter(visit => visit.outcome == :clear))
+  claim result.giving_up_ms == giving_up_ms(@visits, ground)
 
   // Both grounds are judged on the same test objects, so a stray or the car never counts.
   spec twins = @comparisons.map(pair => if ground == :rich { pair.rich } else { pair.sparse })
@@ -171,10 +171,72 @@ pub fn Findings.tally(self, ground: Ground) -> Tally {
     tests: tests.size,
     tests_missed: tests.count(visit => visit.outcome.is_miss()),
     false_marks: here.count(visit => visit.outcome is :false_mark | :mismarked),
-    giving_up_ms: median_ms(here.filter(visit => visit.outcome == :clear)),
+    giving_up_ms: giving_up_ms(@visits, ground),
     testing_ms: median_ms(tests),
     finding_ms: median_ms(found_twice.map(pair => pair.on(ground))),
   }
+}
+
+// A half counts once this many empty patches have been waved on at each of its shores.
+pub const least_on_each_shore = 3
+
+// A ground's two shores weigh the same, however many empty patches each has, so that a change of
+// pace between the halves falls on both grounds alike.
+fn giving_up_ms(visits: [Visit], ground: Ground) -> Int? {
+  spec landing = giving_up_times(visits, :landing)
+  spec flats = giving_up_times(visits, :flats)
+  spec village = giving_up_times(visits, :village)
+  spec reach = giving_up_times(visits, :reach)
+  spec first = if ground == :rich { landing } else { flats }
+  spec second = if ground == :rich { village } else { reach }
+
+  // It's the average of the shores' medians over the halves that count, rounded down.
+  claim match (landing.size >= 3 and flats.size >= 3, village.size >= 3 and reach.size >= 3) {
+    (true, true) => result == (doubled_middle(first) + doubled_middle(second)) / 4
+    (true, false) => result == doubled_middle(first) / 2
+    (false, true) => result == doubled_middle(second) / 2
+    (false, false) => result
+      == median_ms(visits.filter(it => it.patch.shore.ground == ground and it.outcome == :clear))
+  }
+
+  match (in_half(visits, ground, :landing, :flats), in_half(visits, ground, :village, :reach)) {
+    (some(one), some(other)) => (one + other) / 4
+    (some(only), none) | (none, some(only)) => only / 2
+    (none, none) => median_ms(visits.filter(it => it.ground() == ground and it.outcome == :clear))
+  }
+}
+
+// Twice the median of this ground's shore in one half, or none if that half doesn't count.
+fn in_half(visits: [Visit], ground: Ground, rich: Shore, sparse: Shore) -> Int? {
+  (rich_ms, sparse_ms) = (giving_up_times(visits, rich), giving_up_times(visits, sparse))
+  if min(rich_ms.size, sparse_ms.size) < least_on_each_shore { return none }
+  twice_median(if ground == :rich { rich_ms } else { sparse_ms })
+}
+
+pub fn giving_up_times(visits: [Visit], shore: Shore) -> List<Int> {
+  // They're the times of this shore's empty patches that were waved on, and of no others.
+  claim result == visits
+    .filter(it => it.patch.shore == shore and it.outcome == :clear)
+    .map(it => Int(it.answer.ms))
+
+  visits
+    .filter(visit => visit.patch.shore == shore and visit.outcome == :clear)
+    .map(visit => Int(visit.answer.ms))
+}
+
+// Twice the middle time, or the sum of the middle two.
+pub spec fn doubled_middle(times: [Int]) -> Int {
+  (in_order, half) = (times.sorted(), times.size / 2)
+  if times.size % 2 == 1 { 2 * in_order[half] } else { in_order[half - 1] + in_order[half] }
+}
+
+// Doubling keeps a median whole when it falls between two milliseconds.
+pub fn twice_median(times: [Int]) -> Int {
+  require not times.is_empty()
+  claim result == doubled_middle(times)
+
+  in_order = times.sorted()
+  in_order[(times.size - 1) / 2] + in_order[times.size / 2]
 }
 
 pub fn median_ms(timed: [Visit]) -> Int? {

@@ -1,12 +1,14 @@
 // The final survey's verdicts on what's more than chance.
-import test_tabs { BrowserTab, css }
+import json
+import test_tabs { BrowserTab, css, open_blank_tab }
 import ./helpers { at_pace, leaning, slow_start, sooner_in_sparse }
 import ./logbook { Answer }
 import ./page_helpers {
-  counts, finish_here, lines, misses_by_chance, open_survey, pace_by_chance, short_survey, sooner,
-  verdicts,
+  counts, finish_here, lines, load_survey, misses_by_chance, open_survey, pace_by_chance,
+  short_survey, sooner, verdicts,
 }
 import ./plan { Plan }
+import ./record { Record }
 
 with test_tabs
 
@@ -60,6 +62,7 @@ fn expect_times(tab: BrowserTab, rich: Str, sparse: Str, headline: Str) {
   expect tab.texts(css("h1")) == [headline]
   expect tab.texts(css(".pace strong")) == [rich, sparse]
   expect tab.texts(css("tbody tr"))[1] == "Time before giving up on an empty patch {rich} {sparse}"
+  expect tab.has_text(css(".giving-up"), "the average of its shores' medians")
   tab.click("Your record")
   expect lines(tab).size == 1 and lines(tab)[0].contains(" {rich} {sparse} ")
 }
@@ -95,4 +98,22 @@ test "a half counts once three empty patches have been waved on at each of its s
   tab = open_survey(short_survey(6, speeding_up()[..patches]))
   finish_here(tab)
   expect_times(tab, rich, sparse, headline)
+}
+
+test "the saved survey's line takes the times of its results, and an older line keeps its own" {
+  book = short_survey(6, speeding_up())
+  var pooled = record.line_for(book) else panic("it hasn't ended")
+  pooled.sparse.giving_up_ms = 4000
+  var older = pooled, kept = Record()
+  older.id.seed = 5
+  for line in [older, pooled] { kept.enter(line) }
+
+  tab = open_blank_tab()
+  tab.store(:local, "record", json.encode(kept))
+  load_survey(tab, book)
+  tab.click("Your record")
+  expect lines(tab) == [
+    "1. Short survey 100 21 of 21 3.5 s 4.0 s 0 of 6 0 of 6",
+    "2. Short survey 100 21 of 21 3.5 s 2.8 s 0 of 6 0 of 6",
+  ]
 }

@@ -1,7 +1,7 @@
 // Puts a survey's figures into words. It reports what happened, even if that isn't what usually
 // does.
 import ./evidence { Evidence }
-import ./findings { Findings, Tally, Visit }
+import ./findings { Findings, Tally, Visit, giving_up_times }
 import ./route { Ground, Length }
 
 // A smaller change in pace than this, in percent, isn't worth calling a difference.
@@ -69,6 +69,15 @@ pub proof fn headline_follows_verdict(survey: Findings) {
   spec change = pace(survey.tally(:rich).giving_up_ms, survey.tally(:sparse).giving_up_ms)
   claim if Evidence(survey).gives_up_sooner_in() == :sparse { change is not :later(_) }
   claim if Evidence(survey).gives_up_sooner_in() == :rich { change is not :sooner(_) }
+
+  evidence.median_leans_with_counts(
+    giving_up_times(survey.visits, :landing),
+    giving_up_times(survey.visits, :flats),
+  )
+  evidence.median_leans_with_counts(
+    giving_up_times(survey.visits, :village),
+    giving_up_times(survey.visits, :reach),
+  )
 }
 
 pub fn on_totals(survey: Findings) -> Text {

@@ -1,7 +1,7 @@
 // The two grounds side by side, as bars and as a table.
 import fields
 import extra/data_table
-import ../findings { Tally }
+import ../findings { Tally, least_on_each_shore }
 import ../route { Ground }
 import ../verdict { seconds }
 
@@ -30,6 +30,15 @@ pub view Bars(rich: Tally, sparse: Tally) {
       <Bar ground={:sparse} part={sparse.tests_missed} whole={sparse.tests} label={misses(sparse)}/>
     </figure>
   </div>
+}
+
+pub view GivingUpRule() {
+  <p class="hint giving-up">
+    "A ground's time before giving up is the average of its shores' medians, over the halves of the "
+    "survey that count. A half is a rich shore and its sparse neighbor, and counts if at least "
+    "{least_on_each_shore} empty patches were waved on at each. If neither counts, it's the median for "
+    "the whole ground."
+  </p>
 }
 
 fn misses(tally: Tally) -> Text { "{tally.tests_missed} of {tally.tests}" }

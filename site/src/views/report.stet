@@ -2,7 +2,7 @@
 import ../evidence { Evidence }
 import ../session
 import ../verdict
-import ./comparison { Bars, Figures }
+import ./comparison { Bars, Figures, GivingUpRule }
 import ./gallery { Twins, WalkedPast }
 import ./route_map { RouteMap }
 import ./start { OpenRecord, Start }
@@ -35,7 +35,8 @@ pub view Report() {
       <section>
         <h2>"The figures"</h2>
         <Figures rich={@rich} sparse={@sparse}/>
-        <p class="hint">"Times are medians, and leave out pauses."</p>
+        <GivingUpRule/>
+        <p class="hint">"The other times are medians, and all of them leave out pauses."</p>
       </section>
       <Explanation/>
     </div>

@@ -10,6 +10,7 @@ import ../paint/trend
 import ../record { Line, Totals }
 import ../session
 import ../verdict { seconds }
+import ./comparison { GivingUpRule }
 import ./start { Start }
 import ./unsaved { Unsaved }
 import ./verdicts { Verdicts }
@@ -142,5 +143,7 @@ view Lines() {
     </p>
     <data_table.Table table={@table} label="Your surveys, oldest first"/>
     if archive.lines.size > (data_table.Query {}).page_size { <data_table.Footer table={@table}/> }
+    <GivingUpRule/>
+    <p class="hint">"Lines from before that rule keep the figures that they had."</p>
   </section>
 }
