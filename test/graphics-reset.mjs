@@ -1,0 +1,103 @@
+#!/usr/bin/env node
+// A reset of the browser's graphics wipes every canvas, including any that aren't on the page. A
+// page test can't cause one, so this crashes Chromium's graphics process under the built site.
+import assert from "node:assert/strict";
+import { createHash } from "node:crypto";
+import { setTimeout as sleep } from "node:timers/promises";
+import { click, load, until, withTab } from "./shared/chromium.mjs";
+
+// These accelerate the canvases on a machine with no GPU, however often it crashes.
+const flags = [
+  "--use-angle=swiftshader",
+  "--enable-unsafe-swiftshader",
+  "--ignore-gpu-blocklist",
+  "--enable-gpu-rasterization",
+  "--disable-gpu-process-crash-limit",
+];
+
+function wavedOn(count) {
+  const answers = Array(count).fill({ choice: "wave_on", ms: 900 });
+  return { seed: 6, length: "short", ms_so_far: 0, answers };
+}
+
+const saved = (send) => until(send, `JSON.parse(localStorage.getItem("survey-3"))`);
+const shows = (send, words) => until(send, `document.body.innerText.includes("${words}")`);
+
+// A digest of each canvas on the page, once the close-ups have had their turns to be painted.
+async function pictures(send) {
+  const images = await until(send, `(() => {
+    const all = [...document.querySelectorAll("canvas")];
+    return all.every((it) => it.hasAttribute("width")) && all.map((it) => it.toDataURL());
+  })()`);
+  return images.map((image) => createHash("sha256").update(image).digest("hex").slice(0, 12));
+}
+
+// Waits for long enough that a patch which has been painted is being timed.
+async function threeFrames(send) {
+  const frame = { expression: "new Promise(requestAnimationFrame)", awaitPromise: true };
+  for (let i = 0; i < 3; i++) await send("Runtime.evaluate", frame);
+}
+
+// Returns once the page has heard that its canvases are lost.
+async function crash(send) {
+  await until(send, `(window.isLost = false,
+    addEventListener("contextlost", () => (isLost = true), { capture: true, once: true }), true)`);
+  await send("Browser.crashGpuProcess");
+  await until(send, "isLost");
+}
+
+// Presses the mouse at a spot of the patch, which is 800 across.
+async function mark(send, spot) {
+  const box = await until(send, `document.querySelector(".mud").getBoundingClientRect().toJSON()`);
+  const at = { x: box.x + (spot.x * box.width) / 800, y: box.y + (spot.y * box.height) / 800 };
+  for (const type of ["mousePressed", "mouseReleased"]) {
+    await send("Input.dispatchMouseEvent", { type, ...at, button: "left", clickCount: 1 });
+  }
+}
+
+const guitar = { x: 668, y: 115 };
+
+// Searches Ferry Landing's patch 4, and returns the pictures there and at patch 5.
+async function findGuitar(send, address, isReset) {
+  await load(send, address, wavedOn(3));
+  await click(send, ".saved");
+  let uncovered = Date.now();
+  await click(send, ".field .caption .primary");
+  await pictures(send);
+  await threeFrames(send);
+  await sleep(3000);
+
+  // A slow machine stretches the waits, so the most that the clock may say is measured.
+  let mostMs = 0;
+  if (isReset) {
+    await crash(send);
+    mostMs += Date.now() - uncovered;
+    await shows(send, "Taking a breather");
+    await until(send, `document.querySelector(".mud") === null`);
+    await sleep(6000);
+    assert.equal((await saved(send)).answers.length, 3, "the reset recorded an answer");
+    uncovered = Date.now();
+    await click(send, ".field .caption .primary");
+  }
+
+  const atGuitar = await pictures(send);
+  await threeFrames(send);
+  await sleep(1000);
+  await mark(send, guitar);
+  mostMs += Date.now() - uncovered;
+  await shows(send, "Patch 5 of 14");
+  await until(send, `document.querySelector(".latest strong").textContent === "A guitar"`);
+  const { ms } = (await saved(send)).answers[3];
+  assert(3990 < ms && ms <= mostMs, `it took ${ms} ms, and showed for at most ${mostMs}`);
+
+  const atNext = await pictures(send);
+  await click(send, "[aria-label=Pause]");
+  return { atGuitar, atNext };
+}
+
+await withTab(async (send, address) => {
+  const screen = { width: 1280, height: 800, deviceScaleFactor: 1, mobile: false };
+  await send("Emulation.setDeviceMetricsOverride", screen);
+  const undisturbed = await findGuitar(send, address, false);
+  assert.deepEqual(await findGuitar(send, address, true), undisturbed);
+}, flags);
