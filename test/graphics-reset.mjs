@@ -4,6 +4,7 @@
 import assert from "node:assert/strict";
 import { createHash } from "node:crypto";
 import { setTimeout as sleep } from "node:timers/promises";
+import { isDeepStrictEqual } from "node:util";
 import { click, load, until, withTab } from "./shared/chromium.mjs";
 
 // These accelerate the canvases on a machine with no GPU, however often it crashes.
@@ -95,9 +96,38 @@ async function findGuitar(send, address, isReset) {
   return { atGuitar, atNext };
 }
 
+// Each screen, with the survey that it's opened on, and what's pressed to get there. The ended one
+// has a find, a miss and a pair of twins.
+const ended = { ...wavedOn(50), is_cut_short: true };
+ended.answers[3] = { choice: { mark: guitar }, ms: 900 };
+const screens = [
+  ["home", wavedOn(3), [".caption button"]],
+  ["a pause", { ...ended, is_cut_short: false }, [".saved"]],
+  ["the results and a second look", ended, [".saved", ".close-up"]],
+  ["the record", ended, [".open-record"]],
+];
+
+// Whatever canvases a screen has, they all come back as they were.
+async function resetScreen(send, address, [name, book, presses]) {
+  await load(send, address, book);
+  for (const selector of presses) await click(send, selector);
+  await threeFrames(send);
+  const before = await pictures(send);
+  assert(before.length > 0, `there's no canvas in ${name}`);
+  await crash(send);
+  let after = await pictures(send);
+  for (let tries = 0; tries < 30 && !isDeepStrictEqual(after, before); tries++) {
+    await sleep(1000);
+    after = await pictures(send);
+  }
+
+  assert.deepEqual(after, before, `a picture didn't come back in ${name}`);
+}
+
 await withTab(async (send, address) => {
   const screen = { width: 1280, height: 800, deviceScaleFactor: 1, mobile: false };
   await send("Emulation.setDeviceMetricsOverride", screen);
+  for (const each of screens) await resetScreen(send, address, each);
   const undisturbed = await findGuitar(send, address, false);
   assert.deepEqual(await findGuitar(send, address, true), undisturbed);
 }, flags);

@@ -247,3 +247,16 @@ test "a survey whose end couldn't be saved offers its misses for as long as it h
   tab.reload()
   expect_offer(tab, "Try one.", "An anchor.")
 }
+
+test "a practice patch whose picture is lost is covered, and takes no mark until that's back" {
+  tab = open_tab("/")
+  tab.press_in(css(".mud"), "up")
+  tab.fire_event(css(".mud"), "contextlost")
+  tab.press("enter")
+  expect caption(tab) == "Try one."
+  expect tab.bounding_box(css(".cover")) == tab.bounding_box(css(".mud"))
+
+  tab.fire_event(css(".mud"), "contextrestored")
+  click_at(tab, on_object(practice.patch(0)))
+  expect caption(tab) == "An anchor!" and tab.count(css(".cover")) == 0
+}

@@ -386,3 +386,23 @@ test "a briefing's three buttons fit a phone" {
   tab.resize(360, 640)
   expect tab.count(css(".caption button")) == 3 and not tab.overflows_horizontally(css(".caption"))
 }
+
+// A tab can't lose its graphics here, so this sends the event. test/graphics-reset.mjs does the
+// rest.
+test "whenever a patch's picture is lost, it's covered, and gets no time or answer until it's asked for" {
+  set_time_limit(2m)
+  (shown_for, is_answered) = each((0ms, false), (1s, false), (1s, true))
+  tab = looking_at(1)
+  wait(shown_for)
+  if is_answered { tab.press("space") }
+  tab.fire_event(css(".mud"), "contextlost")
+  position = saved_book(tab).answers.size
+  wait(6s)
+  tab.press("space")
+  expect tab.count(css(".mud")) == 0 and saved_book(tab).answers.size == position
+
+  tab.click("Keep searching")
+  wait(2s)
+  tab.press("space")
+  expect tenths(tab, position) == [if shown_for == 1s and not is_answered { 30 } else { 20 }]
+}
