@@ -9,7 +9,7 @@ It's a web page written in Stet, and drawn on 2D canvases. Stet's pages are expe
 one has only been tried in Chromium.
 
     stet run --watch    # serves it at http://127.0.0.1:8080, and needs Node 22.15 or later
-    stet test --scripts # runs the tests and test/'s script, and needs Chromium
+    stet test --scripts # runs the tests and test/'s scripts, and needs Chromium
     stet prove          # proves the claims
     stet release        # writes the site to site/dist
 
@@ -26,6 +26,9 @@ button, Space presses that one.
 - A patch is timed from when it's on screen. Pausing, leaving the tab or reloading covers it and
   stops its clock, but scrolling away doesn't. An answer in its first 0.3 s is taken for a stray
   second press, and ignored.
+- If the browser's graphics are reset, a patch's picture is lost, and that pauses the survey too.
+  Every picture is painted again once they're back. Until then a practice patch is covered, and takes
+  no mark.
 - The browser keeps one survey, so you can come back to it, and a pause tells you if it couldn't be
   saved. From a pause you can also finish early.
 - A new survey asks first if it would replace one that has answers. The question is about the survey
@@ -148,6 +151,10 @@ Across the whole page, it's proved that a new survey begins only after the page 
 lose, or after a yes to its warning of what it found. It's only tested that it reads storage rightly,
 that the warning's words are true, and that it looks again after the yes.
 
+**You're never timed or scored on a patch while it's blank.** That's only tested. A script crashes
+Chromium's graphics in a search and on each screen, and compares every picture before and after. The
+clock stops when the browser reports the loss, which took about 20 ms there.
+
 **Rich and sparse shores use matched test objects.** It's proved that each test object's twin is in
 the other kind of ground and is the same thing, with the same size, angle and burial, and with its
 center as far from the middle of its patch. It's proved that the report pairs only such twins, and
@@ -249,7 +256,7 @@ that the rules describe, and that the record's totals are the sums of its lines.
 
 ## The code
 
-Everything is in site/src, but for the script in test/.
+Everything is in site/src, but for the scripts in test/.
 
 | | |
 |-|-|

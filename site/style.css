@@ -144,6 +144,7 @@ p { margin: 0 }
 .quadrat.waved > .mud { opacity: 0; translate: -6% 0; transition: 220ms ease-in }
 .quadrat > .mud { cursor: crosshair; touch-action: manipulation; -webkit-tap-highlight-color: transparent }
 .quadrat > .mud:focus-visible { outline: 2px solid #f3ead866; outline-offset: -2px }
+.cover { position: absolute; inset: 0; display: grid; place-content: center; padding: 1rem; text-align: center; color: var(--faded); background: var(--raised) }
 .ring, .lifted, .cross, .sight { position: absolute; aspect-ratio: 1; translate: -50% -50%; pointer-events: none }
 
 .ring {

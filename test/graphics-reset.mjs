@@ -2,9 +2,7 @@
 // A reset of the browser's graphics wipes every canvas, including any that aren't on the page. A
 // page test can't cause one, so this crashes Chromium's graphics process under the built site.
 import assert from "node:assert/strict";
-import { createHash } from "node:crypto";
 import { setTimeout as sleep } from "node:timers/promises";
-import { isDeepStrictEqual } from "node:util";
 import { click, load, until, withTab } from "./shared/chromium.mjs";
 
 // These accelerate the canvases on a machine with no GPU, however often it crashes.
@@ -24,13 +22,31 @@ function wavedOn(count) {
 const saved = (send) => until(send, `JSON.parse(localStorage.getItem("survey-3"))`);
 const shows = (send, words) => until(send, `document.body.innerText.includes("${words}")`);
 
-// A digest of each canvas on the page, once the close-ups have had their turns to be painted.
+// Every 23rd byte of each canvas's pixels, once the close-ups have had their turns to be painted.
+// They're read from a copy, since Chromium stops accelerating a canvas that's read often.
 async function pictures(send) {
-  const images = await until(send, `(() => {
+  const samples = await until(send, `(() => {
     const all = [...document.querySelectorAll("canvas")];
-    return all.every((it) => it.hasAttribute("width")) && all.map((it) => it.toDataURL());
+    return all.every((it) => it.hasAttribute("width")) && all.map((it) => {
+      const copy = new OffscreenCanvas(it.width, it.height);
+      const pen = copy.getContext("2d", { willReadFrequently: true });
+      pen.drawImage(it, 0, 0);
+      const { data } = pen.getImageData(0, 0, it.width, it.height);
+      const sample = Array.from({ length: data.length / 23 }, (_, i) => data[23 * i]);
+      return btoa(sample.map((byte) => String.fromCharCode(byte)).join(""));
+    });
   })()`);
-  return images.map((image) => createHash("sha256").update(image).digest("hex").slice(0, 12));
+  return samples.map((text) => Buffer.from(text, "base64"));
+}
+
+// A GPU doesn't always paint the same strokes to the last bit, and patches have differed by 1 part
+// in 20,000. Mud with no grit differs by 1 in 30.
+function areAlike(pictures, others) {
+  return pictures.length === others.length && pictures.every((bytes, i) => {
+    const whole = bytes.reduce((sum, byte) => sum + byte, 0);
+    const change = bytes.reduce((sum, byte, at) => sum + Math.abs(byte - others[i][at]), 0);
+    return bytes.length === others[i].length && change < whole / 2000;
+  });
 }
 
 // Waits for long enough that a patch which has been painted is being timed.
@@ -93,7 +109,7 @@ async function findGuitar(send, address, isReset) {
 
   const atNext = await pictures(send);
   await click(send, "[aria-label=Pause]");
-  return { atGuitar, atNext };
+  return [...atGuitar, ...atNext];
 }
 
 // Each screen, with the survey that it's opened on, and what's pressed to get there. The ended one
@@ -115,13 +131,10 @@ async function resetScreen(send, address, [name, book, presses]) {
   const before = await pictures(send);
   assert(before.length > 0, `there's no canvas in ${name}`);
   await crash(send);
-  let after = await pictures(send);
-  for (let tries = 0; tries < 30 && !isDeepStrictEqual(after, before); tries++) {
+  for (let tries = 0; !areAlike(before, await pictures(send)); tries++) {
+    assert(tries < 20, `a picture didn't come back in ${name}`);
     await sleep(1000);
-    after = await pictures(send);
   }
-
-  assert.deepEqual(after, before, `a picture didn't come back in ${name}`);
 }
 
 await withTab(async (send, address) => {
@@ -129,5 +142,5 @@ await withTab(async (send, address) => {
   await send("Emulation.setDeviceMetricsOverride", screen);
   for (const each of screens) await resetScreen(send, address, each);
   const undisturbed = await findGuitar(send, address, false);
-  assert.deepEqual(await findGuitar(send, address, true), undisturbed);
+  assert(areAlike(undisturbed, await findGuitar(send, address, true)), "a picture has changed");
 }, flags);

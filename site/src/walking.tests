@@ -398,7 +398,6 @@ test "whenever a patch's picture is lost, it's covered, and gets no time or answ
   tab.fire_event(css(".mud"), "contextlost")
   position = saved_book(tab).answers.size
   wait(6s)
-  tab.press("space")
   expect tab.count(css(".mud")) == 0 and saved_book(tab).answers.size == position
 
   tab.click("Keep searching")

@@ -12,13 +12,16 @@ const units_per_pixel = 0.8
 // Each row is the width of some bumps, in pixels, and their height.
 const bumps = [(64, 9.0), (16, 3.4), (8, 1.5), (4, 1.0), (2, 0.75)]
 
-// It's made when it's first needed, and kept.
-var tile: HTMLCanvasElement? = none
+// It's made when it's first needed, and kept as pixels, since a reset of the browser's graphics
+// would wipe a canvas.
+var tile: ImageData? = none
 
 // Covers the square from the origin to `side`. Turning the tile hides that it's always the same.
 pub fn cover(pen: Pen, side: F64, turn: F64, strength: F64 = 1.0) {
   if @tile is none { @tile = make_tile() }
-  pattern = pen.create_pattern(@tile else return, "repeat") else return
+  sheet = brush.scratch(tile_pixels, F64(tile_pixels)) else return
+  sheet.put_image_data(@tile else return, 0, 0)
+  pattern = pen.create_pattern(sheet.canvas, "repeat") else return
   pen.save()
   pen.begin_path()
   pen.rect(0, 0, side, side)
@@ -31,13 +34,11 @@ pub fn cover(pen: Pen, side: F64, turn: F64, strength: F64 = 1.0) {
   pen.restore()
 }
 
-fn make_tile() -> HTMLCanvasElement? {
-  pen = try brush.scratch(tile_pixels, F64(tile_pixels))
-  image = pen.create_image_data(tile_pixels, tile_pixels)
+fn make_tile() -> ImageData {
+  image = ImageData(tile_pixels, tile_pixels)
   heights = relief()
   image.data.update((edit pixels) => light(heights, edit pixels))
-  pen.put_image_data(image, 0, 0)
-  pen.canvas
+  image
 }
 
 // A slope that faces the top left is paler than middle gray, and one that faces away is darker.

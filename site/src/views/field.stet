@@ -109,6 +109,7 @@ view Search(patch: Patch) {
     takes_focus={true}
     class.waved={@answered?.answer.choice == :wave_on}
     on.painted={session.time_once_shown()}
+    on.lost={session.pause()}
     on.mark={session.answer(:mark(value))}
   >
     if @answered is some(visit) and visit.answer.choice is :mark(spot) {

@@ -6,6 +6,7 @@ import ../plan { Patch }
 import ../route { Ground }
 import ../session
 import ../verdict
+import ./pictures { Canvas }
 import ./viewer { Viewer }
 
 pub view WalkedPast() {
@@ -22,6 +23,7 @@ pub view WalkedPast() {
       <ul class="cards">
         for i, visit in @missed {
           <li class={visit.ground().name}>
+            // allow(old-index): a survey that has ended never changes, so its rows don't move.
             <CloseUp visit={visit} on.open={@opened = i}/>
             <h3>{name_of(visit)}</h3>
             <p class="ground">{verdict.place_of(visit, session.length)}</p>
@@ -63,6 +65,7 @@ view Pair(visits: List<Visit>) {
     </h3>
     for i, visit in visits {
       <div class="twin {visit.ground().name}">
+        // allow(old-index): a pair's two rows don't move.
         <CloseUp visit={visit} on.open={@opened = i}/>
         <p class="ground">{visit.ground().title}</p>
         <p class={if visit.outcome == :found { "found" } else { "missed" }}>
@@ -84,7 +87,7 @@ view CloseUp(visit: Visit, on.open) {
     aria-label="{name_of(visit)}, {verdict.place_of(visit, session.length)}"
     on.click={on.open()}
   >
-    <canvas on.mount={paint_in_turn(element, visit.patch)}></canvas>
+    <Canvas on.paint={paint_in_turn(value, visit.patch)}/>
   </button>
 }
 

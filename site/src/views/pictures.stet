@@ -13,15 +13,36 @@ pub fn sharp_pixels() -> Int {
 
 fn percent(distance: F64) -> F64 { distance * 100.0 / F64(side) }
 
+// Every picture is on one of these. A reset of the browser's graphics wipes a canvas, so it's
+// painted again once they're back. One that `follows_size` is also painted whenever that changes.
+pub view Canvas(on.paint: HTMLCanvasElement, on.lost, follows_size: Bool = false, ...canvas) {
+  fn keep_painted(surface: HTMLCanvasElement) {
+    surface.on_contextlost(_ => on.lost())
+    surface.on_contextrestored(_ => {
+      // Chromium smooths edges a little differently on a canvas that has kept its size.
+      surface.width = 0
+      on.paint(surface)
+    })
+
+    if follows_size {
+      ResizeObserver(_ => on.paint(surface)).observe(surface)
+    } else {
+      on.paint(surface)
+    }
+  }
+
+  <canvas on.mount={keep_painted(element)} ...></canvas>
+}
+
 pub view Washed(thing: Thing, pixels: Int = 144) {
-  <canvas
+  <Canvas
     class="washed"
     role="img"
     aria-label={thing.title()}
     title={thing.title()}
     key={thing}
-    on.mount={object.paint_washed(element, thing, pixels)}
-  ></canvas>
+    on.paint={object.paint_washed(value, thing, pixels)}
+  />
 }
 
 pub view Pinned(at: Point, children: view(), ...div) {

@@ -3,7 +3,7 @@ import browser
 import ../paint/patch as patch_painter
 import ../plan { Patch }
 import ../target { Spot, side }
-import ./pictures { Pinned, sharp_pixels }
+import ./pictures { Canvas, Pinned, sharp_pixels }
 
 // This is less than twice a mark's slack, so the sight can reach any object.
 const sight_step = 40
@@ -23,7 +23,7 @@ fn spot_under(event: PointerEvent) -> Spot {
   }
 }
 
-// It's painted once, so give it a key that changes with the patch.
+// It doesn't follow a change of patch, so give it a key that changes with that.
 pub view Quadrat(
   patch: Patch,
   label: Str,
@@ -31,11 +31,14 @@ pub view Quadrat(
   children: view(),
   on.mark: Spot,
   on.painted,
+  on.lost,
   ...div,
 ) {
   var sight: Spot? = none
+  var is_lost = false
 
   fn press(key: KeyEvent) {
+    if @is_lost { return }
     if key.key == "Enter" and not key.repeat and @sight is some(spot) { on.mark(spot) }
     (across, down) = direction_of(key.key) else return
     key.prevent_default()
@@ -47,20 +50,28 @@ pub view Quadrat(
   }
 
   <div class="quadrat" ...>
-    <canvas
+    <Canvas
       class="mud"
       role="button"
       tabindex="0"
       autofocus={takes_focus}
       aria-label="{label}. The arrow keys aim, and Enter marks a find."
-      on.mount={
-        patch_painter.paint(element, patch, sharp_pixels())
+      on.paint={
+        patch_painter.paint(value, patch, sharp_pixels())
+        @is_lost = false
         on.painted()
+      }
+      on.lost={
+        @is_lost = true
+        on.lost()
       }
       on.click={on.mark(spot_under(event))}
       on.keydown={press(event)}
-    ></canvas>
+    />
     if @sight is some(spot) { <Pinned class="sight" at={spot.point()}/> }
     children()
+    if @is_lost {
+      <p class="cover">"Waiting for the browser's graphics to come back."</p>
+    }
   </div>
 }

@@ -1,6 +1,7 @@
 import browser
 import ../paint/map
 import ../session
+import ./pictures { Canvas }
 
 // The land is slow to paint and never changes, so the route has a canvas of its own over it.
 pub view RouteMap(shows_misses: Bool = false) {
@@ -11,11 +12,11 @@ pub view RouteMap(shows_misses: Bool = false) {
     role="img"
     aria-label="A map of the reservoir, with {@done} of {session.length.patch_count()} patches checked"
   >
-    <canvas on.mount={map.paint_land(element)}></canvas>
-    <canvas
+    <Canvas on.paint={map.paint_land(value)}/>
+    <Canvas
       class="route"
       key={session.book.turn()}
-      on.mount={map.paint_route(element, session.length, session.findings.visits, shows_misses)}
-    ></canvas>
+      on.paint={map.paint_route(value, session.length, session.findings.visits, shows_misses)}
+    />
   </div>
 }

@@ -3,6 +3,7 @@ import ../chart
 import ../paint/timeline as painter
 import ../session
 import ../verdict
+import ./pictures { Canvas }
 
 fn describe() -> Text {
   chart.stretches(session.findings.visits)
@@ -16,13 +17,13 @@ pub view Timeline() {
     <p class="hint">
       "Each bar is how long you spent on one patch. Any that run off the scale stop at the top."
     </p>
-    <canvas
+    <Canvas
       role="img"
       aria-label="A chart of search times. The usual time before giving up: {describe()}"
       style.height="{chart.height}px"
-      on.mount={ResizeObserver(_ => painter.paint(element, session.findings.visits))
-        .observe(element)}
-    ></canvas>
+      follows_size={true}
+      on.paint={painter.paint(value, session.findings.visits)}
+    />
     <p class="legend">
       <span class="found">"● Found"</span>
       <span class="missed">"✖ Missed"</span>

@@ -6,7 +6,7 @@ import ../findings { Visit }
 import ../paint/patch as patch_painter
 import ../session
 import ../verdict
-import ./pictures { Cross, Ring, Washed }
+import ./pictures { Canvas, Cross, Ring, Washed }
 
 pub view Viewer(visits: List<Visit>, first: Size, on.close) {
   var index = first
@@ -32,7 +32,7 @@ pub view Viewer(visits: List<Visit>, first: Size, on.close) {
       on.swipe={@index = value}
     >
       <div class="quadrat" key={visit.position}>
-        <canvas on.mount={patch_painter.paint(element, visit.patch, 1400)}></canvas>
+        <Canvas on.paint={patch_painter.paint(value, visit.patch, 1400)}/>
         if @shows_ring { <Ring target={hidden}/> }
         if visit.outcome == :mismarked and visit.answer.choice is :mark(spot) { <Cross at={spot}/> }
       </div>

@@ -11,6 +11,7 @@ import ../record { Line, Totals }
 import ../session
 import ../verdict { seconds }
 import ./comparison { GivingUpRule }
+import ./pictures { Canvas }
 import ./start { Start }
 import ./unsaved { Unsaved }
 import ./verdicts { Verdicts }
@@ -83,13 +84,14 @@ view Trend() {
       "How long you usually looked before giving up on an empty patch. Any time that runs off the "
       "scale stops at the top."
     </p>
-    <canvas
+    <Canvas
       key={archive.lines}
       role="img"
       aria-label="A chart of the two times before giving up, survey by survey. They're also in the table below."
       style.height="{chart.height}px"
-      on.mount={ResizeObserver(_ => trend.paint(element, archive.lines)).observe(element)}
-    ></canvas>
+      follows_size={true}
+      on.paint={trend.paint(value, archive.lines)}
+    />
     <p class="legend">
       <span class="rich ground">"● Rich ground"</span>
       <span class="sparse ground">"◆ Sparse ground"</span>
