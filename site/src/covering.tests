@@ -2,7 +2,7 @@
 import test_tabs { BoundingBox, BrowserTab, css, role, wait }
 import ./helpers { on_object }
 import ./logbook { Answer, Logbook }
-import ./page_helpers { click_at, open_survey, short_survey }
+import ./page_helpers { click_at, finish_here, open_survey, short_survey }
 import ./plan { Plan }
 
 with test_tabs
@@ -38,4 +38,57 @@ test "with storage full, the player is told so, and can still mark a key at the 
   expect not tab.bounding_box(save_failure()).overlaps(with_room)
   click_at(tab, on_object(Plan(102, :short).patches[31]))
   expect tab.texts(css(".caption p")) == ["A key!"]
+}
+
+// Each layout in style.css, at its edges and on common screens.
+const windows = [
+  (320, 568), (360, 640), (390, 664), (568, 320), (641, 320), (683, 657), (844, 340), (896, 512),
+  (801, 513), (897, 1100), (1280, 800), (1920, 1080),
+]
+
+// Where the patch and the buttons are in each of those windows. No notice may lie over any of them.
+fn layouts(tab: BrowserTab, parts: Str, is_told: Bool) -> List<List<BoundingBox>> {
+  windows.map(((width, height)) => {
+    tab.resize(width, height)
+    boxes = tab.bounding_boxes(parts)
+    expect tab.count(save_failure()) == Int(is_told)
+    if is_told {
+      expect is_in_window(tab.bounding_box(save_failure()), width, height)
+      for notice in tab.bounding_boxes(role(:alert)) {
+        expect not boxes.any(box => box.overlaps(notice))
+      }
+    }
+
+    boxes
+  })
+}
+
+test "in any window, a failed save is in view, and moves or covers no patch and none of its buttons" {
+  set_time_limit(3m)
+  is_practice = each(false, true)
+  seen = [false, true].map(is_full => {
+    tab = open_survey(waved_on(102, 30))
+    tab.click("Keep searching")
+    tab.set_storage_full(is_full)
+    wait(1s)
+    tab.click("Pause")
+    tab.click(if is_practice { "Home" } else { "Keep searching" })
+    boxes = layouts(tab, css(".mud, .caption button"), is_full)
+    tab.close()
+    boxes
+  })
+
+  expect seen[0] == seen[1]
+}
+
+test "a survey whose end couldn't be saved says so in its results, and not in a second look" {
+  set_time_limit(2m)
+  tab = open_survey(waved_on(102, 32))
+  tab.resize(844, 340)
+  tab.set_storage_full(true)
+  finish_here(tab)
+  expect is_in_window(tab.bounding_boxes(save_failure())[0], 844, 340)
+  tab.click(css(".walked-past li:last-child button"))
+  expect tab.count(css(".viewer .quadrat")) == 1
+  expect tab.count(css(".viewer [role=alert], :popover-open")) == 0
 }
