@@ -29,8 +29,9 @@ button, Space presses that one.
 - If the browser's graphics are reset, a patch's picture is lost, and that pauses the survey too.
   Every picture is painted again once they're back. Until then a practice patch is covered, and takes
   no mark.
-- The browser keeps one survey, so you can come back to it, and a pause tells you if it couldn't be
-  saved. From a pause you can also finish early.
+- The browser keeps one survey, so you can come back to it. From a pause you can also finish early.
+- If your survey can't be saved, the heading of every screen says so at once, until a save works.
+  That takes the progress bar's place in a survey, so the patch and its buttons stay where they are.
 - A new survey asks first if it would replace one that has answers. The question is about the survey
   that's really saved, and says how many patches are checked if that's under way. A tab that couldn't
   save warns of its own survey as well.
@@ -151,9 +152,11 @@ Across the whole page, it's proved that a new survey begins only after the page 
 lose, or after a yes to its warning of what it found. It's only tested that it reads storage rightly,
 that the warning's words are true, and that it looks again after the yes.
 
-**You're never timed or scored on a patch while it's blank.** That's only tested. A script crashes
-Chromium's graphics in a search and on each screen, and compares every picture before and after. The
-clock stops when the browser reports the loss, which took about 20 ms there.
+**You're never timed or scored on a patch while it's blank or under a notice.** That's only tested. A
+script crashes Chromium's graphics in a search and on each screen, and compares every picture before
+and after. The clock stops when the browser reports the loss, which took about 20 ms there. The
+notice that saving failed is tested to be clear of the patch in twelve windows. Stet's own notices,
+such as a panic's, go in the same place, or below a second look. That was only tried by hand.
 
 **Rich and sparse shores use matched test objects.** It's proved that each test object's twin is in
 the other kind of ground and is the same thing, with the same size, angle and burial, and with its

@@ -37,6 +37,9 @@ p { margin: 0 }
 .hint { color: var(--faded) }
 .lede { font-size: 1.08rem; line-height: 1.55; color: #dcd1ba }
 .unsaved { padding: 0.6rem 0.9rem; border-left: 3px solid var(--missed); border-radius: var(--radius); background: var(--raised) }
+.alert { padding: 0.1rem 0.5rem; border-radius: var(--radius); font-size: 0.9rem; font-weight: 600; line-height: 1.25; color: var(--night); background: var(--missed) }
+.alerts { display: grid; justify-items: start; gap: 0.25rem }
+.alerts:not(:has(*)) { display: none }
 
 /* A square patch as large as the window allows, with a column beside it. */
 
@@ -49,9 +52,14 @@ p { margin: 0 }
   padding: max(1.5rem, (100dvh - var(--patch) - 4.25rem) / 2) 1.5rem 1rem;
 }
 
-.desk > header { grid-area: header; display: grid; gap: 0.6rem }
+.desk > header { position: relative; grid-area: header; display: grid; gap: 0.6rem }
 .desk > .stage { grid-area: stage }
 .desk > .panel { grid-area: panel; display: flex; flex-direction: column; gap: 0.75rem }
+
+/* Alerts take no room here. They lie over the home screen's first line, or a survey's progress bar. */
+.desk .alerts { position: absolute; inset: -0.15rem 0 auto; justify-items: stretch }
+.field .alerts { inset-block: auto -0.45rem }
+
 .home h1 { font-size: clamp(2.2rem, 3.6vw, 2.9rem); line-height: 1.05 }
 
 .caption { display: flex; align-items: center; justify-content: space-between; gap: 1rem; min-height: 4.25rem }

@@ -9,6 +9,7 @@ import ../session
 import ./pictures { Cross, Lifted, Washed }
 import ./quadrat { Quadrat }
 import ./route_map { RouteMap }
+import ./unsaved { Alerts }
 
 pub view Field() {
   patch = session.plan.patches.get(session.position) else return
@@ -26,6 +27,7 @@ pub view Field() {
       <label class="progress">
         "Patch {done + 1} of {count}" <progress value={done} max={count}></progress>
       </label>
+      <Alerts/>
     </header>
     <section class="stage">
       if session.stance is :resting {

@@ -8,11 +8,12 @@ import ../verdict
 import ./pictures { Cross, Lifted, Ring, Washed }
 import ./quadrat { Quadrat }
 import ./start { OpenRecord, Start }
-import ./unsaved { Unsaved }
+import ./unsaved { Alerts, Unsaved }
 
 pub view Home() {
   <div class="desk home">
     <header>
+      <Alerts/>
       <p class="eyebrow">"Volunteers wanted"</p>
       <h1>"Anything in the Mud"</h1>
       <p class="lede">

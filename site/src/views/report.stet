@@ -7,7 +7,7 @@ import ./gallery { Twins, WalkedPast }
 import ./route_map { RouteMap }
 import ./start { OpenRecord, Start }
 import ./timeline { Timeline }
-import ./unsaved { Unsaved }
+import ./unsaved { Alerts, Unsaved }
 import ./verdicts { Verdicts }
 
 pub view Report() {
@@ -17,6 +17,7 @@ pub view Report() {
   <article class="report">
     <header>
       <div class="summary">
+        <Alerts/>
         <p class="eyebrow">"Anything in the Mud · Final survey"</p>
         <h1 tabindex="-1" autofocus>{verdict.headline(@rich, @sparse)}</h1>
         <p class="lede">{verdict.on_totals(session.findings)}</p>

@@ -1,4 +1,22 @@
+// What the page says when something has gone wrong. None of it may lie over a patch.
+import notices { Notices }
 import ../archive
+import ../session
+
+// Stet floats its own notices, such as a panic's, over the foot of the window unless they're given a
+// place. So whatever shows a patch draws this.
+pub view OtherNotices() {
+  <Notices class="alert"/>
+  <Notices status class="alert"/>
+}
+
+// In a header that's beside or above a patch, this takes no room, so the patch doesn't move.
+pub view Alerts() {
+  <div class="alerts">
+    <OtherNotices/>
+    if session.has_save_failed { <p class="alert" role="alert">"Your survey couldn't be saved."</p> }
+  </div>
+}
 
 pub view Unsaved() {
   if archive.has_save_failed {

@@ -7,6 +7,7 @@ import ../paint/patch as patch_painter
 import ../session
 import ../verdict
 import ./pictures { Canvas, Cross, Ring, Washed }
+import ./unsaved { OtherNotices }
 
 pub view Viewer(visits: List<Visit>, first: Size, on.close) {
   var index = first
@@ -44,5 +45,6 @@ pub view Viewer(visits: List<Visit>, first: Size, on.close) {
       </button>
       <button on.click={on.close()}>"Close"</button>
     </div>
+    <OtherNotices/>
   </dialog.Dialog>
 }

@@ -13,7 +13,7 @@ import ../verdict { seconds }
 import ./comparison { GivingUpRule }
 import ./pictures { Canvas }
 import ./start { Start }
-import ./unsaved { Unsaved }
+import ./unsaved { Alerts, Unsaved }
 import ./verdicts { Verdicts }
 
 pub view YourRecord() {
@@ -22,6 +22,7 @@ pub view YourRecord() {
       <button class="ghost back" on.click={session.close_record()}>
         <Icon name={icons.arrow_left}/> "Back"
       </button>
+      <Alerts/>
       <p class="eyebrow">"Anything in the Mud"</p>
       <h1 tabindex="-1" autofocus>"Your record"</h1>
       <p class="lede">
