@@ -2,7 +2,7 @@
 import test_tabs { BoundingBox, BrowserTab, css, role, wait }
 import ./helpers { on_object }
 import ./logbook { Answer, Logbook }
-import ./page_helpers { click_at, finish_here, open_survey, short_survey }
+import ./page_helpers { click_at, finish_here, is_drawn_at, open_survey, short_survey }
 import ./plan { Plan }
 
 with test_tabs
@@ -91,4 +91,30 @@ test "a survey whose end couldn't be saved says so in its results, and not in a 
   tab.click(css(".walked-past li:last-child button"))
   expect tab.count(css(".viewer .quadrat")) == 1
   expect tab.count(css(".viewer [role=alert], :popover-open")) == 0
+}
+
+fn second_look_at_duck() -> BrowserTab {
+  tab = open_survey(waved_on(118, 100))
+  tab.click(css(".walked-past [aria-label='A rubber duck, Ferry Landing, patch 13']"))
+  tab
+}
+
+test "a second look shows a duck in the patch's corner, and can still be zoomed" {
+  set_time_limit(2m)
+  (width, height) = each((390, 664), (844, 340), (1280, 800))
+  tab = second_look_at_duck()
+  tab.resize(width, height)
+  wait(1s)
+  whole = tab.bounding_box(css(".quadrat"))
+  expect not tab.bounding_boxes(css(".viewer button")).any(box => box.overlaps(whole))
+  expect is_in_window(whole, width, height)
+  expect is_drawn_at(tab, css(".ring"), on_object(Plan(118, :short).patches[12]))
+
+  for (button, scale) in [
+    ("Zoom in", 2.0), ("Zoom in", 3.0), ("Zoom out", 1.5), ("Show all", 1.0),
+  ] {
+    tab.click(button)
+    wait(1s)
+    expect (tab.bounding_box(css(".quadrat")).width - scale * whole.width).abs() < 1.0
+  }
 }
