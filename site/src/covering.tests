@@ -118,3 +118,38 @@ test "a second look shows a duck in the patch's corner, and can still be zoomed"
     expect (tab.bounding_box(css(".quadrat")).width - scale * whole.width).abs() < 1.0
   }
 }
+
+test "in any window, zoomed or not, a second look's patch and controls are all in view and apart" {
+  set_time_limit(3m)
+  tab = second_look_at_duck()
+  if each(false, true) { tab.click("Zoom in") }
+  wait(1s)
+  for (width, height) in windows {
+    tab.resize(width, height)
+    parts = tab.bounding_boxes(css(".viewer :is(.zoomable-frame, .latest, button, label)"))
+    expect parts.size == 8 and parts.all(box => is_in_window(box, width, height))
+    for i, box in parts { expect not parts[..i].any(other => other.overlaps(box)) }
+  }
+}
+
+test "a second look is zoomed and turned by keys, and turned by a swipe" {
+  set_time_limit(2m)
+  (width, height) = each((390, 664), (844, 340))
+  tab = second_look_at_duck()
+  tab.resize(width, height)
+  frame = css(".zoomable-frame")
+  (whole, duck) = (tab.bounding_box(css(".quadrat")), tab.texts(css(".viewer .latest")))
+  for (key, is_whole) in [("+", false), ("0", true)] {
+    tab.press_in(frame, key)
+    wait(1s)
+    expect (tab.bounding_box(css(".quadrat")) == whole) == is_whole
+  }
+
+  tab.finger_down(frame, 250.0, 100.0)
+  tab.finger_move(frame, 20.0, 100.0)
+  tab.finger_up()
+  wait(1s)
+  expect tab.texts(css(".viewer .latest")) != duck
+  tab.press_in(frame, "left")
+  expect tab.texts(css(".viewer .latest")) == duck
+}
