@@ -277,3 +277,5 @@ record holds figures and not answers, so its key stays as it is.
 The page uses Stet's look, dialogs, shortcuts, icons, data table and zoomable frame. It leaves out
 toasts, since a notice over a patch would disturb a timed search, and tabs, since the report reads
 as one page. The patch that's being searched isn't zoomable, so that all are searched at one size.
+In a second look, style.css moves the frame's buttons off the patch, and that's tested in twelve
+windows.

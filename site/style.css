@@ -224,10 +224,29 @@ p { margin: 0 }
 .close-up canvas { display: block; width: 100%; aspect-ratio: 1; transition: scale 200ms }
 .close-up:hover canvas { scale: 1.08 }
 
-dialog.viewer { display: grid; gap: 0.75rem; width: max(20rem, min(100dvh - 12rem, 50rem)); max-width: calc(100vw - 1rem); max-height: calc(100dvh - 1rem); padding: 1rem; background: var(--raised) }
+dialog.viewer { display: grid; gap: 0.75rem; width: max(20rem, min(100dvh - 14.5rem, 50rem)); max-width: calc(100vw - 1rem); max-height: calc(100dvh - 1rem); padding: 1rem; background: var(--raised) }
 .viewer > * { margin-block: 0 }
 .viewer .latest { grid-template-columns: 3.5rem 1fr; font-size: 0.9rem }
 .viewer .quadrat { width: 100% }
+
+/* The zoom buttons go below the patch, where they can't hide any of it. */
+.viewer .zoomable { display: grid; grid-template-columns: minmax(0, 1fr); gap: 0.5rem }
+.viewer .zoomable-buttons { position: static; justify-content: end }
+
+/* A low window has no room for that, so they and everything else go beside it. */
+@media (max-height: 34rem) and (min-width: 34rem) {
+  dialog.viewer {
+    --patch: min(100dvh - 3.25rem, 100vw - 21rem);
+    grid-template: "patch words" 1fr "patch buttons" auto / calc(var(--patch) + 2.5rem) minmax(0, 17rem);
+    width: fit-content;
+  }
+
+  .viewer .latest { grid-area: words; align-self: start }
+  .viewer .zoomable { grid-area: patch; grid-template-columns: var(--patch) auto; align-self: center }
+  .viewer .zoomable-buttons { flex-direction: column }
+  .viewer .row { grid-area: buttons }
+  .viewer .alert { grid-column: 1 / -1 }
+}
 
 /* Your record. */
 
