@@ -49,6 +49,8 @@ or ringed until you find it or press **Show me**.
   something to find. The caption says where each was. The usual patches follow, from the anchor on.
 - **A survey that's under way offers none,** since its misses are kept from you until the end.
 - **Practice on these,** under "Everything you walked past", opens the home screen at the first.
+- **A double click counts as two presses here,** though not in a survey. So one on **Try another**
+  also presses **Show me**, and gives the next patch away.
 - Practice saves nothing, and changes nothing in your survey, its results or your record. It starts
   from the first patch again after a reload, or when you come back to the home screen.
 - It also starts over whenever the misses on offer change, as when another tab ends the saved survey
@@ -113,6 +115,9 @@ keep looking longer there if "less" does. Otherwise it could be chance or practi
 
 **These rules treat patches as independent, so no verdict is certain.** A tired or distracted spell
 slows a whole run of patches, and the rules count each of them as fresh evidence.
+
+**A slow start with a tired finish can pass for the ground's effect.** Rich ground comes first and
+last, so together they look like giving up sooner in sparse ground, in both halves.
 
 **Checking the record after every survey makes it likelier that chance will pass for a difference.**
 The 1 in 20 is for a single look, and the rules make no allowance for more. Over many surveys, a
