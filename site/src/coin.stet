@@ -29,14 +29,6 @@ pub spec fn is_rare_split(one: Int, other: Int) -> Bool {
 // No split of fewer than three tosses is rare.
 pub proof fn takes_three_tosses(one: Size, other: Size) {
   claim if one + other < 3 { not is_rare_split(one, other) }
-
-  spec (tosses, gap) = (one + other, (one - other).abs())
-  if tosses < 3 {
-    prove ways(1, 1) == 1 and ways(2, 1) == 2 and ways(2, 2) == 1
-    prove uneven_below(tosses, gap, 1) == 1
-    prove uneven_below(tosses, gap, 2) >= 1
-    prove uneven_below(tosses, gap, 3) >= 1
-  }
 }
 
 // Whether `count` is the larger, by more than chance. The ways are counted exactly, since a long

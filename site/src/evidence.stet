@@ -69,12 +69,10 @@ proof fn most_side_with_median(times: [Int], twice_ms: Int) {
   spec half = (times.size + 1) / 2
   if doubled_middle(times) < twice_ms {
     prove in_order[..half].count(ms => 2 * ms < twice_ms) == half
-    prove in_order.count(ms => 2 * ms < twice_ms) >= half
   }
 
   if doubled_middle(times) > twice_ms {
     prove in_order[times.size - half..].count(ms => 2 * ms > twice_ms) == half
-    prove in_order.count(ms => 2 * ms > twice_ms) >= half
   }
 }
 

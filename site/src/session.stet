@@ -22,7 +22,8 @@ pub type Screen = home | field | report | record
 const key = "survey-3"
 
 // Another tab may have answered the patch that's showing here, so this one stops.
-live saved = storage.slot(key, Logbook(0, :short), shows_notice: false, on.outside_change: catch_up())
+live saved =
+  storage.slot(key, Logbook(0, :short), shows_notice: false, on.outside_change: catch_up())
 
 pub live has_save_failed = @saved.has_failed
 pub live book = @saved.value

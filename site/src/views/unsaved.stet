@@ -3,8 +3,8 @@ import notices { Notices }
 import ../archive
 import ../session
 
-// Stet floats its own notices, such as a panic's, over the foot of the window unless they're given a
-// place. So whatever shows a patch draws this.
+// Stet floats its own notices, such as a panic's, over the foot of the window unless they're given
+// a place. So whatever shows a patch draws this.
 pub view OtherNotices() {
   <Notices class="alert"/>
   <Notices status class="alert"/>
@@ -14,7 +14,9 @@ pub view OtherNotices() {
 pub view Alerts() {
   <div class="alerts">
     <OtherNotices/>
-    if session.has_save_failed { <p class="alert" role="alert">"Your survey couldn't be saved."</p> }
+    if session.has_save_failed {
+      <p class="alert" role="alert">"Your survey couldn't be saved."</p>
+    }
   </div>
 }
 
