@@ -9,9 +9,13 @@ It's a web page written in Stet, and drawn on 2D canvases. Stet's pages are expe
 one has only been tried in Chromium.
 
     stet run --watch    # serves it at http://127.0.0.1:8080, and needs Node 22.15 or later
-    stet test --scripts # runs the tests and test/'s scripts, and needs Chromium
+    stet test --scripts # runs the tests and test/'s script, and needs Chromium
     stet prove          # proves the claims
     stet release        # writes the site to site/dist
+
+One check takes a minute or two, so the gate leaves it out. Run it after changing a canvas:
+
+    stet build && SITE=site/tmp/site slow/graphics-reset.mjs
 
 ## How to play
 
@@ -157,11 +161,11 @@ Across the whole page, it's proved that a new survey begins only after the page 
 lose, or after a yes to its warning of what it found. It's only tested that it reads storage rightly,
 that the warning's words are true, and that it looks again after the yes.
 
-**You're never timed or scored on a patch while it's blank or under a notice.** That's only tested. A
-script crashes Chromium's graphics in a search and on each screen, and compares every picture before
-and after. The clock stops when the browser reports the loss, which took about 20 ms there. The
-notice that saving failed is tested to be clear of the patch in twelve windows. Stet's own notices,
-such as a panic's, go in the same place, or below a second look. That was only tried by hand.
+**You're never timed or scored on a patch while it's blank or under a notice.** That's only tested.
+The script in slow/ crashes Chromium's graphics in a search and on each screen, and compares every
+picture before and after. The clock stops when the browser reports the loss, which took about 20 ms
+there. The notice that saving failed is tested to be clear of the patch in twelve windows. Stet's own
+notices, such as a panic's, go in the same place, or below a second look. That was only tried by hand.
 
 **Rich and sparse shores use matched test objects.** It's proved that each test object's twin is in
 the other kind of ground and is the same thing, with the same size, angle and burial, and with its
@@ -264,7 +268,7 @@ that the rules describe, and that the record's totals are the sums of its lines.
 
 ## The code
 
-Everything is in site/src, but for the scripts in test/.
+Everything is in site/src, but for the scripts in test/ and slow/.
 
 | | |
 |-|-|

@@ -387,7 +387,7 @@ test "a briefing's three buttons fit a phone" {
   expect tab.count(css(".caption button")) == 3 and not tab.overflows_horizontally(css(".caption"))
 }
 
-// A tab can't lose its graphics here, so this sends the event. test/graphics-reset.mjs does the
+// A tab can't lose its graphics here, so this sends the event. slow/graphics-reset.mjs does the
 // rest.
 test "whenever a patch's picture is lost, it's covered, and gets no time or answer until it's asked for" {
   set_time_limit(2m)

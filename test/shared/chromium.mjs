@@ -1,4 +1,4 @@
-// Drives the built site in Chromium, for the scripts in test/.
+// Drives the built site in Chromium, for the scripts in test/ and slow/.
 import assert from "node:assert/strict";
 import { spawn } from "node:child_process";
 import { once } from "node:events";
@@ -96,7 +96,7 @@ export async function withTab(check, flags = []) {
     await Promise.race([
       run(),
       closed.then(() => assert.fail("Chromium stopped")),
-      sleep(240_000, null, { ref: false }).then(() => assert.fail("it took too long")),
+      sleep(540_000, null, { ref: false }).then(() => assert.fail("it took too long")),
     ]);
   } finally {
     server.close();

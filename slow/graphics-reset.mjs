@@ -3,7 +3,7 @@
 // page test can't cause one, so this crashes Chromium's graphics process under the built site.
 import assert from "node:assert/strict";
 import { setTimeout as sleep } from "node:timers/promises";
-import { click, load, until, withTab } from "./shared/chromium.mjs";
+import { click, load, until, withTab } from "../test/shared/chromium.mjs";
 
 // These accelerate the canvases on a machine with no GPU, however often it crashes.
 const flags = [
