@@ -1,7 +1,6 @@
 import test_tabs { css, open_tab, wait }
-import ./helpers { on_mud, on_object }
-import ./logbook { Answer }
-import ./page_helpers { click_at, is_drawn_at, open_survey, short_survey }
+import ./helpers/page { click_at, is_drawn_at, open_survey }
+import ./helpers/surveys { on_mud, on_object, waved_on }
 import ./point { Point }
 import ./practice
 import ./target { Spot }
@@ -59,7 +58,7 @@ test "on a phone, either way up, the patch and its button are both in view" {
 }
 
 test "in half of a small laptop's screen, the patch is large and its buttons fit under it" {
-  tab = open_survey(short_survey(3, List.filled(50, Answer { choice: :wave_on, ms: 1 })))
+  tab = open_survey(waved_on(3, 50))
   tab.resize(683, 657)
   wait(1s)
   expect not tab.overflows_horizontally(css(".caption"))
@@ -69,7 +68,7 @@ test "in half of a small laptop's screen, the patch is large and its buttons fit
 
 test "in any window the buttons fit, and a larger window than a phone's has no smaller a patch" {
   set_time_limit(5m)
-  tab = open_survey(short_survey(3, List.filled(50, Answer { choice: :wave_on, ms: 1 })))
+  tab = open_survey(waved_on(3, 50))
   tab.resize(360, 640)
   wait(1s)
   if each(false, true) { tab.click("Search this shore") }

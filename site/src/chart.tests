@@ -1,18 +1,13 @@
-import ./logbook { Answer }
-import ./plan { Plan }
-
-fn waved_on(times: [Int]) -> List<Visit> {
-  findings.visits(Plan(3, :short), times.map(ms => Answer { choice: :wave_on, ms: u32(ms) }))
-}
+import ./helpers/surveys { visits_taking }
 
 test "one long stare is cut off, and doesn't set the scale" {
-  chart = Chart(waved_on(List.filled(39, 3000) + [600_000]), 436.0)
+  chart = Chart(visits_taking(List.filled(39, 3000) + [600_000]), 436.0)
   expect chart.top_seconds == 4 and chart.x_of(10) == 136.0
   expect [0, 2000, 4000, 600_000].map(ms => chart.y_of(ms)) == [212.0, 115.0, 18.0, 18.0]
 }
 
 test "each shore that was walked has a stretch, with its own time for giving up" {
-  expect stretches(waved_on(List.filled(14, 3000) + [500, 900, 600])) == [
+  expect stretches(visits_taking(List.filled(14, 3000) + [500, 900, 600])) == [
     Stretch { shore: :landing, first: 0, end: 14, giving_up_ms: 3000 },
     Stretch { shore: :flats, first: 14, end: 17, giving_up_ms: 600 },
   ]

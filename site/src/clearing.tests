@@ -1,8 +1,8 @@
 import test_tabs { BrowserTab, css, open_tab }
-import ./helpers { leaning, sooner_in_sparse }
-import ./page_helpers {
-  answer_one, finish_here, lines, load_survey, open_survey, saved_book, saved_lines, short_survey,
+import ./helpers/page {
+  answer_one, finish_here, lines, load_survey, open_survey, saved_book, saved_lines,
 }
+import ./helpers/surveys { leaning, short_survey, sooner_in_sparse }
 
 with test_tabs
 

@@ -1,15 +1,10 @@
 // Nothing of the page's own lies over a patch.
 import test_tabs { BoundingBox, BrowserTab, css, role, wait }
-import ./helpers { on_object }
-import ./logbook { Answer, Logbook }
-import ./page_helpers { click_at, finish_here, is_drawn_at, open_survey, short_survey }
+import ./helpers/page { click_at, finish_here, is_drawn_at, open_survey }
+import ./helpers/surveys { on_object, waved_on }
 import ./plan { Plan }
 
 with test_tabs
-
-fn waved_on(seed: Int, count: Size) -> Logbook {
-  short_survey(seed, List.filled(count, Answer { choice: :wave_on, ms: 900 }))
-}
 
 fn is_in_window(box: BoundingBox, width: Int, height: Int) -> Bool {
   box.x >= 0.0

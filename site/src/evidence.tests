@@ -1,5 +1,5 @@
 import random
-import ./helpers { at_pace, even_paced, leaning, on_mud, slow_start, sooner_in_sparse }
+import ./helpers/surveys { at_pace, even_paced, leaning, on_mud, slow_start, sooner_in_sparse }
 import ./logbook { Answer }
 import ./plan { Plan }
 

@@ -1,8 +1,9 @@
 // That the feature which gives a thing away is in its pictures, and not just above the mud's level.
 import test_tabs
 import ./burial { Specimen }
+import ./helpers/pictures { Picture, look_at, median }
+import ./helpers/surveys { position_of }
 import ./lines { circle, path }
-import ./picture { Picture, look_at, median, position_of }
 import ./plan { Plan }
 import ./point { Point }
 import ./target { Target }

@@ -1,17 +1,8 @@
-import ./helpers { at_pace, on_mud, on_object }
+import ./helpers/surveys {
+  at_pace, on_mud, on_object, position_of, sooner_in_sparse, visits_taking,
+}
 
 fn survey() -> Plan { Plan(3, :short) }
-
-// Finds every object in 1 s, and waves on each empty patch after 4 s if it's rich, or else 2 s.
-fn flawless(plan: Plan) -> List<Answer> {
-  plan.patches.map(patch => {
-    if patch.target is none {
-      Answer { choice: :wave_on, ms: if patch.shore.ground == :rich { 4000 } else { 2000 } }
-    } else {
-      Answer { choice: :mark(on_object(patch)), ms: 1000 }
-    }
-  })
-}
 
 test "each kind of answer is judged" {
   plan = survey()
@@ -25,16 +16,14 @@ test "each kind of answer is judged" {
 
 test "each ground is tallied from its own patches, and its misses from test objects alone" {
   plan = survey()
-  var answers = flawless(plan)
+  var answers = at_pace(3, [4000, 2000, 2000, 4000])
   for i, ms in [100, 200, 300, 400, 500, 9000] {
     answers[plan.twins[i].rich].ms = u32(ms)
     answers[plan.twins[i].sparse].ms = u32(ms + 10)
   }
 
   // Three test objects are missed, and so is the car, which has no twin.
-  car = plan.patches.find_where(patch => patch.target?.specimen.pose.thing == :car)
-    else panic("no car")
-  answers[car].choice = :wave_on
+  answers[position_of(plan, :car)].choice = :wave_on
   answers[plan.twins[0].sparse].choice = :wave_on
   answers[plan.twins[1].sparse].choice = :mark(on_mud(plan.patches[plan.twins[1].sparse]))
   answers[plan.twins[2].rich].choice = :wave_on
@@ -67,7 +56,7 @@ test "each ground is tallied from its own patches, and its misses from test obje
 
 test "a test object isn't compared until its twin has been passed too" {
   plan = survey()
-  answers = flawless(plan)
+  answers = sooner_in_sparse(3)
   expect [0, 14, 50, 86, 100].map(count => Findings(plan, answers[..count]).comparisons.size)
     == [0, 0, 3, 3, 6]
 }
@@ -79,15 +68,12 @@ test "someone who marks every patch has no time for giving up" {
   expect tally.giving_up_ms is none and tally.finding_ms is none and tally.false_marks == 28
 }
 
-fn taking(times: [u32]) -> List<Visit> {
-  visits(survey(), times.map(ms => Answer { choice: :wave_on, ms }))
-}
-
 test "a median copes with ties, any order, and the longest time that can be saved" {
-  expect median_ms(taking([])) is none and median_ms(taking([7])) == 7
-  expect median_ms(taking([900, 4_294_967_295, 300])) == 900
-  expect median_ms(taking([500, 100, 500, 500])) == 500 and median_ms(taking([4, 1])) == 2
-  expect median_ms(taking([4_294_967_295, 4_294_967_295])) == 4_294_967_295
+  expect median_ms(visits_taking([])) is none and median_ms(visits_taking([7])) == 7
+  expect median_ms(visits_taking([900, 4_294_967_295, 300])) == 900
+  expect median_ms(visits_taking([500, 100, 500, 500])) == 500
+    and median_ms(visits_taking([4, 1])) == 2
+  expect median_ms(visits_taking([4_294_967_295, 4_294_967_295])) == 4_294_967_295
 }
 
 fn giving_up(answers: [Answer]) -> List<Int?> {

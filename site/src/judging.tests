@@ -1,12 +1,12 @@
 // The final survey's verdicts on what's more than chance.
 import json
 import test_tabs { BrowserTab, css, open_blank_tab }
-import ./helpers { at_pace, leaning, slow_start, sooner_in_sparse }
-import ./logbook { Answer }
-import ./page_helpers {
-  counts, finish_here, lines, load_survey, misses_by_chance, open_survey, pace_by_chance,
-  short_survey, sooner, verdicts,
+import ./helpers/page {
+  counts, finish_here, lines, load_survey, misses_by_chance, open_survey, pace_by_chance, sooner,
+  verdicts,
 }
+import ./helpers/surveys { at_pace, leaning, short_survey, slow_start, sooner_in_sparse }
+import ./logbook { Answer }
 import ./plan { Plan }
 import ./record { Record }
 

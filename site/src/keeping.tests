@@ -1,11 +1,10 @@
 // When a survey gets its line in the saved record, and what the page promises about that.
 import json
 import test_tabs { BrowserTab, css, open_blank_tab, open_tab, wait }
-import ./helpers { leaning, sooner_in_sparse }
-import ./page_helpers {
+import ./helpers/page {
   answer_one, counts, finish_here, lines, load_survey, open_survey, saved_book, saved_lines,
-  short_survey,
 }
+import ./helpers/surveys { leaning, short_survey, sooner_in_sparse }
 
 with test_tabs
 

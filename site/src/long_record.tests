@@ -2,11 +2,10 @@ import json
 import random
 import test_tabs { BrowserTab, css, open_blank_tab, wait }
 import ./evidence { Evidence, Half }
-import ./helpers { sooner_in_sparse }
-import ./page_helpers {
-  answer_one, counts, lines, load_survey, misses_by_chance, saved_lines, short_survey, sooner,
-  verdicts,
+import ./helpers/page {
+  answer_one, counts, lines, load_survey, misses_by_chance, saved_lines, sooner, verdicts,
 }
+import ./helpers/surveys { short_survey, sooner_in_sparse }
 import ./record { Figures, Line, Record, SurveyId }
 
 with test_tabs

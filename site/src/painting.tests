@@ -1,9 +1,10 @@
 // What the canvases show of the things, and of the clutter round them.
 import test_tabs { TestColor, css, open_tab }
 import ./figures
+import ./helpers/pictures { Picture, look_at, median, search }
+import ./helpers/surveys { position_of }
 import ./lines { path }
 import ./paint/brush { away_from_sun }
-import ./picture { Picture, look_at, median, position_of, search }
 import ./plan { Plan }
 import ./point { Point }
 import ./scenery { Scenery }

@@ -1,7 +1,7 @@
 // Whole sessions, from the first screen on.
 import test_tabs { css, open_tab, wait }
-import ./helpers { on_object }
-import ./page_helpers { click_at, saved_book }
+import ./helpers/page { click_at, saved_book }
+import ./helpers/surveys { on_object }
 import ./plan { Plan }
 
 with test_tabs

@@ -1,6 +1,4 @@
-import ./helpers { sooner_in_sparse, three_misses }
-import ./logbook { Answer }
-import ./page_helpers { short_survey }
+import ./helpers/surveys { finished_early, short_survey, sooner_in_sparse, three_misses, waved_on }
 
 fn first_things(book: Logbook, count: Size) -> List<Thing?> {
   misses = misses_in(book)
@@ -14,10 +12,9 @@ test "misses come first, however they were missed, and then the usual patches fr
 }
 
 test "a survey offers no misses until it ends, and then only those that it passed" {
-  var book = short_survey(6, List.filled(4, Answer { choice: :wave_on, ms: 900 }))
+  book = waved_on(6, 4)
   expect first_things(book, 2) == [:anchor, :key]
-  book.cut_short(book.turn())
-  expect first_things(book, 3) == [:boot, :guitar, :anchor]
+  expect first_things(finished_early(book), 3) == [:boot, :guitar, :anchor]
 }
 
 test "with everything found, or no survey at all, there are just the usual patches" {

@@ -1,10 +1,11 @@
 // Practice on the patches that were missed in the saved survey.
 import json
-import test_tabs { BrowserTab, TestColor, css, open_tab, wait }
-import ./helpers { on_mud, on_object, sooner_in_sparse, three_misses }
-import ./logbook { Answer, Logbook }
-import ./page_helpers {
-  answer_one, click_at, finish_here, is_drawn_at, lines, open_home, open_survey, short_survey,
+import test_tabs { BrowserTab, TestColor, css, open_tab }
+import ./helpers/page {
+  answer_one, click_at, finish_here, is_drawn_at, lines, open_home, open_survey,
+}
+import ./helpers/surveys {
+  on_mud, on_object, short_survey, sooner_in_sparse, three_misses, waved_on,
 }
 import ./plan { Patch, Plan }
 import ./point { Point }
@@ -20,10 +21,6 @@ fn marks(tab: BrowserTab) -> Int { tab.count(css(".ring, .lifted, .cross")) }
 fn skip(tab: BrowserTab) {
   tab.click("Show me")
   tab.click("Try another")
-}
-
-fn waved_on(count: Size) -> List<Answer> {
-  List.filled(count, Answer { choice: :wave_on, ms: 900 })
 }
 
 // The colors that are showing on a grid over the mud, and round the edge of this patch's object.
@@ -95,7 +92,7 @@ test "each missed patch looks just as it did in the survey" {
 
 test "a survey gives no miss away while it's under way, and offers them once it's finished early" {
   set_time_limit(2m)
-  tab = open_home(short_survey(6, waved_on(4)))
+  tab = open_home(waved_on(6, 4))
   expect_offer(tab, "Try one.", "An anchor.")
   tab.click("Carry on")
   finish_here(tab)
@@ -157,9 +154,7 @@ fn expect_caption_fits(tab: BrowserTab) {
 
 test "all 43 misses of a full survey are offered as the results list them, and fit a phone" {
   set_time_limit(5m)
-  var book = Logbook(9, :full)
-  for _ in 0..240 { expect book.record(book.turn(), :wave_on, 900) }
-  tab = open_survey(book)
+  tab = open_survey(waved_on(9, 240, length: :full))
   tab.resize(390, 800)
   (things, places) = (tab.texts(css(".walked-past h3")), tab.texts(css(".walked-past .ground")))
   expect things.size == 43
@@ -204,7 +199,7 @@ test "when another tab replaces the survey, the usual anchor takes the missed pa
 
 test "another tab's survey leaves the usual patch alone, until it ends with a miss" {
   set_time_limit(2m)
-  tab = open_home(short_survey(6, waved_on(3)))
+  tab = open_home(waved_on(6, 3))
   skip(tab)
   tab.click("Show me")
 
@@ -234,7 +229,7 @@ test "a survey that's replaced by one with as many misses starts at that one's f
 // Such a tab has the only copy of its survey, so it doesn't take another tab's in place of it.
 test "a survey whose end couldn't be saved offers its misses for as long as it has its results" {
   set_time_limit(2m)
-  tab = open_survey(short_survey(6, waved_on(4)))
+  tab = open_survey(waved_on(6, 4))
   tab.set_storage_full(true)
   finish_here(tab)
   tab.click("Practice on these")

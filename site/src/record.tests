@@ -1,12 +1,11 @@
 import json
-import ./helpers { even_paced, leaning, slow_start, sooner_in_sparse }
+import ./helpers/surveys {
+  even_paced, finished_early, leaning, short_survey, slow_start, sooner_in_sparse, waves,
+}
 import ./logbook { Answer }
-import ./page_helpers { short_survey }
 
 fn ended(seed: Int, answers: [Answer]) -> Line {
-  var book = short_survey(seed, answers)
-  book.cut_short(book.turn())
-  line_for(book) else panic("it hasn't ended")
+  line_for(finished_early(short_survey(seed, answers))) else panic("it hasn't ended")
 }
 
 test "a survey has a line once it has ended, at its last patch or early" {
@@ -72,7 +71,7 @@ test "a survey that ends twice keeps its place, with the later figures" {
 
 test "two surveys that drew the same seed each get a line" {
   var record = Record()
-  for ms in [u32(900), 901] { record.enter(ended(6, [Answer { choice: :wave_on, ms }])) }
+  for ms in [u32(900), 901] { record.enter(ended(6, waves([ms]))) }
   expect record.lines.size == 2
 }
 

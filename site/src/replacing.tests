@@ -1,11 +1,8 @@
 // What the page asks before a new survey replaces one that has answers.
 import json
 import test_tabs { BrowserTab, css, open_tab, wait }
-import ./helpers { sooner_in_sparse }
-import ./logbook { Logbook }
-import ./page_helpers {
-  answer_one, finish_here, open_home, open_survey, saved_book, saved_lines, short_survey,
-}
+import ./helpers/page { answer_one, finish_here, open_home, open_survey, saved_book, saved_lines }
+import ./helpers/surveys { finished_early, short_survey, sooner_in_sparse, waved_on }
 import ./record { Record }
 
 with test_tabs
@@ -78,21 +75,14 @@ type Own = empty | under_way | ended
 // What the other tab leaves in storage.
 type Change = answers_more | starts_another | ends_another | ends_another_with_no_line
 
-fn waved_on(seed: Int, count: Size, is_ended: Bool = false) -> Logbook {
-  var book = Logbook(seed, :short)
-  for _ in 0..count { expect book.record(book.turn(), :wave_on, 900) }
-  if is_ended { book.cut_short(book.turn()) }
-  book
-}
-
 // A tab on the home screen, whose own survey is seed 6's unless it's empty.
 fn tab_with(own: Own, link: Link) -> BrowserTab {
-  count: Size = if own == :empty { 0 } else { 3 }
+  book = waved_on(6, if own == :empty { 0 } else { 3 })
   if link != :unsaved {
-    return open_home(waved_on(6, count, is_ended: own == :ended))
+    return open_home(if own == :ended { finished_early(book) } else { book })
   }
 
-  tab = open_home(waved_on(6, count))
+  tab = open_home(book)
   tab.set_storage_full(true)
   tab.click(if own == :empty { "Short survey" } else { "Carry on" })
   if own == :under_way {
@@ -112,7 +102,7 @@ fn save_elsewhere(tab: BrowserTab, change: Change, link: Link) -> Text {
   book = match change {
     :answers_more => waved_on(6, 9)
     :starts_another => waved_on(7, 3)
-    :ends_another | :ends_another_with_no_line => waved_on(7, 8, is_ended: true)
+    :ends_another | :ends_another_with_no_line => finished_early(waved_on(7, 8))
   }
 
   var kept = Record()
@@ -153,7 +143,7 @@ test "whatever another tab saves, and whenever, it's replaced only after a yes t
 }
 
 test "pictures aren't all that's lost if the record is cleared while the question is open" {
-  tab = open_home(waved_on(6, 3, is_ended: true))
+  tab = open_home(finished_early(waved_on(6, 3)))
   tab.click("Full survey")
   var cleared = json.decode<Record>(tab.stored(:local, "record") else panic("there's no record"))
   cleared.clear()

@@ -1,7 +1,7 @@
 import test_tabs { BrowserTab, css, wait }
-import ./helpers { on_mud, on_object }
+import ./helpers/page { finish_here, is_drawn_at, open_survey, sign_at }
+import ./helpers/surveys { at_pace, on_mud, on_object, position_of, short_survey, waved_on }
 import ./logbook { Answer }
-import ./page_helpers { is_drawn_at, open_survey, short_survey, sign_at }
 import ./plan { Plan }
 import ./point { Point }
 import ./reservoir
@@ -10,27 +10,17 @@ with test_tabs
 
 const seed = 3
 
-fn car_in(plan: Plan) -> Size {
-  plan.patches.find_where(patch => patch.thing() == :car) else panic("there's no car")
-}
-
 // Gives up after 4 s on rich ground and 2.5 s on sparse. Misses one test object in rich ground, and
 // two others and the car in sparse ground. One of those is by a wrong mark, as is one empty patch.
-fn hasty_answers(plan: Plan) -> List<Answer> {
-  var answers = plan.patches.map(patch => {
-    if patch.target is none {
-      Answer { choice: :wave_on, ms: if patch.shore.ground == :rich { 4000 } else { 2500 } }
-    } else {
-      Answer { choice: :mark(on_object(patch)), ms: 700 }
-    }
-  })
-
+fn hasty_answers() -> List<Answer> {
+  plan = Plan(seed, :short)
+  var answers = at_pace(seed, [4000, 2500, 2500, 4000])
   for i, pair in plan.twins {
     answers[pair.rich].ms = u32(1000 + 200 * i)
     answers[pair.sparse].ms = u32(800 + 200 * i)
   }
 
-  for position in [plan.twins[0].sparse, plan.twins[2].rich, car_in(plan)] {
+  for position in [plan.twins[0].sparse, plan.twins[2].rich, position_of(plan, :car)] {
     answers[position].choice = :wave_on
   }
 
@@ -41,12 +31,10 @@ fn hasty_answers(plan: Plan) -> List<Answer> {
   answers
 }
 
-fn hasty_report() -> BrowserTab {
-  open_survey(short_survey(seed, hasty_answers(Plan(seed, :short))))
-}
+fn hasty_report() -> BrowserTab { open_survey(short_survey(seed, hasty_answers())) }
 
 test "the last answer leads to the report, which lasts through a reload" {
-  tab = open_survey(short_survey(seed, hasty_answers(Plan(seed, :short))[..99]))
+  tab = open_survey(short_survey(seed, hasty_answers()[..99]))
   tab.click("Keep searching")
   wait(1s)
   tab.press("space")
@@ -80,8 +68,9 @@ test "the report's words, bars and table all give the figures that were worked o
 
 test "the report's map gives the misses away" {
   (tab, plan, places) = (hasty_report(), Plan(seed, :short), reservoir.patch_places(:short))
-  signs =
-    [car_in(plan), plan.twins[0].rich, 14].map(i => sign_at(tab, css(".route"), places[i], 800.0))
+  signs = [position_of(plan, :car), plan.twins[0].rich, 14].map(
+    i => sign_at(tab, css(".route"), places[i], 800.0)
+  )
   expect signs == ["missed", "found", "passed"]
 }
 
@@ -123,7 +112,7 @@ test "a second look rings the object, and shows where a wrong mark went" {
 
   tab.click("Next")
   wait(1s)
-  expect is_drawn_at(tab, css(".ring"), on_object(plan.patches[car_in(plan)]))
+  expect is_drawn_at(tab, css(".ring"), on_object(plan.patches[position_of(plan, :car)]))
     and tab.count(css(".cross")) == 0
   tab.click("Next")
   tab.click("Ring it")
@@ -156,7 +145,7 @@ test "the chart has each patch at its time, at any width" {
 }
 
 test "a survey that's finished early reports only what was passed" {
-  tab = open_survey(short_survey(seed, hasty_answers(Plan(seed, :short))[..30]))
+  tab = open_survey(short_survey(seed, hasty_answers()[..30]))
   tab.click("Finish here")
   tab.click("Cancel")
   tab.click("Finish here")
@@ -170,9 +159,8 @@ test "a survey that's finished early reports only what was passed" {
 }
 
 test "a report with nothing to compare says so" {
-  tab = open_survey(short_survey(seed, [Answer { choice: :wave_on, ms: 900 }]))
-  tab.click("Finish here")
-  tab.click("Finish")
+  tab = open_survey(waved_on(seed, 1))
+  finish_here(tab)
   expect tab.texts(css("h1")) == ["There's too little here to compare your pace."]
   expect tab.texts(css(".bar strong")) == ["0.9 s", "–", "0 of 0", "0 of 0"]
   expect tab.has_text(css(".walked-past"), "Nothing at all.") and tab.count(css(".twins")) == 0

@@ -1,6 +1,7 @@
 // How much of each object shows, as it's measured by tracing round it.
 import random
 import ./burial { Specimen }
+import ./helpers/surveys { object_at }
 import ./lines { path }
 import ./plan { Plan }
 import ./point { Point, polar }
@@ -12,7 +13,7 @@ import ./things { Thing }
 import ./tracing { Step, percent_showing, shows, trace_round }
 
 fn specimen_in(seed: Int, position: Size, length: Length = :short) -> Specimen {
-  Plan(seed, length).patches[position].target?.specimen else panic("the patch is empty")
+  object_at(Plan(seed, length), position).specimen
 }
 
 fn expect_measured(specimen: Specimen, traced: F64) {
@@ -95,7 +96,7 @@ test "twin guitars both show the whole hole, and are the same in size, angle and
 }
 
 test "a mark anywhere on a guitar's sound hole is a find" {
-  guitar = Plan(6, :short).patches[3].target else panic("the patch is empty")
+  guitar = object_at(Plan(6, :short), 3)
   lying = guitar.specimen.pose
   expect lying == Pose { thing: :guitar, size: 146, turn: 160, rise: 128, ripple: 3 }
   for point in rim_of_hole + [sound_hole] {

@@ -3,8 +3,10 @@
 import test_tabs { css, wait }
 import ./burial { Specimen }
 import ./figures { Part }
+import ./helpers/page { open_survey }
+import ./helpers/pictures { Picture, close_up, median, search }
+import ./helpers/surveys { object_at, position_of, waved_on }
 import ./lines { path }
-import ./picture { Picture, close_up, median, open_after, position_of, search }
 import ./plan { Plan }
 import ./point { Point, polar }
 import ./showing { feature_of }
@@ -16,10 +18,6 @@ with test_tabs
 
 // Its full survey has one of everything.
 const seed = 3
-
-fn object_at(plan: Plan, position: Size) -> Target {
-  plan.patches[position].target else panic("the patch is empty")
-}
 
 // Points of the figure that are `gap` outside its outline once it's in a patch, or inside it if
 // that's negative.
@@ -91,7 +89,7 @@ test "every thing is painted in its patch, down to the mud's level and no farthe
 test "and so it is in its close-up" {
   set_time_limit(5m)
   objects = Plan(seed, :full).patches.filter_map(patch => patch.target)
-  tab = open_after(seed, :full, 240)
+  tab = open_survey(waved_on(seed, 240, length: :full))
   wait(2s)
   expect tab.texts(css(".walked-past h3")) == objects.map(it => it.specimen.pose.thing.title())
   for thing in Thing.all {
@@ -104,7 +102,7 @@ test "and so it is in its close-up" {
 test "a second look shows the patch that it names" {
   set_time_limit(2m)
   objects = Plan(seed, :short).patches.filter_map(patch => patch.target)
-  tab = open_after(seed, :short, 100)
+  tab = open_survey(waved_on(seed, 100))
   tab.click(css(".walked-past li:nth-child(2) button"))
   picture = Picture { tab, canvas: css(".viewer .quadrat canvas"), corner: Point {}, span: 800.0 }
   for object in objects[1..3] {

@@ -1,23 +1,14 @@
 import json
 import random
 import test_tabs { BrowserTab, css, open_tab, wait }
-import ./helpers { on_mud, on_object }
-import ./logbook { Answer }
-import ./page_helpers { click_at, open_survey, saved_book, short_survey, sign_at }
+import ./helpers/page { click_at, open_patch, open_survey, saved_book, sign_at }
+import ./helpers/surveys { on_mud, on_object, short_survey, waved_on, waves }
 import ./plan { Plan }
 import ./reservoir
 
 with test_tabs
 
 const seed = 3
-
-// A tab that's looking at this patch, having waved on all those before it.
-fn looking_at(position: Size) -> BrowserTab {
-  tab = open_survey(short_survey(seed, List.filled(position, Answer { choice: :wave_on, ms: 1 })))
-  wait(1s)
-  tab.click(css(".caption .primary"))
-  tab
-}
 
 fn progress(tab: BrowserTab) -> List<Text> { tab.texts(css(".progress")) }
 
@@ -44,7 +35,7 @@ test "a find is named, and goes on the shelf" {
   plan = Plan(seed, :short)
   patch = plan.patches[plan.twins[0].rich]
   name = patch.target?.specimen.pose.thing.title() else ""
-  tab = looking_at(plan.twins[0].rich)
+  tab = open_patch(seed, plan.twins[0].rich)
   wait(1s)
   click_at(tab, on_object(patch))
   expect tab.texts(css(".caption p")) == ["{name}!"] and tab.count(css(".lifted")) == 1
@@ -56,7 +47,7 @@ test "a find is named, and goes on the shelf" {
 test "a wrong mark uses up the patch, and doesn't tell whether it held anything" {
   plan = Plan(seed, :short)
   position = each(15, plan.twins[0].sparse)
-  tab = looking_at(position)
+  tab = open_patch(seed, position)
   wait(1s)
   click_at(tab, on_mud(plan.patches[position]))
   wait(700ms)
@@ -69,7 +60,7 @@ test "a wrong mark uses up the patch, and doesn't tell whether it held anything"
 
 test "waving on an object looks just like waving on an empty patch" {
   position = each(15, Plan(seed, :short).twins[0].sparse)
-  tab = looking_at(position)
+  tab = open_patch(seed, position)
   wait(1s)
   tab.press("space")
   wait(200ms)
@@ -80,7 +71,7 @@ test "waving on an object looks just like waving on an empty patch" {
 }
 
 test "a double click, a hasty second press or a held key answers just one patch" {
-  tab = looking_at(1)
+  tab = open_patch(seed, 1)
   wait(1s)
   tab.double_click("Wave on")
   wait(300ms)
@@ -99,7 +90,7 @@ test "a double click, a hasty second press or a held key answers just one patch"
 }
 
 test "on a slow device, a second press doesn't wave on a patch that has yet to show" {
-  tab = looking_at(1)
+  tab = open_patch(seed, 1)
   wait(1s)
   tab.set_frame_rate(1)
   tab.press("space")
@@ -112,7 +103,7 @@ test "on a slow device, a second press doesn't wave on a patch that has yet to s
 // takes from one frame's time to two.
 test "at any frame rate, a patch is timed from when it's on screen, and takes no answer for 0.3 s" {
   set_time_limit(2m)
-  tab = looking_at(14)
+  tab = open_patch(seed, 14)
   var rng = random.new(1), taken = 0, ignored = 0
   for _ in 0..16 {
     rate = [1, 2, 4, 10, 50][rng.below(5)]
@@ -136,7 +127,7 @@ test "at any frame rate, a patch is timed from when it's on screen, and takes no
 }
 
 test "a pause, a hidden tab and a reload each cover the patch and stop its clock" {
-  tab = looking_at(1)
+  tab = open_patch(seed, 1)
   wait(1s)
   tab.press("escape")
   expect tab.count(css(".mud")) == 0 and tab.is_visible("Taking a breather")
@@ -157,7 +148,7 @@ test "a pause, a hidden tab and a reload each cover the patch and stop its clock
 }
 
 test "a pause between two patches stays paused" {
-  tab = looking_at(1)
+  tab = open_patch(seed, 1)
   wait(1s)
   tab.click("Wave on")
   tab.click("Pause")
@@ -166,7 +157,7 @@ test "a pause between two patches stays paused" {
 }
 
 test "Space on the Pause button pauses, and doesn't wave the patch on" {
-  tab = looking_at(2)
+  tab = open_patch(seed, 2)
   wait(1s)
   tab.press("tab")
   expect tab.is_focused("Pause")
@@ -176,7 +167,7 @@ test "Space on the Pause button pauses, and doesn't wave the patch on" {
 
 // What a tab is left with once `act` has had a second to play out.
 fn outcome(is_paused: Bool, act: fn(BrowserTab)) -> (Size, Text) {
-  tab = looking_at(2)
+  tab = open_patch(seed, 2)
   if is_paused { tab.click("Pause") }
   wait(2s)
   act(tab)
@@ -215,7 +206,7 @@ test "on any of a survey's buttons, Space and Enter do just what a click does" {
 }
 
 test "Finish here can be reached by keys straight after a pause" {
-  tab = looking_at(2)
+  tab = open_patch(seed, 2)
   wait(1s)
   tab.press("escape")
   tab.press("tab")
@@ -230,7 +221,7 @@ test "Finish here can be reached by keys straight after a pause" {
 test "a briefing leaves the focus where it's put, and otherwise gives it to its main button" {
   key = each("escape", "space")
   chosen: Text? = each(none, "Home", "Finish here")
-  tab = looking_at(13)
+  tab = open_patch(seed, 13)
   wait(1s)
   tab.press(key)
   wait(300ms)
@@ -240,7 +231,7 @@ test "a briefing leaves the focus where it's put, and otherwise gives it to its 
 }
 
 test "the next shore waits for its briefing to be read, even through a run of Spaces" {
-  tab = looking_at(13)
+  tab = open_patch(seed, 13)
   for _ in 0..3 {
     wait(400ms)
     tab.press("space")
@@ -255,7 +246,7 @@ test "the next shore waits for its briefing to be read, even through a run of Sp
 }
 
 test "two tabs that look at the same patch record one answer for it" {
-  first = looking_at(1)
+  first = open_patch(seed, 1)
   second = open_tab("/")
   second.click("Carry on")
   second.click("Keep searching")
@@ -268,8 +259,8 @@ test "two tabs that look at the same patch record one answer for it" {
 }
 
 test "a tab that missed another's answer can't give a second one" {
-  tab = looking_at(1)
-  ahead = short_survey(seed, List.filled(2, Answer { choice: :wave_on, ms: 1 }))
+  tab = open_patch(seed, 1)
+  ahead = waved_on(seed, 2)
   tab.store(:local, "survey-3", json.encode(ahead), is_heard: false)
   wait(1s)
   tab.click("Wave on")
@@ -277,7 +268,7 @@ test "a tab that missed another's answer can't give a second one" {
 }
 
 test "a survey goes on when nothing can be saved" {
-  tab = looking_at(1)
+  tab = open_patch(seed, 1)
   tab.set_storage_full(true)
   for _ in 0..2 {
     wait(1s)
@@ -289,7 +280,7 @@ test "a survey goes on when nothing can be saved" {
 }
 
 test "a pause doesn't say that the place is saved when storage is full" {
-  tab = looking_at(1)
+  tab = open_patch(seed, 1)
   tab.set_storage_full(true)
   wait(1s)
   tab.press("space")
@@ -301,7 +292,7 @@ test "a pause doesn't say that the place is saved when storage is full" {
 
 test "as storage fills and clears, a pause says that the place is saved just when it is" {
   set_time_limit(2m)
-  tab = looking_at(15)
+  tab = open_patch(seed, 15)
   var rng = random.new(2), answered = 15
   for _ in 0..14 {
     is_full = rng.chance(0.5)
@@ -321,7 +312,7 @@ test "as storage fills and clears, a pause says that the place is saved just whe
 }
 
 test "starting afresh asks first" {
-  tab = looking_at(5)
+  tab = open_patch(seed, 5)
   tab.click("Pause")
   tab.click("Home")
   tab.click("Full survey")
@@ -335,7 +326,7 @@ test "starting afresh asks first" {
 test "the map shows how far the walk has got and what was found, but no misses yet" {
   plan = Plan(seed, :short)
   (found, missed) = (plan.twins[0].sparse, plan.twins[1].sparse)
-  var answers = List.filled(50, Answer { choice: :wave_on, ms: 1 })
+  var answers = waves(List.filled(50, 900))
   answers[found].choice = :mark(on_object(plan.patches[found]))
   tab = open_survey(short_survey(seed, answers))
   places = reservoir.patch_places(:short)
@@ -361,7 +352,7 @@ test "a slow double click on Search this shore doesn't wave on the first patch" 
 test "a find can be marked by keys alone, but Enter does nothing until there's an aim" {
   plan = Plan(seed, :short)
   spot = on_object(plan.patches[plan.twins[1].rich])
-  tab = looking_at(plan.twins[1].rich - 1)
+  tab = open_patch(seed, plan.twins[1].rich - 1)
   wait(1s)
   tab.press("up")
   tab.press("space")
@@ -382,7 +373,7 @@ test "a find can be marked by keys alone, but Enter does nothing until there's a
 }
 
 test "a briefing's three buttons fit a phone" {
-  tab = open_survey(short_survey(seed, List.filled(50, Answer { choice: :wave_on, ms: 1 })))
+  tab = open_survey(waved_on(seed, 50))
   tab.resize(360, 640)
   expect tab.count(css(".caption button")) == 3 and not tab.overflows_horizontally(css(".caption"))
 }
@@ -392,7 +383,7 @@ test "a briefing's three buttons fit a phone" {
 test "whenever a patch's picture is lost, it's covered, and gets no time or answer until it's asked for" {
   set_time_limit(2m)
   (shown_for, is_answered) = each((0ms, false), (1s, false), (1s, true))
-  tab = looking_at(1)
+  tab = open_patch(seed, 1)
   wait(shown_for)
   if is_answered { tab.press("space") }
   tab.fire_event(css(".mud"), "contextlost")

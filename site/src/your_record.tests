@@ -1,13 +1,15 @@
 // What the record's screen shows.
 import test_tabs { BrowserTab, css, open_tab, wait }
-import ./helpers { at_pace, even_paced, leaning, slow_start, sooner_in_sparse }
-import ./page_helpers {
-  answer_one, counts, finish_here, lines, load_survey, misses_by_chance, open_survey,
-  pace_by_chance, saved_book, short_survey, sign_at, sooner, verdicts,
+import ./findings { Findings }
+import ./helpers/page {
+  counts, finish_here, lines, load_survey, misses_by_chance, open_survey, pace_by_chance,
+  saved_book, sign_at, sooner, verdicts,
+}
+import ./helpers/surveys {
+  at_pace, even_paced, leaning, short_survey, slow_start, sooner_in_sparse,
 }
 import ./plan { Plan }
 import ./point { Point }
-import ./findings { Findings }
 
 with test_tabs
 

@@ -1,7 +1,18 @@
-import ./logbook { Answer }
-import ./plan { Patch, Plan }
-import ./route { Shore }
-import ./target { Spot }
+// Answers and logbooks for tests to start from. None of these needs a page.
+import ../findings { Visit }
+import ../logbook { Answer, Logbook }
+import ../plan { Patch, Plan }
+import ../route { Length, Shore }
+import ../target { Spot, Target }
+import ../things { Thing }
+
+pub fn position_of(plan: Plan, thing: Thing) -> Size {
+  plan.patches.find_where(patch => patch.thing() == thing) else panic("it isn't in the survey")
+}
+
+pub fn object_at(plan: Plan, position: Size) -> Target {
+  plan.patches[position].target else panic("the patch is empty")
+}
 
 // The middle of what shows of the patch's object.
 pub fn on_object(patch: Patch) -> Spot {
@@ -13,6 +24,30 @@ pub fn on_object(patch: Patch) -> Spot {
 pub fn on_mud(patch: Patch) -> Spot {
   if (patch.target?.at.x else 0) < 400 { Spot { x: 795, y: 5 } } else { Spot { x: 5, y: 5 } }
 }
+
+fn answered(seed: Int, length: Length, answers: [Answer]) -> Logbook {
+  var book = Logbook(seed, length)
+  for answer in answers { expect book.record(book.turn(), answer.choice, answer.ms) }
+  book
+}
+
+pub fn short_survey(seed: Int, answers: [Answer]) -> Logbook { answered(seed, :short, answers) }
+
+pub fn finished_early(take book: Logbook) -> Logbook {
+  book.cut_short(book.turn())
+  book
+}
+
+// Waves on one patch after each of these times, whatever it holds.
+pub fn waves(times: [u32]) -> List<Answer> { times.map(ms => Answer { choice: :wave_on, ms }) }
+
+// A survey whose first `count` patches have been waved on, each after 0.9 s.
+pub fn waved_on(seed: Int, count: Size, length: Length = :short) -> Logbook {
+  answered(seed, length, waves(List.filled(count, 900)))
+}
+
+// The first visits of seed 3's short survey, waved on after these times.
+pub fn visits_taking(times: [u32]) -> List<Visit> { findings.visits(Plan(3, :short), waves(times)) }
 
 // A short survey in which every object is found, and each shore's empty patches take the same time.
 // The times are in the order that the shores are walked.

@@ -1,9 +1,12 @@
+// Opens the page, takes the player's steps, and reads back what shows.
 import json
 import test_tabs { BrowserTab, css, open_blank_tab, wait }
-import ./logbook { Answer, Logbook }
-import ./point { Point }
-import ./record { Record }
-import ./target { Spot }
+import ../logbook { Logbook }
+import ../point { Point }
+import ../record { Record }
+import ../route { Length }
+import ../target { Spot }
+import ./surveys { waved_on }
 
 // Clicks a spot of the patch that's showing, at whatever size it's drawn.
 pub fn click_at(tab: BrowserTab, spot: Spot) {
@@ -35,6 +38,14 @@ pub fn open_home(book: Logbook) -> BrowserTab {
   tab
 }
 
+// Opens the page on this patch, with its clock about to start. Those before it were waved on.
+pub fn open_patch(seed: Int, position: Size, length: Length = :short) -> BrowserTab {
+  tab = open_survey(waved_on(seed, position, length: length))
+  wait(1s)
+  tab.click(css(".caption .primary"))
+  tab
+}
+
 // Saves a survey in place of the last, and opens the page on it.
 pub fn load_survey(tab: BrowserTab, book: Logbook) {
   load_home(tab, book)
@@ -44,12 +55,6 @@ pub fn load_survey(tab: BrowserTab, book: Logbook) {
 fn load_home(tab: BrowserTab, book: Logbook) {
   tab.store(:local, "survey-3", json.encode(book), is_heard: false)
   tab.visit("/")
-}
-
-pub fn short_survey(seed: Int, answers: [Answer]) -> Logbook {
-  var book = Logbook(seed, :short)
-  for answer in answers { expect book.record(book.turn(), answer.choice, answer.ms) }
-  book
 }
 
 pub fn saved_book(tab: BrowserTab) -> Logbook {

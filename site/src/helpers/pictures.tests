@@ -1,12 +1,11 @@
 // Reads a painted patch back, by the points of the thing that lies in it.
 import test_tabs { BrowserTab, TestColor, css, wait }
-import ./logbook { Logbook }
-import ./page_helpers { open_survey }
-import ./plan { Plan }
-import ./point { Point }
-import ./route { Length }
-import ./target { Target }
-import ./things { Thing }
+import ../plan { Plan }
+import ../point { Point }
+import ../route { Length }
+import ../target { Target }
+import ./page { finish_here, open_patch, open_survey }
+import ./surveys { object_at, waved_on }
 
 // A canvas that shows a square of a patch, which is `span` across.
 pub data Picture { tab: BrowserTab, canvas: Text, corner: Point, span: F64 }
@@ -42,16 +41,9 @@ pub fn median(take shades: List<F64>) -> F64 {
   shades[shades.size / 2]
 }
 
-// Opens a survey whose first `count` patches have been waved on.
-pub fn open_after(seed: Int, length: Length, count: Size) -> BrowserTab {
-  var book = Logbook(seed, length)
-  for _ in 0..count { expect book.record(book.turn(), :wave_on, 900) }
-  open_survey(book)
-}
-
 // A patch as it's searched, on a sharp screen.
 pub fn search(seed: Int, length: Length, position: Size) -> Picture {
-  tab = open_after(seed, length, position)
+  tab = open_survey(waved_on(seed, position, length: length))
   tab.resize(1280, 800, pixel_ratio: 2.0)
   wait(1s)
   tab.click(css(".caption .primary"))
@@ -69,23 +61,16 @@ pub fn close_up(tab: BrowserTab, canvas: Str, object: Target) -> Picture {
   Picture { tab, canvas, corner, span }
 }
 
-pub fn position_of(plan: Plan, thing: Thing) -> Size {
-  plan.patches.find_where(patch => patch.thing() == thing) else panic("it isn't in the survey")
-}
-
 // An object's patch and then its close-up, as they're shown to someone who waves on everything.
 pub fn look_at(seed: Int, length: Length, position: Size, look: fn(Picture, Target)) {
-  object = Plan(seed, length).patches[position].target else panic("the patch is empty")
-  tab = open_after(seed, length, position)
-  wait(1s)
-  tab.click(css(".caption .primary"))
+  object = object_at(Plan(seed, length), position)
+  tab = open_patch(seed, position, length: length)
   wait(500ms)
   look(Picture { tab, canvas: css(".mud"), corner: Point {}, span: 800.0 }, object)
 
   tab.press("space")
   tab.press("escape")
-  tab.click("Finish here")
-  tab.click("Finish")
+  finish_here(tab)
   wait(1s)
   look(close_up(tab, css(".walked-past li:last-child canvas"), object), object)
   tab.close()
