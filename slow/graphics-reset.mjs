@@ -3,7 +3,7 @@
 // page test can't cause one, so this crashes Chromium's graphics process under the built site.
 import assert from "node:assert/strict";
 import { setTimeout as sleep } from "node:timers/promises";
-import { click, load, until, withTab } from "../test/shared/chromium.mjs";
+import { click, load, savedSurvey, until, withTab } from "../test/shared/chromium.mjs";
 
 // These accelerate the canvases on a machine with no GPU, however often it crashes.
 const flags = [
@@ -19,7 +19,6 @@ function wavedOn(count) {
   return { seed: 6, length: "short", ms_so_far: 0, answers };
 }
 
-const saved = (send) => until(send, `JSON.parse(localStorage.getItem("survey-3"))`);
 const shows = (send, words) => until(send, `document.body.innerText.includes("${words}")`);
 
 // Every 23rd byte of each canvas's pixels, once the close-ups have had their turns to be painted.
@@ -92,7 +91,7 @@ async function findGuitar(send, address, isReset) {
     await shows(send, "Taking a breather");
     await until(send, `document.querySelector(".mud") === null`);
     await sleep(6000);
-    assert.equal((await saved(send)).answers.length, 3, "the reset recorded an answer");
+    assert.equal((await savedSurvey(send)).answers.length, 3, "the reset recorded an answer");
     uncovered = Date.now();
     await click(send, ".field .caption .primary");
   }
@@ -104,7 +103,7 @@ async function findGuitar(send, address, isReset) {
   mostMs += Date.now() - uncovered;
   await shows(send, "Patch 5 of 14");
   await until(send, `document.querySelector(".latest strong").textContent === "A guitar"`);
-  const { ms } = (await saved(send)).answers[3];
+  const { ms } = (await savedSurvey(send)).answers[3];
   assert(3990 < ms && ms <= mostMs, `it took ${ms} ms, and showed for at most ${mostMs}`);
 
   const atNext = await pictures(send);

@@ -1,7 +1,6 @@
 import test_tabs { BrowserTab, css, open_tab }
-import ./helpers/page {
-  answer_one, finish_here, lines, load_survey, open_survey, saved_book, saved_lines,
-}
+import ./helpers/browser_storage { saved_book, saved_lines, saved_record, store_record }
+import ./helpers/page { answer_one, finish_here, lines, load_survey, open_survey }
 import ./helpers/surveys { leaning, short_survey, sooner_in_sparse }
 
 with test_tabs
@@ -60,14 +59,14 @@ test "a survey that's under way when the record is cleared still gets its line" 
 
 test "a tab that missed the clearing doesn't bring the lines back" {
   tab = open_survey(short_survey(6, leaning(6)))
-  full = tab.stored(:local, "record")
+  full = saved_record(tab)
   tab.click("Your record")
   clear(tab)
-  cleared = tab.stored(:local, "record")
+  cleared = saved_record(tab)
 
-  tab.store(:local, "record", full, is_heard: false)
+  store_record(tab, full, is_heard: false)
   load_survey(tab, short_survey(7, leaning(7)[..30]))
-  tab.store(:local, "record", cleared, is_heard: false)
+  store_record(tab, cleared, is_heard: false)
   finish_here(tab)
   expect saved_lines(tab) == [30]
 }

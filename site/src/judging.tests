@@ -1,6 +1,7 @@
 // The final survey's verdicts on what's more than chance.
 import json
 import test_tabs { BrowserTab, css, open_blank_tab }
+import ./helpers/browser_storage { store_record }
 import ./helpers/page {
   counts, finish_here, lines, load_survey, misses_by_chance, open_survey, pace_by_chance, sooner,
   verdicts,
@@ -109,7 +110,7 @@ test "the saved survey's line takes the times of its results, and an older line 
   for line in [older, pooled] { kept.enter(line) }
 
   tab = open_blank_tab()
-  tab.store(:local, "record", json.encode(kept))
+  store_record(tab, kept)
   load_survey(tab, book)
   tab.click("Your record")
   expect lines(tab) == [

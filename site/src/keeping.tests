@@ -1,9 +1,8 @@
 // When a survey gets its line in the saved record, and what the page promises about that.
 import json
 import test_tabs { BrowserTab, css, open_blank_tab, open_tab, wait }
-import ./helpers/page {
-  answer_one, counts, finish_here, lines, load_survey, open_survey, saved_book, saved_lines,
-}
+import ./helpers/browser_storage { record_key, saved_book, saved_lines, store_survey, survey_key }
+import ./helpers/page { answer_one, counts, finish_here, lines, load_survey, open_survey }
 import ./helpers/surveys { leaning, short_survey, sooner_in_sparse }
 
 with test_tabs
@@ -45,7 +44,7 @@ test "a survey that ended before there was a record gets its line as the page op
   answers = List.filled(20, `{"choice":"wave_on","ms":900}`).join(",")
   tab = open_blank_tab()
   opening = `{"seed":40,"length":"short","ms_so_far":0,"is_cut_short":true,"answers":[`
-  tab.store(:local, "survey-3", opening + answers + "]}")
+  tab.store(:local, survey_key, opening + answers + "]}")
   tab.visit("/")
   expect saved_lines(tab) == [20] and saved_book(tab).answers.size == 20
 }
@@ -54,12 +53,7 @@ test "a survey that's ended by an older page, in another tab, gets its line befo
   is_heard = each(true, false)
   tab = one_patch_to_go()
   tab.click("Home")
-  tab.store(
-    :local,
-    "survey-3",
-    json.encode(short_survey(6, sooner_in_sparse(6))),
-    is_heard: is_heard,
-  )
+  store_survey(tab, short_survey(6, sooner_in_sparse(6)), is_heard: is_heard)
   expect saved_lines(tab).size == if is_heard { 1 } else { 0 }
   tab.click("Short survey")
   tab.click("Start afresh")
@@ -127,23 +121,19 @@ test "a survey whose end wasn't saved, though its line was, has one line when it
 
 test "a record that can't be read is set aside, and a new one is begun" {
   tab = one_patch_to_go()
-  tab.store(:local, "record", `{"lines":7}`)
+  tab.store(:local, record_key, `{"lines":7}`)
   answer_one(tab)
-  expect saved_lines(tab) == [100] and tab.stored(:local, "record.unread") == `{"lines":7}`
+  expect saved_lines(tab) == [100] and tab.stored(:local, "{record_key}.unread") == `{"lines":7}`
 }
 
 test "a line that was saved by this version still reads the same" {
   tab = open_blank_tab()
-  tab.store(
-    :local,
-    "record",
-    """
-      \{"lines":[\{"id":\{"seed":6,"first_ms":700},"length":"full","patches":200,"things":30,"found":25,
-      "pairs":9,"rich":\{"giving_up_ms":3100,"tests_missed":1},"sparse":\{"tests_missed":3},
-      "evidence":\{"landing":\{"longer":14,"less":1},"village":\{"longer":5,"less":4},
-      "only_sparse":2,"only_rich":0}}],"cleared":[]}
-      """,
-  )
+  tab.store(:local, record_key, """
+    \{"lines":[\{"id":\{"seed":6,"first_ms":700},"length":"full","patches":200,"things":30,"found":25,
+    "pairs":9,"rich":\{"giving_up_ms":3100,"tests_missed":1},"sparse":\{"tests_missed":3},
+    "evidence":\{"landing":\{"longer":14,"less":1},"village":\{"longer":5,"less":4},
+    "only_sparse":2,"only_rich":0}}],"cleared":[]}
+    """)
   tab.visit("/")
   tab.click("Your record")
   expect lines(tab) == ["1. Full survey 200 25 of 30 3.1 s – 1 of 9 3 of 9"]

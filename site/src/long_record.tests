@@ -2,9 +2,8 @@ import json
 import random
 import test_tabs { BrowserTab, css, open_blank_tab, wait }
 import ./evidence { Evidence, Half }
-import ./helpers/page {
-  answer_one, counts, lines, load_survey, misses_by_chance, saved_lines, sooner, verdicts,
-}
+import ./helpers/browser_storage { saved_lines, store_record }
+import ./helpers/page { answer_one, counts, lines, load_survey, misses_by_chance, sooner, verdicts }
 import ./helpers/surveys { short_survey, sooner_in_sparse }
 import ./record { Figures, Line, Record, SurveyId }
 
@@ -34,7 +33,7 @@ fn open_record_of(count: Size) -> BrowserTab {
   }
 
   tab = open_blank_tab()
-  tab.store(:local, "record", json.encode(record))
+  store_record(tab, record)
   tab.visit("/")
   tab.click("Your record")
   tab

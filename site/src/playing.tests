@@ -1,6 +1,7 @@
 // Whole sessions, from the first screen on.
 import test_tabs { css, open_tab, wait }
-import ./helpers/page { click_at, saved_book }
+import ./helpers/browser_storage { saved_book, survey_key }
+import ./helpers/page { click_at }
 import ./helpers/surveys { on_object }
 import ./plan { Plan }
 
@@ -39,7 +40,7 @@ test "someone who finds everything in rich ground, and hurries through the rest,
 
 test "a saved survey that can't be read gives way to a new one" {
   tab = open_tab("/")
-  tab.store(:local, "survey-3", `{"seed":1,"length":"endless"}`)
+  tab.store(:local, survey_key, `{"seed":1,"length":"endless"}`)
   tab.reload()
   expect tab.count(css(".saved")) == 0
   tab.click("Short survey")
@@ -48,7 +49,7 @@ test "a saved survey that can't be read gives way to a new one" {
 
 test "a survey that was saved when its seed gave other objects isn't offered" {
   answers = List.filled(20, `{"choice":"wave_on","ms":900}`).join(",")
-  (key, offers) = each(("survey", 0), ("survey-2", 0), ("survey-3", 1))
+  (key, offers) = each(("survey", 0), ("survey-2", 0), (survey_key, 1))
   tab = open_tab("/")
   tab.store(:local, key, `{"seed":40,"length":"short","ms_so_far":0,"answers":[` + answers + "]}")
   tab.reload()

@@ -1,6 +1,7 @@
 // Practice on the patches that were missed in the saved survey.
 import json
 import test_tabs { BrowserTab, TestColor, css, open_tab }
+import ./helpers/browser_storage { record_key, store_survey, survey_key }
 import ./helpers/page {
   answer_one, click_at, finish_here, is_drawn_at, lines, open_home, open_survey,
 }
@@ -114,7 +115,7 @@ test "with everything found, there's just the usual anchor, and no button in the
 }
 
 fn saved(tab: BrowserTab) -> List<Text?> {
-  ["survey-3", "record"].map(key => tab.stored(:local, key))
+  [survey_key, record_key].map(key => tab.stored(:local, key))
 }
 
 test "practice changes no result and no record, and the results lead back to its first patch" {
@@ -182,7 +183,7 @@ test "when another tab replaces the survey, the usual anchor takes the missed pa
   set_time_limit(2m)
   tab = open_tab("/")
   anchor = picture(tab, practice.patch(0))
-  tab.store(:local, "survey-3", json.encode(short_survey(6, three_misses())))
+  store_survey(tab, short_survey(6, three_misses()))
 
   // It may be on the first patch, unmarked, or have the teapot ringed.
   expect caption(tab) == first_of_three
@@ -219,7 +220,7 @@ test "a survey that's replaced by one with as many misses starts at that one's f
   var answers = three_misses()
   answers[0].choice = :wave_on
   answers[3] = sooner_in_sparse(6)[3]
-  tab.store(:local, "survey-3", json.encode(short_survey(6, answers)))
+  store_survey(tab, short_survey(6, answers))
   boot = picture(tab, Plan(6, :short).patches[0])
   expect_offer(tab, "You missed this one: Ferry Landing, patch 1 (1 of 3).", "A boot.")
   tab.reload()

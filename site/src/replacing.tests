@@ -1,7 +1,10 @@
 // What the page asks before a new survey replaces one that has answers.
 import json
 import test_tabs { BrowserTab, css, open_tab, wait }
-import ./helpers/page { answer_one, finish_here, open_home, open_survey, saved_book, saved_lines }
+import ./helpers/browser_storage {
+  saved_book, saved_lines, saved_record, store_record, store_survey,
+}
+import ./helpers/page { answer_one, finish_here, open_home, open_survey }
 import ./helpers/surveys { finished_early, short_survey, sooner_in_sparse, waved_on }
 import ./record { Record }
 
@@ -110,8 +113,8 @@ fn save_elsewhere(tab: BrowserTab, change: Change, link: Link) -> Text {
     kept.enter(record.line_for(book) else panic("it hasn't ended"))
   }
 
-  tab.store(:local, "record", json.encode(kept), is_heard: is_heard)
-  tab.store(:local, "survey-3", json.encode(book), is_heard: is_heard)
+  store_record(tab, kept, is_heard: is_heard)
+  store_survey(tab, book, is_heard: is_heard)
 
   // A tab that takes up a survey that has ended gives it its line.
   if change == :ends_another or (book.is_finished() and link != :unsaved) {
@@ -136,7 +139,7 @@ test "whatever another tab saves, and whenever, it's replaced only after a yes t
 
       tab.click("Start afresh")
       expect saved_book(tab).length == :full and saved_book(tab).answers.is_empty()
-      tab.store(:local, "record", none, is_heard: false)
+      store_record(tab, none, is_heard: false)
       tab.close()
     }
   }
@@ -145,9 +148,9 @@ test "whatever another tab saves, and whenever, it's replaced only after a yes t
 test "pictures aren't all that's lost if the record is cleared while the question is open" {
   tab = open_home(finished_early(waved_on(6, 3)))
   tab.click("Full survey")
-  var cleared = json.decode<Record>(tab.stored(:local, "record") else panic("there's no record"))
+  var cleared = saved_record(tab)
   cleared.clear()
-  tab.store(:local, "record", json.encode(cleared), is_heard: each(true, false))
+  store_record(tab, cleared, is_heard: each(true, false))
   tab.click("Start afresh")
   expect saved_book(tab).answers.size == 3
   expect question(tab).contains("the one that you have now will be lost.")
@@ -158,7 +161,7 @@ test "a pause in another tab, or a new survey there with no answers, needs no se
   tab.click("Full survey")
   var paused = waved_on(6, 3)
   paused.pause(paused.turn(), 500)
-  tab.store(:local, "survey-3", json.encode(each(paused, waved_on(7, 0))))
+  store_survey(tab, each(paused, waved_on(7, 0)))
   tab.click("Start afresh")
   expect tab.texts(css(".progress")) == ["Patch 1 of 30"]
 }
@@ -166,7 +169,7 @@ test "a pause in another tab, or a new survey there with no answers, needs no se
 test "a double click on Start afresh doesn't answer the second question" {
   tab = open_home(waved_on(6, 3))
   tab.click("Full survey")
-  tab.store(:local, "survey-3", json.encode(waved_on(6, 4)))
+  store_survey(tab, waved_on(6, 4))
   tab.double_click("Start afresh")
   expect saved_book(tab) == waved_on(6, 4)
 }

@@ -1,7 +1,8 @@
 import json
 import random
 import test_tabs { BrowserTab, css, open_tab, wait }
-import ./helpers/page { click_at, open_patch, open_survey, saved_book, sign_at }
+import ./helpers/browser_storage { saved_book, store_survey }
+import ./helpers/page { click_at, open_patch, open_survey, sign_at }
 import ./helpers/surveys { on_mud, on_object, short_survey, waved_on, waves }
 import ./plan { Plan }
 import ./reservoir
@@ -261,7 +262,7 @@ test "two tabs that look at the same patch record one answer for it" {
 test "a tab that missed another's answer can't give a second one" {
   tab = open_patch(seed, 1)
   ahead = waved_on(seed, 2)
-  tab.store(:local, "survey-3", json.encode(ahead), is_heard: false)
+  store_survey(tab, ahead, is_heard: false)
   wait(1s)
   tab.click("Wave on")
   expect saved_book(tab) == ahead and progress(tab) == ["Patch 3 of 14"]

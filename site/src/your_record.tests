@@ -1,9 +1,10 @@
 // What the record's screen shows.
 import test_tabs { BrowserTab, css, open_tab, wait }
 import ./findings { Findings }
+import ./helpers/browser_storage { saved_book, store_record, survey_key }
 import ./helpers/page {
-  counts, finish_here, lines, load_survey, misses_by_chance, open_survey, pace_by_chance,
-  saved_book, sign_at, sooner, verdicts,
+  counts, finish_here, lines, load_survey, misses_by_chance, open_survey, pace_by_chance, sign_at,
+  sooner, verdicts,
 }
 import ./helpers/surveys {
   at_pace, even_paced, leaning, short_survey, slow_start, sooner_in_sparse,
@@ -93,7 +94,7 @@ test "a line outlasts its survey, and one that's under way shows nothing" {
   before = tab.screen()
 
   // This is a page that has never had a record, with that finished survey saved.
-  tab.store(:local, "record", none, is_heard: false)
+  store_record(tab, none, is_heard: false)
   tab.reload()
   tab.click("Short survey")
   tab.click("Start afresh")
@@ -118,7 +119,7 @@ test "a line outlasts its survey, and one that's under way shows nothing" {
   for label in ["Back", "Full survey", "Start afresh", "Home", "Your record"] { tab.click(label) }
   expect tab.screen() == before
 
-  tab.store(:local, "survey-3", `{"seed":1,"length":"endless"}`)
+  tab.store(:local, survey_key, `{"seed":1,"length":"endless"}`)
   tab.reload()
   tab.click("Your record")
   expect tab.screen() == before and lines(tab).size == 1 and verdicts(tab)[0] == sooner

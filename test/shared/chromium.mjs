@@ -9,6 +9,9 @@ import { tmpdir } from "node:os";
 import { extname, join } from "node:path";
 import { setTimeout as sleep } from "node:timers/promises";
 
+// It's spelled out, and not taken from the page, so that the scripts fail if the key changes.
+const surveyKey = "survey-3";
+
 function serveSite() {
   const types = { ".html": "text/html", ".js": "text/javascript", ".css": "text/css" };
   return createServer((request, response) => {
@@ -73,11 +76,15 @@ export function click(send, selector) {
 // Opens the home screen with this survey saved.
 export async function load(send, address, book) {
   const { identifier } = await send("Page.addScriptToEvaluateOnNewDocument", {
-    source: `localStorage.setItem("survey-3", ${JSON.stringify(JSON.stringify(book))})`,
+    source: `localStorage.setItem("${surveyKey}", ${JSON.stringify(JSON.stringify(book))})`,
   });
   await send("Page.navigate", { url: address });
   await until(send, `document.querySelector(".saved") !== null`);
   await send("Page.removeScriptToEvaluateOnNewDocument", { identifier });
+}
+
+export function savedSurvey(send) {
+  return until(send, `JSON.parse(localStorage.getItem("${surveyKey}"))`);
 }
 
 // Calls `check` with a tab and the site's address, and then stops all that it started.

@@ -1,11 +1,10 @@
 // Opens the page, takes the player's steps, and reads back what shows.
-import json
 import test_tabs { BrowserTab, css, open_blank_tab, wait }
 import ../logbook { Logbook }
 import ../point { Point }
-import ../record { Record }
 import ../route { Length }
 import ../target { Spot }
+import ./browser_storage { store_survey }
 import ./surveys { waved_on }
 
 // Clicks a spot of the patch that's showing, at whatever size it's drawn.
@@ -53,18 +52,8 @@ pub fn load_survey(tab: BrowserTab, book: Logbook) {
 }
 
 fn load_home(tab: BrowserTab, book: Logbook) {
-  tab.store(:local, "survey-3", json.encode(book), is_heard: false)
+  store_survey(tab, book, is_heard: false)
   tab.visit("/")
-}
-
-pub fn saved_book(tab: BrowserTab) -> Logbook {
-  json.decode<Logbook>(tab.stored(:local, "survey-3") else panic("nothing is saved"))
-}
-
-// How many patches each line of the saved record has.
-pub fn saved_lines(tab: BrowserTab) -> List<Size> {
-  text = tab.stored(:local, "record") else return []
-  json.decode<Record>(text).lines.map(line => line.patches)
 }
 
 // Waves on the patch that a survey was paused at.
