@@ -1,6 +1,6 @@
 // Nothing of the page's own lies over a patch.
 import test_tabs { BoundingBox, BrowserTab, css, role, wait }
-import ./helpers/page { click_at, finish_here, is_drawn_at, open_survey }
+import ./helpers/page { click_at, finish_here, is_drawn_at, open_survey, progress }
 import ./helpers/surveys { on_object, waved_on }
 import ./plan { Plan }
 
@@ -28,7 +28,7 @@ test "with storage full, the player is told so, and can still mark a key at the 
   expect is_in_window(tab.bounding_box(save_failure()), width, height)
 
   wait(1s)
-  expect tab.texts(css(".progress")) == ["Patch 18 of 36"]
+  expect progress(tab) == ["Patch 18 of 36"]
   expect tab.bounding_box(css(".mud")) == with_room and is_in_window(with_room, width, height)
   expect not tab.bounding_box(save_failure()).overlaps(with_room)
   click_at(tab, on_object(Plan(102, :short).patches[31]))

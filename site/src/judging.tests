@@ -1,5 +1,4 @@
 // The final survey's verdicts on what's more than chance.
-import json
 import test_tabs { BrowserTab, css, open_blank_tab }
 import ./helpers/browser_storage { store_record }
 import ./helpers/page {

@@ -1,5 +1,4 @@
 // When a survey gets its line in the saved record, and what the page promises about that.
-import json
 import test_tabs { BrowserTab, css, open_blank_tab, open_tab, wait }
 import ./helpers/browser_storage { record_key, saved_book, saved_lines, store_survey, survey_key }
 import ./helpers/page { answer_one, counts, finish_here, lines, load_survey, open_survey }

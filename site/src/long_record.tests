@@ -1,4 +1,3 @@
-import json
 import random
 import test_tabs { BrowserTab, css, open_blank_tab, wait }
 import ./evidence { Evidence, Half }

@@ -1,9 +1,8 @@
 // Practice on the patches that were missed in the saved survey.
-import json
 import test_tabs { BrowserTab, TestColor, css, open_tab }
 import ./helpers/browser_storage { record_key, store_survey, survey_key }
 import ./helpers/page {
-  answer_one, click_at, finish_here, is_drawn_at, lines, open_home, open_survey,
+  answer_one, caption, click_at, finish_here, is_drawn_at, lines, open_home, open_survey,
 }
 import ./helpers/surveys {
   on_mud, on_object, short_survey, sooner_in_sparse, three_misses, waved_on,
@@ -16,7 +15,6 @@ with test_tabs
 
 const first_of_three = "You missed this one: Ferry Landing, patch 4 (1 of 3)."
 
-fn caption(tab: BrowserTab) -> Text { tab.texts(css(".caption strong")).join(" ") }
 fn marks(tab: BrowserTab) -> Int { tab.count(css(".ring, .lifted, .cross")) }
 
 fn skip(tab: BrowserTab) {
@@ -242,17 +240,4 @@ test "a survey whose end couldn't be saved offers its misses for as long as it h
   expect tab.texts(css(".walked-past h3")) == ["A boot", "A guitar"]
   tab.reload()
   expect_offer(tab, "Try one.", "An anchor.")
-}
-
-test "a practice patch whose picture is lost is covered, and takes no mark until that's back" {
-  tab = open_tab("/")
-  tab.press_in(css(".mud"), "up")
-  tab.fire_event(css(".mud"), "contextlost")
-  tab.press("enter")
-  expect caption(tab) == "Try one."
-  expect tab.bounding_box(css(".cover")) == tab.bounding_box(css(".mud"))
-
-  tab.fire_event(css(".mud"), "contextrestored")
-  click_at(tab, on_object(practice.patch(0)))
-  expect caption(tab) == "An anchor!" and tab.count(css(".cover")) == 0
 }

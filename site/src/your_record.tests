@@ -3,8 +3,8 @@ import test_tabs { BrowserTab, css, open_tab, wait }
 import ./findings { Findings }
 import ./helpers/browser_storage { saved_book, store_record, survey_key }
 import ./helpers/page {
-  counts, finish_here, lines, load_survey, misses_by_chance, open_survey, pace_by_chance, sign_at,
-  sooner, verdicts,
+  counts, finish_here, lines, load_survey, misses_by_chance, open_survey, pace_by_chance, progress,
+  sign_at, sooner, verdicts,
 }
 import ./helpers/surveys {
   at_pace, even_paced, leaning, short_survey, slow_start, sooner_in_sparse,
@@ -25,7 +25,7 @@ test "an empty record says how to fill it, and a survey can be started from ther
   expect tab.texts(css("h1")) == ["Anything in the Mud"]
   tab.click("Your record")
   tab.click("Short survey")
-  expect tab.texts(css(".progress")) == ["Patch 1 of 14"]
+  expect progress(tab) == ["Patch 1 of 14"]
 }
 
 test "a survey's line has the figures of its final survey, and Back returns to that" {

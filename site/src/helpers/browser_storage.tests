@@ -30,3 +30,8 @@ pub fn saved_lines(tab: BrowserTab) -> List<Size> {
   if tab.stored(:local, record_key) is none { return [] }
   saved_record(tab).lines.map(line => line.patches)
 }
+
+// The times of the saved answers from this position on, to the nearest tenth of a second.
+pub fn saved_tenths(tab: BrowserTab, from: Size) -> List<Int> {
+  saved_book(tab).answers[from..].map(answer => (Int(answer.ms) + 50) / 100)
+}

@@ -97,3 +97,8 @@ pub fn sign_at(tab: BrowserTab, canvas: Str, at: Point, units: F64) -> Text {
     else => "other"
   }
 }
+
+pub fn progress(tab: BrowserTab) -> List<Text> { tab.texts(css(".progress")) }
+
+// The opening words under a practice patch.
+pub fn caption(tab: BrowserTab) -> Text { tab.texts(css(".caption strong")).join(" ") }

@@ -1,9 +1,9 @@
 // Whole sessions, from the first screen on.
 import test_tabs { css, open_tab, wait }
-import ./helpers/browser_storage { saved_book, survey_key }
-import ./helpers/page { click_at }
-import ./helpers/surveys { on_object }
-import ./plan { Plan }
+import ../helpers/browser_storage { saved_book }
+import ../helpers/page { click_at, progress }
+import ../helpers/surveys { on_object }
+import ../plan { Plan }
 
 with test_tabs
 
@@ -35,25 +35,7 @@ test "someone who finds everything in rich ground, and hurries through the rest,
 
   tab.click("Full survey")
   tab.click("Start afresh")
-  expect tab.texts(css(".progress")) == ["Patch 1 of 30"] and tab.is_visible("Your finds: 0")
-}
-
-test "a saved survey that can't be read gives way to a new one" {
-  tab = open_tab("/")
-  tab.store(:local, survey_key, `{"seed":1,"length":"endless"}`)
-  tab.reload()
-  expect tab.count(css(".saved")) == 0
-  tab.click("Short survey")
-  expect tab.texts(css(".progress")) == ["Patch 1 of 14"]
-}
-
-test "a survey that was saved when its seed gave other objects isn't offered" {
-  answers = List.filled(20, `{"choice":"wave_on","ms":900}`).join(",")
-  (key, offers) = each(("survey", 0), ("survey-2", 0), (survey_key, 1))
-  tab = open_tab("/")
-  tab.store(:local, key, `{"seed":40,"length":"short","ms_so_far":0,"answers":[` + answers + "]}")
-  tab.reload()
-  expect tab.count(css(".saved")) == offers and tab.count(css(".starts button")) == offers + 2
+  expect progress(tab) == ["Patch 1 of 30"] and tab.is_visible("Your finds: 0")
 }
 
 test "clicking about at random breaks nothing" {

@@ -1,12 +1,11 @@
 // What the page asks before a new survey replaces one that has answers.
-import json
 import test_tabs { BrowserTab, css, open_tab, wait }
-import ./helpers/browser_storage {
+import ../helpers/browser_storage {
   saved_book, saved_lines, saved_record, store_record, store_survey,
 }
-import ./helpers/page { answer_one, finish_here, open_home, open_survey }
-import ./helpers/surveys { finished_early, short_survey, sooner_in_sparse, waved_on }
-import ./record { Record }
+import ../helpers/page { answer_one, finish_here, open_home, open_patch, open_survey, progress }
+import ../helpers/surveys { finished_early, short_survey, sooner_in_sparse, waved_on }
+import ../record { Record }
 
 with test_tabs
 
@@ -29,6 +28,18 @@ fn walk_five_in_another_tab() {
   other.close()
 }
 
+test "starting afresh asks first" {
+  tab = open_patch(3, 5)
+  tab.click("Pause")
+  tab.click("Home")
+  tab.click("Full survey")
+  tab.click("Cancel")
+  expect tab.is_visible("5 of 100 patches checked")
+  tab.click("Full survey")
+  tab.click("Start afresh")
+  expect progress(tab) == ["Patch 1 of 30"] and saved_book(tab).answers.is_empty()
+}
+
 test "a question that was left open is asked again once another tab has a survey under way" {
   set_time_limit(2m)
   tab = open_survey(short_survey(6, sooner_in_sparse(6)))
@@ -41,7 +52,7 @@ test "a question that was left open is asked again once another tab has a survey
 
   if each(false, true) {
     tab.click("Start afresh")
-    expect tab.texts(css(".progress")) == ["Patch 1 of 14"] and saved_book(tab).answers.is_empty()
+    expect progress(tab) == ["Patch 1 of 14"] and saved_book(tab).answers.is_empty()
   } else {
     tab.click("Cancel")
     tab.reload()
@@ -163,7 +174,7 @@ test "a pause in another tab, or a new survey there with no answers, needs no se
   paused.pause(paused.turn(), 500)
   store_survey(tab, each(paused, waved_on(7, 0)))
   tab.click("Start afresh")
-  expect tab.texts(css(".progress")) == ["Patch 1 of 30"]
+  expect progress(tab) == ["Patch 1 of 30"]
 }
 
 test "a double click on Start afresh doesn't answer the second question" {
