@@ -102,3 +102,25 @@ pub fn three_misses() -> List<Answer> {
 
   answers
 }
+
+// Seed 3, giving up after 4 s on rich ground and 2.5 s on sparse. Misses one test object in rich
+// ground, and two others and the car in sparse ground. One of those is by a wrong mark, and an
+// empty patch is marked too.
+pub fn hasty_answers() -> List<Answer> {
+  plan = Plan(3, :short)
+  var answers = at_pace(3, [4000, 2500, 2500, 4000])
+  for i, pair in plan.twins {
+    answers[pair.rich].ms = u32(1000 + 200 * i)
+    answers[pair.sparse].ms = u32(800 + 200 * i)
+  }
+
+  for position in [plan.twins[0].sparse, plan.twins[2].rich, position_of(plan, :car)] {
+    answers[position].choice = :wave_on
+  }
+
+  for position in [plan.twins[1].sparse, 14] {
+    answers[position].choice = :mark(on_mud(plan.patches[position]))
+  }
+
+  answers
+}

@@ -1,8 +1,11 @@
 // What the page does and says when a save fails. layout.tests has where it says so.
 import random
 import test_tabs { css, wait }
-import ../helpers/browser_storage { saved_book }
-import ../helpers/page { open_patch, progress }
+import ../helpers/browser_storage { saved_book, saved_lines }
+import ../helpers/page {
+  answer_one, one_patch_to_go, open_patch, open_survey, pictures_lost, progress, record_unsaved,
+}
+import ../helpers/surveys { short_survey, sooner_in_sparse }
 
 with test_tabs
 
@@ -50,4 +53,41 @@ test "as storage fills and clears, a pause says that the place is saved just whe
     if not is_full { expect saved_book(tab).answers.size == answered }
     tab.click("Keep searching")
   }
+}
+
+test "if nothing can be saved, the final survey says so, and no line is promised" {
+  tab = one_patch_to_go()
+  tab.set_storage_full(true)
+  answer_one(tab)
+  expect tab.texts(css("h1")) == ["Where finds were rare, you gave up 33% sooner."]
+  expect tab.has_text(css(".report .unsaved"), record_unsaved) and saved_lines(tab) == []
+  tab.click("Short survey")
+  expect tab.has_text(css("dialog"), "may be lost altogether")
+    and not tab.has_text(css("dialog"), pictures_lost)
+}
+
+test "a line that couldn't be saved is saved once there's room, even after its survey is replaced" {
+  tab = one_patch_to_go()
+  tab.set_storage_full(true)
+  answer_one(tab)
+  tab.click("Short survey")
+  tab.click("Start afresh")
+  tab.click("Home")
+  expect tab.has_text(css(".home .unsaved"), record_unsaved)
+  tab.set_storage_full(false)
+
+  // The new survey wasn't saved either, so the old one is still there to be asked about.
+  tab.click("Short survey")
+  expect tab.has_text(css("dialog"), "a survey with 99 of 100 patches checked will be lost.")
+  tab.click("Start afresh")
+  tab.click("Home")
+  expect saved_lines(tab) == [100] and tab.count(css(".unsaved")) == 0
+}
+
+test "a line that's already saved is still promised when storage is full" {
+  tab = open_survey(short_survey(6, sooner_in_sparse(6)))
+  tab.set_storage_full(true)
+  tab.reload()
+  tab.click("Short survey")
+  expect tab.has_text(css("dialog"), pictures_lost) and tab.count(css(".unsaved")) == 0
 }

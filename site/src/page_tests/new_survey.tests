@@ -3,7 +3,9 @@ import test_tabs { BrowserTab, css, open_tab, wait }
 import ../helpers/browser_storage {
   saved_book, saved_lines, saved_record, store_record, store_survey,
 }
-import ../helpers/page { answer_one, finish_here, open_home, open_patch, open_survey, progress }
+import ../helpers/page {
+  answer_one, finish_here, open_home, open_patch, open_survey, pictures_lost, progress,
+}
 import ../helpers/surveys { finished_early, short_survey, sooner_in_sparse, waved_on }
 import ../record { Record }
 
@@ -44,7 +46,7 @@ test "a question that was left open is asked again once another tab has a survey
   set_time_limit(2m)
   tab = open_survey(short_survey(6, sooner_in_sparse(6)))
   tab.click("Short survey")
-  expect question(tab).contains("only its pictures will be lost.")
+  expect question(tab).contains(pictures_lost)
   walk_five_in_another_tab()
   tab.click("Start afresh")
   expect saved_book(tab).answers.size == 5
@@ -129,7 +131,7 @@ fn save_elsewhere(tab: BrowserTab, change: Change, link: Link) -> Text {
 
   // A tab that takes up a survey that has ended gives it its line.
   if change == :ends_another or (book.is_finished() and link != :unsaved) {
-    "only its pictures will be lost."
+    pictures_lost
   } else {
     "{book.answers.size} of 100 patches checked will be lost."
   }

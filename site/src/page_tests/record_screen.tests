@@ -1,16 +1,16 @@
 // What the record's screen shows.
 import test_tabs { BrowserTab, css, open_tab, wait }
-import ./findings { Findings }
-import ./helpers/browser_storage { saved_book, store_record, survey_key }
-import ./helpers/page {
+import ../findings { Findings }
+import ../helpers/browser_storage { saved_book, store_record, survey_key }
+import ../helpers/page {
   counts, finish_here, lines, load_survey, misses_by_chance, open_survey, pace_by_chance, progress,
   sign_at, sooner, verdicts,
 }
-import ./helpers/surveys {
+import ../helpers/surveys {
   at_pace, even_paced, leaning, short_survey, slow_start, sooner_in_sparse,
 }
-import ./plan { Plan }
-import ./point { Point }
+import ../plan { Plan }
+import ../point { Point }
 
 with test_tabs
 

@@ -1,7 +1,8 @@
+// Clearing the record, and that a cleared line never returns.
 import test_tabs { BrowserTab, css, open_tab }
-import ./helpers/browser_storage { saved_book, saved_lines, saved_record, store_record }
-import ./helpers/page { answer_one, finish_here, lines, load_survey, open_survey }
-import ./helpers/surveys { leaning, short_survey, sooner_in_sparse }
+import ../helpers/browser_storage { saved_book, saved_lines, saved_record, store_record }
+import ../helpers/page { answer_one, finish_here, lines, load_survey, open_survey, record_unsaved }
+import ../helpers/surveys { leaning, short_survey, sooner_in_sparse }
 
 with test_tabs
 
@@ -91,5 +92,5 @@ test "a clearing that couldn't be saved says so" {
   tab.set_storage_full(true)
   clear(tab)
   expect saved_lines(tab) == [100]
-  expect tab.has_text(css(".record .unsaved"), "Your record couldn't be saved.")
+  expect tab.has_text(css(".record .unsaved"), record_unsaved)
 }

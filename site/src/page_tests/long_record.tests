@@ -1,10 +1,13 @@
+// A record of 200 surveys.
 import random
 import test_tabs { BrowserTab, css, open_blank_tab, wait }
-import ./evidence { Evidence, Half }
-import ./helpers/browser_storage { saved_lines, store_record }
-import ./helpers/page { answer_one, counts, lines, load_survey, misses_by_chance, sooner, verdicts }
-import ./helpers/surveys { short_survey, sooner_in_sparse }
-import ./record { Figures, Line, Record, SurveyId }
+import ../evidence { Evidence, Half }
+import ../helpers/browser_storage { saved_lines, store_record }
+import ../helpers/page {
+  answer_one, counts, lines, load_survey, misses_by_chance, record_unsaved, sooner, verdicts,
+}
+import ../helpers/surveys { short_survey, sooner_in_sparse }
+import ../record { Figures, Line, Record, SurveyId }
 
 with test_tabs
 
@@ -68,8 +71,8 @@ test "if the 201st can't be saved, its final survey appears, and both screens sa
   tab.set_storage_full(true)
   answer_one(tab)
   expect tab.texts(css("h1")) == ["Where finds were rare, you gave up 33% sooner."]
-  expect tab.has_text(css(".unsaved"), "Your record couldn't be saved.")
+  expect tab.has_text(css(".unsaved"), record_unsaved)
   tab.click("Your record")
-  expect tab.has_text(css(".unsaved"), "Your record couldn't be saved.")
+  expect tab.has_text(css(".unsaved"), record_unsaved)
   expect saved_lines(tab).size == 200
 }

@@ -1,15 +1,12 @@
 // When a survey gets its line in the saved record, and what the page promises about that.
-import test_tabs { BrowserTab, css, open_blank_tab, open_tab, wait }
-import ./helpers/browser_storage { record_key, saved_book, saved_lines, store_survey, survey_key }
-import ./helpers/page { answer_one, counts, finish_here, lines, load_survey, open_survey }
-import ./helpers/surveys { leaning, short_survey, sooner_in_sparse }
+import test_tabs { css, open_blank_tab, open_tab, wait }
+import ../helpers/browser_storage { record_key, saved_book, saved_lines, store_survey, survey_key }
+import ../helpers/page {
+  answer_one, counts, finish_here, lines, load_survey, one_patch_to_go, open_survey, pictures_lost,
+}
+import ../helpers/surveys { leaning, short_survey, sooner_in_sparse }
 
 with test_tabs
-
-const pictures_lost = "only its pictures will be lost."
-const unsaved = "Your record couldn't be saved."
-
-fn one_patch_to_go() -> BrowserTab { open_survey(short_survey(6, sooner_in_sparse(6)[..99])) }
 
 test "a survey gets its line with its last answer, even if the page is closed at once" {
   tab = one_patch_to_go()
@@ -69,43 +66,6 @@ test "two tabs that both end a survey give it one line" {
   wait(1s)
   for tab in [first, second] { tab.reload() }
   expect saved_lines(first) == [100]
-}
-
-test "if nothing can be saved, the final survey says so, and no line is promised" {
-  tab = one_patch_to_go()
-  tab.set_storage_full(true)
-  answer_one(tab)
-  expect tab.texts(css("h1")) == ["Where finds were rare, you gave up 33% sooner."]
-  expect tab.has_text(css(".report .unsaved"), unsaved) and saved_lines(tab) == []
-  tab.click("Short survey")
-  expect tab.has_text(css("dialog"), "may be lost altogether")
-    and not tab.has_text(css("dialog"), pictures_lost)
-}
-
-test "a line that couldn't be saved is saved once there's room, even after its survey is replaced" {
-  tab = one_patch_to_go()
-  tab.set_storage_full(true)
-  answer_one(tab)
-  tab.click("Short survey")
-  tab.click("Start afresh")
-  tab.click("Home")
-  expect tab.has_text(css(".home .unsaved"), unsaved)
-  tab.set_storage_full(false)
-
-  // The new survey wasn't saved either, so the old one is still there to be asked about.
-  tab.click("Short survey")
-  expect tab.has_text(css("dialog"), "a survey with 99 of 100 patches checked will be lost.")
-  tab.click("Start afresh")
-  tab.click("Home")
-  expect saved_lines(tab) == [100] and tab.count(css(".unsaved")) == 0
-}
-
-test "a line that's already saved is still promised when storage is full" {
-  tab = open_survey(short_survey(6, sooner_in_sparse(6)))
-  tab.set_storage_full(true)
-  tab.reload()
-  tab.click("Short survey")
-  expect tab.has_text(css("dialog"), pictures_lost) and tab.count(css(".unsaved")) == 0
 }
 
 test "a survey whose end wasn't saved, though its line was, has one line when it ends again" {

@@ -1,15 +1,16 @@
-// Practice on the patches that were missed in the saved survey.
+// The home screen's practice patches: the usual ones, and those missed in the saved survey.
 import test_tabs { BrowserTab, TestColor, css, open_tab }
-import ./helpers/browser_storage { record_key, store_survey, survey_key }
-import ./helpers/page {
+import ../helpers/browser_storage { record_key, store_survey, survey_key }
+import ../helpers/page {
   answer_one, caption, click_at, finish_here, is_drawn_at, lines, open_home, open_survey,
 }
-import ./helpers/surveys {
+import ../helpers/surveys {
   on_mud, on_object, short_survey, sooner_in_sparse, three_misses, waved_on,
 }
-import ./plan { Patch, Plan }
-import ./point { Point }
-import ./practice
+import ../plan { Patch, Plan }
+import ../point { Point }
+import ../practice
+import ../target { Spot }
 
 with test_tabs
 
@@ -36,6 +37,29 @@ fn expect_offer(tab: BrowserTab, words: Str, thing: Str) {
   expect caption(tab) == words and marks(tab) == 0
   tab.click("Show me")
   expect caption(tab) == thing
+}
+
+test "a practice patch can be missed, and then found" {
+  tab = open_tab("/")
+  click_at(tab, on_mud(practice.patch(0)))
+  expect tab.texts(css(".caption p")) == ["Not there. Something is half buried here. Click on it."]
+  expect is_drawn_at(tab, css(".cross"), on_mud(practice.patch(0)))
+  click_at(tab, Spot { x: 560, y: 730 })
+  expect is_drawn_at(tab, css(".cross"), Spot { x: 560, y: 730 })
+
+  click_at(tab, on_object(practice.patch(0)))
+  expect tab.texts(css(".caption p")) == ["An anchor! Nobody had tied on the other end."]
+  expect tab.count(css(".cross")) == 0 and tab.count(css(".lifted")) == 1
+}
+
+test "Show me rings the object, which then can't be claimed as a find" {
+  tab = open_tab("/")
+  tab.click("Show me")
+  tab.click("Try another")
+  tab.click("Show me")
+  expect is_drawn_at(tab, css(".ring"), on_object(practice.patch(1)))
+  click_at(tab, on_object(practice.patch(1)))
+  expect tab.texts(css(".caption strong")) == ["A key."]
 }
 
 test "a patch that was missed comes first, and isn't named or ringed until it's found" {

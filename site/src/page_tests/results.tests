@@ -1,35 +1,14 @@
+// What a survey's results show: their words, bars, table, map, pictures and chart.
 import test_tabs { BrowserTab, css, wait }
-import ./helpers/page { finish_here, is_drawn_at, open_survey, sign_at }
-import ./helpers/surveys { at_pace, on_mud, on_object, position_of, short_survey, waved_on }
-import ./logbook { Answer }
-import ./plan { Plan }
-import ./point { Point }
-import ./reservoir
+import ../helpers/page { finish_here, open_survey, sign_at }
+import ../helpers/surveys { hasty_answers, position_of, short_survey, waved_on }
+import ../plan { Plan }
+import ../point { Point }
+import ../reservoir
 
 with test_tabs
 
 const seed = 3
-
-// Gives up after 4 s on rich ground and 2.5 s on sparse. Misses one test object in rich ground, and
-// two others and the car in sparse ground. One of those is by a wrong mark, as is one empty patch.
-fn hasty_answers() -> List<Answer> {
-  plan = Plan(seed, :short)
-  var answers = at_pace(seed, [4000, 2500, 2500, 4000])
-  for i, pair in plan.twins {
-    answers[pair.rich].ms = u32(1000 + 200 * i)
-    answers[pair.sparse].ms = u32(800 + 200 * i)
-  }
-
-  for position in [plan.twins[0].sparse, plan.twins[2].rich, position_of(plan, :car)] {
-    answers[position].choice = :wave_on
-  }
-
-  for position in [plan.twins[1].sparse, 14] {
-    answers[position].choice = :mark(on_mud(plan.patches[position]))
-  }
-
-  answers
-}
 
 fn hasty_report() -> BrowserTab { open_survey(short_survey(seed, hasty_answers())) }
 
@@ -103,24 +82,6 @@ test "each test object is shown beside its twin, with how each search ended" {
     == ["A rubber duck Heron Reach, patch 34. Found in 1.4 s."]
 }
 
-test "a second look rings the object, and shows where a wrong mark went" {
-  (tab, plan) = (hasty_report(), Plan(seed, :short))
-  tab.click(css(".walked-past li:nth-child(3) button"))
-  wait(1s)
-  expect is_drawn_at(tab, css(".ring"), on_object(plan.patches[33]))
-  expect is_drawn_at(tab, css(".cross"), on_mud(plan.patches[33]))
-
-  tab.click("Next")
-  wait(1s)
-  expect is_drawn_at(tab, css(".ring"), on_object(plan.patches[position_of(plan, :car)]))
-    and tab.count(css(".cross")) == 0
-  tab.click("Next")
-  tab.click("Ring it")
-  expect tab.texts(css(".viewer strong")) == ["A padlock"] and tab.count(css(".ring")) == 0
-  tab.press("escape")
-  expect tab.count(css(".viewer")) == 0
-}
-
 test "the chart has each patch at its time, at any width" {
   tab = hasty_report()
   canvas = css(".timeline canvas")
@@ -164,10 +125,4 @@ test "a report with nothing to compare says so" {
   expect tab.texts(css("h1")) == ["There's too little here to compare your pace."]
   expect tab.texts(css(".bar strong")) == ["0.9 s", "–", "0 of 0", "0 of 0"]
   expect tab.has_text(css(".walked-past"), "Nothing at all.") and tab.count(css(".twins")) == 0
-}
-
-test "the report fits a phone" {
-  tab = hasty_report()
-  tab.resize(360, 640)
-  expect not tab.overflows_horizontally(css("html"))
 }
