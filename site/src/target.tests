@@ -1,10 +1,10 @@
 import random
 import ./burial
 import ./figures
+import ./helpers/tracing { clearance, in_figure, shows, trace_round }
 import ./lines
 import ./pose { Pose }
 import ./things { Thing }
-import ./tracing { clearance, in_figure, shows, trace_round }
 
 // An upright bottle, 30 wide, with its mouth at a height of 150 and its bottom end in the mud.
 fn bottle() -> Target {

@@ -1,18 +1,19 @@
 // That the pictures show what's measured: each thing above its mud line, and mud below it. They're
 // read by the dark rim round a thing, which has a shade of about 55, where mud has about 130.
-import test_tabs { css, wait }
-import ./burial { Specimen }
-import ./figures { Part }
-import ./helpers/page { open_survey }
-import ./helpers/pictures { Picture, close_up, median, search }
-import ./helpers/surveys { object_at, position_of, waved_on }
-import ./lines { path }
-import ./plan { Plan }
-import ./point { Point, polar }
-import ./showing { feature_of }
-import ./target { Target }
-import ./things { Thing }
-import ./tracing { clearance, trace_round }
+import test_tabs { TestColor, css, open_tab, wait }
+import ../burial { Specimen }
+import ../figures { Part }
+import ../helpers/feature_lines { feature_of }
+import ../helpers/page { open_survey }
+import ../helpers/pictures { Picture, close_up, median, search }
+import ../helpers/surveys { object_at, position_of, waved_on }
+import ../helpers/tracing { clearance, trace_round }
+import ../lines { path }
+import ../plan { Plan }
+import ../point { Point, polar }
+import ../practice
+import ../target { Target }
+import ../things { Thing }
 
 with test_tabs
 
@@ -146,4 +147,48 @@ test "a test object is painted as plainly on its sparse shore as on its rich one
   })
 
   expect (twins[0].0 - twins[1].0).abs() <= 6.0 and (twins[0].1 - twins[1].1).abs() <= 6.0
+}
+
+fn is_shadow(color: TestColor) -> Bool {
+  (color.r - 50).abs() <= 2 and (color.g - 38).abs() <= 2 and (color.b - 25).abs() <= 2
+}
+
+// A washed picture is 116 units and 144 pixels across, so a pixel reaches 0.57 from its middle.
+test "a washed thing stops, and its shadow begins, at the edge that's measured" {
+  set_time_limit(5m)
+  tab = open_tab("/")
+  for thing in Thing.all {
+    canvas = css(".shelf .washed:nth-child({Int(thing) + 1})")
+    (parts, outline) = (figures.of(thing).parts, trace_round(thing))
+    width = tab.bounding_box(canvas).width
+    (padding, scale) = (0.08 * width, 0.84 * width / 144.0)
+    var seen = Set<Bool>()
+    for i in 0..outline.size by outline.size / 20 {
+      near = (outline[i].middle + Point { x: 58.0, y: 58.0 }) * (144.0 / 116.0)
+      for (x, y) in [(-0.5, -0.5), (1.5, 1.5), (0.5, -0.5), (0.5, 1.5), (-0.5, 0.5), (1.5, 0.5)] {
+        pixel = Point { x: near.x.floor() + x, y: near.y.floor() + y }
+        gap = clearance(parts, pixel * (116.0 / 144.0) - Point { x: 58.0, y: 58.0 })
+        if not (0.6 < gap.abs() < 0.9) { continue }
+        color = tab.color_at(canvas, padding + pixel.x * scale, padding + pixel.y * scale)
+        expect is_shadow(color) == (gap > 0.0)
+        seen.add(gap > 0.0)
+      }
+    }
+
+    expect seen.size == 2
+  }
+}
+
+test "a bottle is painted where it's judged to be, with its low end under the mud" {
+  tab = open_tab("/")
+  for label in ["Show me", "Try another", "Show me", "Try another"] { tab.click(label) }
+  bottle = practice.patch(2).target else panic("a practice patch is empty")
+  scale = tab.bounding_box(css(".mud")).width / 800.0
+  is_green = [31.0, 12.0, -46.0].map(x => {
+    at = (bottle.at.point() + bottle.specimen.pose.place(Point { x, y: 2.0 })) * scale
+    color = tab.color_at(css(".mud"), at.x, at.y)
+    color.g > color.r
+  })
+
+  expect is_green == [true, true, false]
 }

@@ -1,14 +1,14 @@
 // That the feature which gives a thing away is in its pictures, and not just above the mud's level.
 import test_tabs
-import ./burial { Specimen }
-import ./helpers/pictures { Picture, look_at, median }
-import ./helpers/surveys { position_of }
-import ./lines { circle, path }
-import ./plan { Plan }
-import ./point { Point }
-import ./target { Target }
-import ./things { Thing }
-import ./tracing { shows }
+import ../burial { Specimen }
+import ../helpers/pictures { Picture, look_at, median }
+import ../helpers/surveys { position_of }
+import ../helpers/tracing { shows }
+import ../lines { circle, path }
+import ../plan { Plan }
+import ../point { Point }
+import ../target { Target }
+import ../things { Thing }
 
 with test_tabs
 
@@ -102,4 +102,53 @@ test "a feature that's drawn inside the outline stands out, in its patch and its
   look_at(seed, :full, position_of(Plan(seed, :full), thing), (picture, object) => {
     picture.expect_contrasts(object)
   })
+}
+
+// How light the picture is at each of these points of the car that's out of the mud.
+fn Picture.shades(self, car: Target, points: Str) -> List<F64> {
+  (lying, level) = (car.specimen.pose, car.specimen.mud_level)
+  @shades_of(car, path(points).filter(point => lying.height(lying.place(point)) > F64(level + 3)))
+}
+
+// Points of the car's figure.
+const car_body = "M 22 1 L 30 -1 L 38 1 L -16 1 L -16 8 L -24 -1 L -40 3 L -8.5 -20.3"
+const windows = "M -4 -14 L -3 -8 L 3 -12 L 9 -8 L -13 -14 L -14 -8 L -20 -11 L -25 -8"
+const door = "M -8.5 0 L -8.5 7 L 4 10 L 16.5 3"
+const front_wheel = "M 30 6.5 L 36.5 13 L 30 19.5 L 23.5 13"
+const back_wheel = "M -29 6.5 L -22.5 13 L -29 19.5 L -35.5 13"
+
+// Wherever the feature is above the mud, its shade is well away from any that the body has.
+fn Picture.expect_to_stand_out(self, car: Target, feature: Str) {
+  (shades, body_shades) = (@shades(car, feature), @shades(car, car_body))
+  expect body_shades.size >= 3
+  for shade in shades {
+    for body_shade in body_shades { expect (shade - body_shade).abs() >= 25.0 }
+  }
+}
+
+fn look_at_car(seed: Int, look: fn(Picture, Target)) {
+  look_at(seed, :short, position_of(Plan(seed, :short), :car), look)
+}
+
+test "a car's windows are plainly a different shade from its body" {
+  set_time_limit(2m)
+  look_at_car(40, (picture, car) => {
+    expect picture.shades(car, windows).size >= 6
+    picture.expect_to_stand_out(car, windows)
+  })
+}
+
+test "however a car lies, its windows, door and wheels stand out where they're above the mud" {
+  set_time_limit(5m)
+  var seen = Set<Text>()
+  for seed in [40, 1, 2, 4, 5, 6, 10] {
+    look_at_car(seed, (picture, car) => {
+      for feature in [windows, door, front_wheel, back_wheel] {
+        picture.expect_to_stand_out(car, feature)
+        if not picture.shades(car, feature).is_empty() { seen.add(feature) }
+      }
+    })
+  }
+
+  expect seen.size == 4
 }

@@ -1,11 +1,11 @@
 // A slow model of an outline, traced as a person would: by finding where the thing stops and the
 // ground begins. It shares no geometry with the code that it checks.
-import ./burial { Specimen }
-import ./figures { Part }
-import ./lines
-import ./point { Point }
-import ./pose { Pose }
-import ./things { Thing }
+import ../burial { Specimen }
+import ../figures { Part }
+import ../lines
+import ../point { Point }
+import ../pose { Pose }
+import ../things { Thing }
 
 // A short piece of the edge between a thing and the ground.
 pub data Step { middle: Point, length: F64 }
