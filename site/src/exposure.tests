@@ -37,7 +37,7 @@ test "however a thing is buried, 60% to 80% of its outline shows, and that's wha
   for _ in 0..500 { expect_fair(burial.bury(edit rng, thing), outline) }
 }
 
-test "that goes for everything in a survey or a practice patch" {
+test "every object in a survey or a practice patch shows 60% to 80% of its outline, as reported" {
   set_time_limit(2m)
   outlines = Thing.all.map(trace_round)
   for seed in 0..20 {
@@ -82,7 +82,7 @@ test "enough of a bottle shows" {
 const sound_hole = Point { x: -16.0 }
 const rim_of_hole = List.filled_by(360, i => sound_hole + polar(F64(i).to_radians(), 6.0))
 
-test "a guitar that looked like a spade shows its whole sound hole" {
+test "a guitar that's sunk at a slant shows its whole sound hole" {
   guitar = specimen_in(9, 238, length: :full)
   expect guitar.pose == Pose { thing: :guitar, size: 142, turn: 266, rise: 308, ripple: 165 }
   expect_fair(guitar, trace_round(:guitar))
@@ -108,7 +108,7 @@ test "a mark anywhere on a guitar's sound hole is a find" {
   }
 }
 
-test "a guitar whose hole is only just clear of the mud is left as it lies" {
+test "a guitar's sound hole may be only just clear of the mud" {
   guitar = specimen_in(6, 26, length: :full)
   expect guitar.pose == Pose { thing: :guitar, size: 124, turn: 51, rise: 35, ripple: 55 }
   expect guitar.mud_level == -25 and rim_of_hole.all(point => shows(guitar, point))

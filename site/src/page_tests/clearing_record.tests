@@ -72,7 +72,7 @@ test "a tab that missed the clearing doesn't bring the lines back" {
   expect saved_lines(tab) == [30]
 }
 
-test "nor does a tab that's holding a line that it couldn't save" {
+test "a tab that's holding a line that it couldn't save doesn't bring cleared lines back" {
   first = open_survey(short_survey(6, leaning(6)))
   load_survey(first, short_survey(7, leaning(7)[..30]))
   first.set_storage_full(true)

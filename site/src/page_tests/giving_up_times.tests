@@ -51,7 +51,7 @@ test "a half counts once three empty patches have been waved on at each of its s
   expect_times(tab, rich, sparse, headline)
 }
 
-test "the saved survey's line takes the times of its results, and an older line keeps its own" {
+test "the saved survey's line takes the times of its results, and any other line keeps its own" {
   book = short_survey(6, speeding_up())
   var pooled = record.line_for(book) else panic("it hasn't ended")
   pooled.sparse.giving_up_ms = 4000

@@ -65,7 +65,7 @@ test "a record of 200 surveys can be read in any window, with no scrolling sidew
   expect numbers == List.filled_by(200, i => "{i + 1}")
 }
 
-test "if the 201st can't be saved, its final survey appears, and both screens say so" {
+test "if the 201st line can't be saved, its results still appear, and they and the record say so" {
   tab = open_record_of(200)
   load_survey(tab, short_survey(6, sooner_in_sparse(6)[..99]))
   tab.set_storage_full(true)

@@ -87,7 +87,7 @@ test "every thing is painted in its patch, down to the mud's level and no farthe
   search(seed, :full, position).expect_to_show(object_at(plan, position))
 }
 
-test "and so it is in its close-up" {
+test "every thing is painted in its close-up, down to the mud's level and no farther" {
   set_time_limit(5m)
   objects = Plan(seed, :full).patches.filter_map(patch => patch.target)
   tab = open_survey(waved_on(seed, 240, length: :full))

@@ -36,7 +36,7 @@ test "a survey that's finished early gets its line, and one that's replaced does
   expect saved_lines(tab) == [23]
 }
 
-test "a survey that ended before there was a record gets its line as the page opens" {
+test "a saved survey that has ended, and has no line, gets one as the page opens" {
   answers = List.filled(20, `{"choice":"wave_on","ms":900}`).join(",")
   tab = open_blank_tab()
   opening = `{"seed":40,"length":"short","ms_so_far":0,"is_cut_short":true,"answers":[`
@@ -45,7 +45,7 @@ test "a survey that ended before there was a record gets its line as the page op
   expect saved_lines(tab) == [20] and saved_book(tab).answers.size == 20
 }
 
-test "a survey that's ended by an older page, in another tab, gets its line before it's replaced" {
+test "a survey that another tab ends without saving its line gets one before it's replaced" {
   is_heard = each(true, false)
   tab = one_patch_to_go()
   tab.click("Home")
@@ -85,7 +85,7 @@ test "a record that can't be read is set aside, and a new one is begun" {
   expect saved_lines(tab) == [100] and tab.stored(:local, "{record_key}.unread") == `{"lines":7}`
 }
 
-test "a line that was saved by this version still reads the same" {
+test "a record's saved text is read back as its line and its counts" {
   tab = open_blank_tab()
   tab.store(:local, record_key, """
     \{"lines":[\{"id":\{"seed":6,"first_ms":700},"length":"full","patches":200,"things":30,"found":25,

@@ -39,7 +39,7 @@ test "a saved survey that can't be read gives way to a new one" {
   expect progress(tab) == ["Patch 1 of 14"]
 }
 
-test "a survey that was saved when its seed gave other objects isn't offered" {
+test "a survey is offered only if it's saved under the current key" {
   answers = List.filled(20, `{"choice":"wave_on","ms":900}`).join(",")
   (key, offers) = each(("survey", 0), ("survey-2", 0), (survey_key, 1))
   tab = open_tab("/")

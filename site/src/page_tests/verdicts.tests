@@ -13,7 +13,7 @@ test "someone who gives up sooner in both halves is told that it's more than cha
   expect counts(tab) == ["7 longer, 0 shorter", "7 longer, 0 shorter", "0 missed", "0 missed"]
 }
 
-test "so is someone who keeps looking longer, and misses more in rich ground" {
+test "looking longer in sparse ground, and missing more in rich, can be more than chance too" {
   var answers = at_pace(6, [2000, 3000, 3000, 2000])
   for pair in Plan(6, :short).twins { answers[pair.rich].choice = :wave_on }
   tab = open_survey(short_survey(6, answers))
@@ -24,7 +24,7 @@ test "so is someone who keeps looking longer, and misses more in rich ground" {
   expect counts(tab) == ["0 longer, 7 shorter", "0 longer, 7 shorter", "0 missed", "6 missed"]
 }
 
-test "a slow start keeps its headline, and could be chance or practice" {
+test "a slow start gets a headline of sooner, but could be chance or practice" {
   tab = open_survey(short_survey(6, slow_start(6)))
   expect tab.texts(css("h1")) == ["Where finds were rare, you gave up 33% sooner."]
   expect verdicts(tab) == [pace_by_chance, misses_by_chance]
