@@ -119,3 +119,5 @@ pub fn sign_at(tab: BrowserTab, canvas: Str, at: Point, units: F64) -> Text {
     else => "other"
   }
 }
+
+pub fn question(tab: BrowserTab) -> Text { tab.texts(css("dialog")).join(" ") }

@@ -32,6 +32,7 @@ fn answered(seed: Int, length: Length, answers: [Answer]) -> Logbook {
 }
 
 pub fn short_survey(seed: Int, answers: [Answer]) -> Logbook { answered(seed, :short, answers) }
+pub fn full_survey(seed: Int, answers: [Answer]) -> Logbook { answered(seed, :full, answers) }
 
 pub fn finished_early(take book: Logbook) -> Logbook {
   book.cut_short(book.turn())

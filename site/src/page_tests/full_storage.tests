@@ -1,15 +1,22 @@
 // What the page does and says when a save fails. layout.tests has where it says so.
 import random
-import test_tabs { css, wait }
+import test_tabs { BrowserTab, css, role, wait }
 import ../helpers/browser_storage { saved_book, saved_lines }
 import ../helpers/page {
-  answer_one, one_patch_to_go, open_patch, open_survey, pictures_lost, progress, record_unsaved,
+  answer_one, finish_here, one_patch_to_go, open_patch, open_survey, pictures_lost, progress,
+  question, record_unsaved,
 }
-import ../helpers/surveys { short_survey, sooner_in_sparse }
+import ../helpers/surveys { short_survey, sooner_in_sparse, waved_on }
 
 with test_tabs
 
 const seed = 3
+const survey_unsaved = "Your survey couldn't be saved."
+
+// The first sentence of each alert that's showing.
+fn alerts(tab: BrowserTab) -> List<Text> {
+  tab.texts(role(:alert)).map(words => "{words.cut('.').0}.")
+}
 
 test "a survey goes on when nothing can be saved" {
   tab = open_patch(seed, 1)
@@ -90,4 +97,30 @@ test "a line that's already saved is still promised when storage is full" {
   tab.reload()
   tab.click("Short survey")
   expect tab.has_text(css("dialog"), pictures_lost) and tab.count(css(".unsaved")) == 0
+}
+
+test "each failed save has its own alert, on every screen, until a save of that works" {
+  set_time_limit(2m)
+  tab = open_survey(waved_on(6, 20))
+  tab.set_storage_full(true)
+  answer_one(tab)
+  expect alerts(tab) == [survey_unsaved]
+
+  tab.click("Pause")
+  finish_here(tab)
+  expect alerts(tab) == [survey_unsaved, record_unsaved]
+  tab.click("Your record")
+  expect alerts(tab) == [survey_unsaved, record_unsaved]
+  for label in ["Back", "Practice on these"] { tab.click(label) }
+  expect tab.texts(css("h1")) == ["Anything in the Mud"]
+  expect alerts(tab) == [survey_unsaved, record_unsaved]
+
+  tab.set_storage_full(false)
+  tab.click("Short survey")
+  expect tab.count(css(".unsaved")) == 0 and tab.texts(css(".alerts")) == [survey_unsaved]
+  expect question(tab).contains(pictures_lost)
+  tab.click("Start afresh")
+  expect alerts(tab).is_empty()
+  tab.click("Home")
+  expect alerts(tab).is_empty() and saved_lines(tab) == [21]
 }

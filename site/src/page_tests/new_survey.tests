@@ -4,7 +4,7 @@ import ../helpers/browser_storage {
   saved_book, saved_lines, saved_record, store_record, store_survey,
 }
 import ../helpers/page {
-  answer_one, finish_here, open_home, open_patch, open_survey, pictures_lost, progress,
+  answer_one, finish_here, open_home, open_patch, open_survey, pictures_lost, progress, question,
 }
 import ../helpers/surveys { finished_early, short_survey, sooner_in_sparse, waved_on }
 import ../record { Record }
@@ -12,8 +12,6 @@ import ../record { Record }
 with test_tabs
 
 const five_lost = "a survey with 5 of 240 patches checked will be lost."
-
-fn question(tab: BrowserTab) -> Text { tab.texts(css("dialog")).join(" ") }
 
 fn walk(tab: BrowserTab, patches: Int) {
   answer_one(tab)
@@ -81,6 +79,32 @@ test "a tab that couldn't save warns of the survey that another tab has saved, a
 
   for label in ["Short survey", "Start afresh"] { tab.click(label) }
   expect saved_book(tab).answers.is_empty() and saved_lines(tab) == [22]
+}
+
+test "a tab that couldn't save says which survey is in the record, and Cancel keeps both" {
+  set_time_limit(2m)
+  tab = open_survey(waved_on(6, 20))
+  tab.set_storage_full(true)
+  answer_one(tab)
+  for label in ["Pause", "Home"] { tab.click(label) }
+  tab.set_storage_full(false)
+
+  other = open_tab("/")
+  for label in ["Full survey", "Start afresh"] { other.click(label) }
+  answer_one(other)
+  other.click("Pause")
+  finish_here(other)
+  theirs = saved_book(other)
+  expect theirs.length == :full and theirs.answers.size == 1
+
+  tab.click("Short survey")
+  expect question(tab).contains(
+    "This tab isn't showing the saved survey. That one is in your record, so only its pictures will "
+      + "be lost. Only one survey is kept, so a survey with 21 of 100 patches checked will be lost."
+  )
+  tab.click("Cancel")
+  expect tab.texts(css(".saved")) == ["Carry on 21 of 100 patches checked"]
+  expect saved_book(tab) == theirs
 }
 
 // How this tab stands to what another one saves. A tab that's frozen doesn't hear of it, and one

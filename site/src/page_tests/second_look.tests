@@ -1,7 +1,9 @@
 // The dialog that shows a whole patch again, from the results.
 import test_tabs { BrowserTab, css, wait }
 import ../helpers/page { is_drawn_at, is_in_window, open_survey, windows }
-import ../helpers/surveys { hasty_answers, on_mud, on_object, position_of, short_survey, waved_on }
+import ../helpers/surveys {
+  hasty_answers, on_mud, on_object, position_of, short_survey, sooner_in_sparse, waved_on,
+}
 import ../plan { Plan }
 
 with test_tabs
@@ -22,6 +24,22 @@ test "a second look rings the object, and shows where a wrong mark went" {
   expect tab.texts(css(".viewer strong")) == ["A padlock"] and tab.count(css(".ring")) == 0
   tab.press("escape")
   expect tab.count(css(".viewer")) == 0
+}
+
+test "Next goes from a test object to its twin and back, and is disabled for a lone miss" {
+  set_time_limit(2m)
+  var answers = sooner_in_sparse(6)
+  answers[3].choice = :wave_on
+  tab = open_survey(short_survey(6, answers))
+  tab.click(css(".walked-past [aria-label='A guitar, Ferry Landing, patch 4']"))
+  expect tab.is_disabled("Next")
+  tab.click("Close")
+
+  tab.click(css(".twins [aria-label='A teapot, The Long Flats, patch 32']"))
+  for place in ["The Long Flats, patch 32", "Ferry Landing, patch 14", "The Long Flats, patch 32"] {
+    expect tab.texts(css(".viewer .latest")) == ["A teapot {place}. Found in 0.7 s."]
+    tab.click("Next")
+  }
 }
 
 fn second_look_at_duck() -> BrowserTab {
