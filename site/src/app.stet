@@ -1,14 +1,14 @@
 import widgets/dialog
 import widgets/shortcuts { Command }
-import ./archive
 import ./logbook { Logbook }
 import ./loss
 import ./record { Record }
 import ./session
+import ./state/saved_record
 import ./views/field { Field }
 import ./views/home { Home }
-import ./views/your_record { YourRecord }
 import ./views/report { Report }
+import ./views/your_record { YourRecord }
 
 // These cover every handler, action and task. One function records answers, and it takes none in a
 // patch's first 0.3 s.
@@ -24,8 +24,8 @@ claim never uses Logbook.cut_short except [session.cut_short]
 claim before session.cut_short(_) { dialog.confirm returned true }
 
 // Nor is the record cleared without one.
-claim never uses Record.clear except [archive.clear]
-claim before archive.clear() { dialog.confirm returned true }
+claim never uses Record.clear except [saved_record.clear]
+claim before saved_record.clear() { dialog.confirm returned true }
 
 // A new survey begins only if there was nothing to lose, or after a yes to the warning of what was.
 claim before session.start(_) {
@@ -41,8 +41,8 @@ claim never uses Storage.set except [
   session.answer,
   session.pause,
   session.cut_short,
-  archive.bring_up_to_date,
-  archive.clear,
+  saved_record.bring_up_to_date,
+  saved_record.clear,
 ]
 
 type Shortcut = wave_on | pause

@@ -44,7 +44,8 @@ fn goes_on_from(book: Logbook, earlier: Logbook) -> Bool {
   }
 }
 
-// How a survey stands with the record.
+// How a survey stands with the record. One that has ended has no line if that was cleared, or if no
+// tab has entered it.
 pub type Standing = under_way | no_line | line_unsaved | line_saved
 
 // All that a yes depends on. A pause in another tab changes none of it.

@@ -97,6 +97,13 @@ pub fn Record.new() -> Record {
   Record { lines: [], cleared: [] }
 }
 
+pub fn Record.has_cleared(self, line: Line) -> Bool {
+  // Any other line is either here, or has yet to be entered.
+  claim result == not (@lines.has(line) or @is_missing(line))
+
+  @cleared.has(line.id)
+}
+
 pub fn Record.is_missing(self, line: Line) -> Bool {
   claim result == not (@lines.has(line) or @cleared.has(line.id))
 

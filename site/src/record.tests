@@ -60,6 +60,7 @@ test "a survey is entered once, and not at all after it has been cleared" {
   third = ended(8, leaning(8))
   for line in [first, third, second] { record.enter(line) }
   expect record.lines == [third] and not record.is_missing(first)
+  expect record.has_cleared(first) and not record.has_cleared(third)
 }
 
 test "a survey that ends twice keeps its place, with the later figures" {

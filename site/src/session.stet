@@ -1,7 +1,5 @@
 // The survey that's under way, and where the volunteer is in it.
-import json
 import storage
-import ./archive
 import ./findings { Findings, Outcome, Visit }
 import ./logbook { Choice, Logbook, Turn }
 import ./loss { Loss }
@@ -9,6 +7,8 @@ import ./plan { Plan }
 import ./practice
 import ./record
 import ./route { Length }
+import ./state/saved_record
+import ./state/stored
 
 // Nobody can search a patch this quickly, so such an answer is a second press for the last one.
 const too_soon = 300ms
@@ -61,13 +61,11 @@ pub fn losses() -> List<Loss> {
   @saved.read_again()
   update_record()
 
-  // A slot whose save has failed no longer follows what's stored.
-  stored = json.try_decode<Logbook>(Storage.get(:local, key) else "")
-  loss.at_stake(@book, stored).map(old_book => Loss {
+  loss.at_stake(@book, stored.under<Logbook>(key)).map(old_book => Loss {
     seed: old_book.seed,
     length: old_book.length,
     answers: old_book.answers,
-    standing: archive.standing_of(record.line_for(old_book)),
+    standing: saved_record.standing_of(record.line_for(old_book)),
     is_own: old_book == @book,
   })
 }
@@ -169,7 +167,7 @@ fn catch_up() {
   update_record()
 }
 
-fn update_record() { archive.bring_up_to_date(@line) }
+fn update_record() { saved_record.bring_up_to_date(@line) }
 
 // The saved survey may have ended before there was a record, or while that couldn't be saved.
 task update_record_on_opening { update_record() }

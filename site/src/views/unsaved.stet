@@ -1,7 +1,7 @@
 // What the page says when something has gone wrong. None of it may lie over a patch.
 import notices { Notices }
-import ../archive
 import ../session
+import ../state/saved_record
 
 // Stet floats its own notices, such as a panic's, over the foot of the window unless they're given
 // a place. So whatever shows a patch draws this.
@@ -21,7 +21,7 @@ pub view Alerts() {
 }
 
 pub view Unsaved() {
-  if archive.has_save_failed {
+  if saved_record.has_save_failed {
     <p class="unsaved" role="alert">
       "Your record couldn't be saved. Its latest changes may be lost when you close this page."
     </p>

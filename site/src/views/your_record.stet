@@ -4,11 +4,11 @@ import fields
 import icons { Icon }
 import extra/data_table
 import widgets/dialog
-import ../archive
 import ../chart
 import ../paint/trend
 import ../record { Line, Totals }
 import ../session
+import ../state/saved_record
 import ../verdict { seconds }
 import ./comparison { GivingUpRule }
 import ./pictures { Canvas }
@@ -26,20 +26,20 @@ pub view YourRecord() {
       <p class="eyebrow">"Anything in the Mud"</p>
       <h1 tabindex="-1" autofocus>"Your record"</h1>
       <p class="lede">
-        if archive.lines.is_empty() {
+        if saved_record.lines.is_empty() {
           "Nothing here yet. Walk a survey to its last patch, or finish it early, and it gets a line. "
           "As the lines add up, they'll show what's more than chance."
         } else {
-          "You've finished {archive.lines.size.with_noun("survey", "surveys")}."
+          "You've finished {saved_record.lines.size.with_noun("survey", "surveys")}."
         }
       </p>
       <Unsaved/>
     </div>
-    if archive.lines.is_empty() {
+    if saved_record.lines.is_empty() {
       <section class="again"><Start/></section>
     } else {
-      <Sums totals={archive.totals}/>
-      <Verdicts counts={archive.totals.evidence} scope="All surveys together"/>
+      <Sums totals={saved_record.totals}/>
+      <Verdicts counts={saved_record.totals.evidence} scope="All surveys together"/>
       <Trend/>
       <Lines/>
       <div><button on.click={ask_to_clear()}>"Clear the record"</button></div>
@@ -57,7 +57,7 @@ action ask_to_clear() {
     accept: "Clear",
     is_destructive: true,
   ) {
-    archive.clear()
+    saved_record.clear()
   }
 }
 
@@ -86,12 +86,12 @@ view Trend() {
       "scale stops at the top."
     </p>
     <Canvas
-      key={archive.lines}
+      key={saved_record.lines}
       role="img"
       aria-label="A chart of the two times before giving up, survey by survey. They're also in the table below."
       style.height="{chart.height}px"
       follows_size={true}
-      on.paint={trend.paint(value, archive.lines)}
+      on.paint={trend.paint(value, saved_record.lines)}
     />
     <p class="legend">
       <span class="rich ground">"● Rich ground"</span>
@@ -137,7 +137,7 @@ view Lines() {
     data_table.column("rich_missed", "Missed in rich", sortable: false, numeric: true),
     data_table.column("sparse_missed", "Missed in sparse", sortable: false, numeric: true),
   ]
-  live table = data_table.table(rows(archive.lines), row => row.survey, @columns)
+  live table = data_table.table(rows(saved_record.lines), row => row.survey, @columns)
 
   <section class="lines">
     <h2>"Every survey"</h2>
@@ -145,7 +145,9 @@ view Lines() {
       "The times are those before giving up, and the misses are of test objects alone."
     </p>
     <data_table.Table table={@table} label="Your surveys, oldest first"/>
-    if archive.lines.size > (data_table.Query {}).page_size { <data_table.Footer table={@table}/> }
+    if saved_record.lines.size > (data_table.Query {}).page_size {
+      <data_table.Footer table={@table}/>
+    }
     <GivingUpRule/>
     <p class="hint">"Lines from before that rule keep the figures that they had."</p>
   </section>
