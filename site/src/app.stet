@@ -3,8 +3,10 @@ import widgets/shortcuts { Command }
 import ./logbook { Logbook }
 import ./loss
 import ./record { Record }
-import ./session
+import ./state/patch_clock
 import ./state/saved_record
+import ./state/saved_survey
+import ./state/screens
 import ./views/field { Field }
 import ./views/home { Home }
 import ./views/report { Report }
@@ -12,24 +14,24 @@ import ./views/your_record { YourRecord }
 
 // These cover every handler, action and task. One function records answers, and it takes none in a
 // patch's first 0.3 s.
-claim never uses Logbook.record except [session.answer]
+claim never uses Logbook.record except [patch_clock.answer]
 claim before Logbook.record(_, _, _, ms) { ms >= 300 }
 
 // One function starts a patch's clock, and only once the browser has begun a frame to show it in.
-claim never uses Clock.monotonic except [session.start_clock, session.answer, session.pause]
-claim before session.start_clock() { Window.next_frame returned _ }
+claim never uses Clock.monotonic except [patch_clock.start, patch_clock.answer, patch_clock.pause]
+claim before patch_clock.start() { Window.next_frame returned _ }
 
 // A survey isn't ended early without a yes.
-claim never uses Logbook.cut_short except [session.cut_short]
-claim before session.cut_short(_) { dialog.confirm returned true }
+claim never uses Logbook.cut_short except [saved_survey.cut_short]
+claim before saved_survey.cut_short(_) { dialog.confirm returned true }
 
 // Nor is the record cleared without one.
 claim never uses Record.clear except [saved_record.clear]
 claim before saved_record.clear() { dialog.confirm returned true }
 
 // A new survey begins only if there was nothing to lose, or after a yes to the warning of what was.
-claim before session.start(_) {
-  any session.losses() returned losses {
+claim before saved_survey.start(_) {
+  any saved_survey.losses() returned losses {
     losses.is_empty()
       or any dialog.confirm(detail: words) returned true { words.ends_with(loss.warning(losses)) }
   }
@@ -37,17 +39,17 @@ claim before session.start(_) {
 
 // Nothing else can save over a logbook or the record.
 claim never uses Storage.set except [
-  session.start,
-  session.answer,
-  session.pause,
-  session.cut_short,
+  saved_survey.start,
+  patch_clock.answer,
+  patch_clock.pause,
+  saved_survey.cut_short,
   saved_record.bring_up_to_date,
   saved_record.clear,
 ]
 
 type Shortcut = wave_on | pause
 
-live commands: List<Command<Shortcut>> = if session.stance is :resting {
+live commands: List<Command<Shortcut>> = if patch_clock.stance is :resting {
   []
 } else {
   [
@@ -64,23 +66,23 @@ fn press(key: KeyEvent) {
   // A key that's held down would wave on patches that nobody had looked at.
   if key.repeat { return }
   match shortcut {
-    :wave_on => session.answer(:wave_on)
-    :pause => session.pause()
+    :wave_on => patch_clock.answer(:wave_on)
+    :pause => patch_clock.pause()
   }
 }
 
 task start_each_screen_at_top {
-  restart on session.screen
+  restart on screens.current
 
   Window.scroll("html", 0, 0)
 }
 
 view Page() {
   <main class="dark" on.keydown={press(event)}>
-    match session.screen {
+    match screens.current {
       :home => <Home/>
       :field => <Field/>
-      :report => <Report key={session.book.turn()}/>
+      :report => <Report key={saved_survey.book.turn()}/>
       :record => <YourRecord/>
     }
     <dialog.ConfirmDialog/>

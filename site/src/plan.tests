@@ -60,7 +60,7 @@ fn fingerprint(plan: Plan) -> Int {
 }
 
 // If this fails, saved surveys would come back with other objects in them. Either undo that, or
-// change the storage key in session.stet along with these numbers.
+// change the storage key in state/saved_survey.stet along with these numbers.
 test "a seed's survey stays the same for as long as the storage key does" {
   expect Length.all.map(
     length => [0, 1, 2, (1 << 30) - 1].sum(seed => fingerprint(Plan(seed, length)))

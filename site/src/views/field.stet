@@ -5,17 +5,19 @@ import widgets/shortcuts { KeyCaps }
 import ../findings { Visit }
 import ../plan { Patch }
 import ../route { Shore }
-import ../session
+import ../state/patch_clock
+import ../state/saved_survey
+import ../state/screens
 import ./pictures { Cross, Lifted, Washed }
 import ./quadrat { Quadrat }
 import ./route_map { RouteMap }
 import ./unsaved { Alerts }
 
 pub view Field() {
-  patch = session.plan.patches.get(session.position) else return
+  patch = saved_survey.plan.patches.get(patch_clock.position) else return
   shore = patch.shore
-  done = session.position - session.length.start_of(shore)
-  count = session.length.patches_on(shore)
+  done = patch_clock.position - saved_survey.length.start_of(shore)
+  count = saved_survey.length.patches_on(shore)
 
   <div class="desk field {shore.ground.name}">
     <header>
@@ -30,8 +32,8 @@ pub view Field() {
       <Alerts/>
     </header>
     <section class="stage">
-      if session.stance is :resting {
-        <Briefing shore={shore} is_new={done == 0 and session.book.ms_so_far == 0}/>
+      if patch_clock.stance is :resting {
+        <Briefing shore={shore} is_new={done == 0 and saved_survey.book.ms_so_far == 0}/>
       } else {
         <Search patch={patch}/>
       }
@@ -39,7 +41,7 @@ pub view Field() {
     <section class="panel">
       <Finds/>
       <p class="hint keys">"No mouse? The arrow keys aim, Enter marks, and Escape pauses."</p>
-      <div class="locator" hidden={session.stance is :resting}><RouteMap/></div>
+      <div class="locator" hidden={patch_clock.stance is :resting}><RouteMap/></div>
     </section>
   </div>
 }
@@ -63,7 +65,7 @@ view Briefing(shore: Shore, is_new: Bool) {
         if is_new { {shore.title} } else { "Taking a breather" }
       </h2>
       <p>
-        if not is_new and session.has_save_failed {
+        if not is_new and saved_survey.has_save_failed {
           "The clock is stopped. Your place couldn't be saved, so keep this page open."
         } else if not is_new {
           "The clock is stopped, and your place is saved."
@@ -76,15 +78,15 @@ view Briefing(shore: Shore, is_new: Bool) {
     </div>
   </div>
   <div class="caption" on.focusin={@has_had_focus = true}>
-    <button class="ghost" on.click={session.go_home()}>"Home"</button>
-    if not session.book.answers.is_empty() {
+    <button class="ghost" on.click={screens.go_home()}>"Home"</button>
+    if not saved_survey.book.answers.is_empty() {
       <button class="ghost" on.click={finish_early()}>"Finish here"</button>
     }
     <button
       class="primary"
       disabled={is_new and shore != :landing and not @is_settled}
       autofocus={@is_settled and not @has_had_focus}
-      on.click={session.uncover()}
+      on.click={patch_clock.uncover()}
     >
       if is_new { "Search this shore" } else { "Keep searching" }
     </button>
@@ -94,25 +96,25 @@ view Briefing(shore: Shore, is_new: Bool) {
 action finish_early() {
   skip if running
 
-  turn = session.book.turn()
+  turn = saved_survey.book.turn()
   detail = "You'll see what you've missed so far, and can't go back to the rest."
   if await dialog.confirm("Finish the survey here?", detail: detail, accept: "Finish") {
-    session.cut_short(turn)
+    saved_survey.cut_short(turn)
   }
 }
 
 view Search(patch: Patch) {
-  live answered: Visit? = if session.stance is :leaving(visit) { visit } else { none }
+  live answered: Visit? = if patch_clock.stance is :leaving(visit) { visit } else { none }
 
   <Quadrat
-    key={session.position}
+    key={patch_clock.position}
     patch={patch}
     label="A patch of mud"
     takes_focus={true}
     class.waved={@answered?.answer.choice == :wave_on}
-    on.painted={session.time_once_shown()}
-    on.lost={session.pause()}
-    on.mark={session.answer(:mark(value))}
+    on.painted={patch_clock.time_once_shown()}
+    on.lost={patch_clock.pause()}
+    on.mark={patch_clock.answer(:mark(value))}
   >
     if @answered is some(visit) and visit.answer.choice is :mark(spot) {
       if visit.outcome == :found and patch.target is some(target) {
@@ -127,13 +129,13 @@ view Search(patch: Patch) {
     <button
       class="icon"
       aria-label="Pause"
-      on.click={session.pause()}
+      on.click={patch_clock.pause()}
       on.keydown.space={event.stop_propagation()}
     >
       <Icon name={icons.pause}/>
     </button>
     <p role="status">{remark(@answered)}</p>
-    <button class="primary" aria-label="Wave on" on.click={session.answer(:wave_on)}>
+    <button class="primary" aria-label="Wave on" on.click={patch_clock.answer(:wave_on)}>
       "Wave on" <KeyCaps keys="space"/>
     </button>
   </div>
@@ -149,7 +151,7 @@ fn remark(answered: Visit?) -> Text {
 }
 
 view Finds() {
-  live things = session.findings.found.filter_map(visit => visit.patch.thing())
+  live things = saved_survey.findings.found.filter_map(visit => visit.patch.thing())
 
   <h2 class="eyebrow">"Your finds: {@things.size}"</h2>
   if @things.last() is some(latest) {

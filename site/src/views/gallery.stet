@@ -4,21 +4,22 @@ import ../findings { Visit }
 import ../paint/patch as patch_painter
 import ../plan { Patch }
 import ../route { Ground }
-import ../session
+import ../state/saved_survey
+import ../state/screens
 import ../verdict
 import ./pictures { Canvas }
 import ./viewer { Viewer }
 
 pub view WalkedPast() {
   var opened: Size? = none
-  live missed = session.findings.missed
+  live missed = saved_survey.findings.missed
 
   <section class="walked-past">
     <h2>"Everything you walked past"</h2>
     if @missed.is_empty() {
       <p class="hint">"Nothing at all. If it was in the mud, you saw it."</p>
     } else {
-      <button class="practice" on.click={session.go_home()}>"Practice on these"</button>
+      <button class="practice" on.click={screens.go_home()}>"Practice on these"</button>
       <p class="hint">"Choose one to see its whole patch again."</p>
       <ul class="cards">
         for i, visit in @missed {
@@ -26,7 +27,7 @@ pub view WalkedPast() {
             // allow(old-index): a survey that has ended never changes, so its rows don't move.
             <CloseUp visit={visit} on.open={@opened = i}/>
             <h3>{name_of(visit)}</h3>
-            <p class="ground">{verdict.place_of(visit, session.length)}</p>
+            <p class="ground">{verdict.place_of(visit, saved_survey.length)}</p>
             <p class="hint">{verdict.on_visit(visit)}</p>
           </li>
         }
@@ -46,7 +47,7 @@ pub view Twins() {
       "with the same part buried, and as far from the middle of its patch."
     </p>
     <ul class="cards">
-      for pair in session.findings.comparisons key pair.rich.position {
+      for pair in saved_survey.findings.comparisons key pair.rich.position {
         <Pair visits={Ground.all.map(ground => pair.on(ground))}/>
       }
     </ul>
@@ -84,7 +85,7 @@ fn name_of(visit: Visit) -> Text { visit.patch.thing()?.title() else "Nothing" }
 view CloseUp(visit: Visit, on.open) {
   <button
     class="plain close-up"
-    aria-label="{name_of(visit)}, {verdict.place_of(visit, session.length)}"
+    aria-label="{name_of(visit)}, {verdict.place_of(visit, saved_survey.length)}"
     on.click={on.open()}
   >
     <Canvas on.paint={paint_in_turn(value, visit.patch)}/>

@@ -1,7 +1,7 @@
 // The first screen, which has a patch to practice on.
 import ../findings { Visit }
 import ../practice
-import ../session
+import ../state/saved_survey
 import ../target { Spot }
 import ../things { Thing }
 import ../verdict
@@ -22,7 +22,7 @@ pub view Home() {
       </p>
     </header>
     // Another tab may end or replace the survey, and then no patch or mark is carried over.
-    <Practice key={session.misses_to_practice} misses={session.misses_to_practice}/>
+    <Practice key={saved_survey.misses_to_practice} misses={saved_survey.misses_to_practice}/>
     <section class="panel">
       <ol class="rules">
         <li>"Each patch holds one lost thing, or none."</li>
@@ -89,7 +89,7 @@ view Practice(misses: List<Visit>) {
       <p role="status" class.long={@offer is :missed(_)}>
         match @attempt {
           :looking if @offer is :missed(visit) => <strong>
-            "You missed this one: {verdict.place_of(visit, session.length)} "
+            "You missed this one: {verdict.place_of(visit, saved_survey.length)} "
             <span class="count">"({@round + 1} of {misses.size})."</span> " "
           </strong>
           :looking => <strong>"Try one. "</strong>

@@ -1,6 +1,6 @@
 // The final survey.
 import ../evidence { Evidence }
-import ../session
+import ../state/saved_survey
 import ../verdict
 import ./comparison { Bars, Figures, GivingUpRule }
 import ./gallery { Twins, WalkedPast }
@@ -11,8 +11,8 @@ import ./unsaved { Alerts, Unsaved }
 import ./verdicts { Verdicts }
 
 pub view Report() {
-  live rich = session.findings.tally(:rich)
-  live sparse = session.findings.tally(:sparse)
+  live rich = saved_survey.findings.tally(:rich)
+  live sparse = saved_survey.findings.tally(:sparse)
 
   <article class="report">
     <header>
@@ -20,18 +20,18 @@ pub view Report() {
         <Alerts/>
         <p class="eyebrow">"Anything in the Mud · Final survey"</p>
         <h1 tabindex="-1" autofocus>{verdict.headline(@rich, @sparse)}</h1>
-        <p class="lede">{verdict.on_totals(session.findings)}</p>
+        <p class="lede">{verdict.on_totals(saved_survey.findings)}</p>
         <p class="lede">{verdict.on_misses(@rich, @sparse)}</p>
         <Unsaved/>
         <OpenRecord/>
       </div>
-      <Verdicts counts={Evidence(session.findings)} scope="This survey alone"/>
+      <Verdicts counts={Evidence(saved_survey.findings)} scope="This survey alone"/>
       <div><RouteMap shows_misses={true}/><Legend/></div>
     </header>
     <Bars rich={@rich} sparse={@sparse}/>
     <WalkedPast/>
     <Timeline/>
-    if not session.findings.comparisons.is_empty() { <Twins/> }
+    if not saved_survey.findings.comparisons.is_empty() { <Twins/> }
     <div class="side-by-side">
       <section>
         <h2>"The figures"</h2>

@@ -2,7 +2,8 @@
 import widgets/dialog
 import ../loss
 import ../route { Length }
-import ../session
+import ../state/saved_survey
+import ../state/screens
 
 // Another tab may change what's saved while the question is open, so a yes counts only if it would
 // still lose just what it was told of.
@@ -11,7 +12,7 @@ action start(length: Length) {
 
   var opening = ""
   loop {
-    losses = session.losses()
+    losses = saved_survey.losses()
     if losses.is_empty() { break }
     if not await dialog.confirm(
       "Start a new survey?",
@@ -22,21 +23,22 @@ action start(length: Length) {
       return
     }
 
-    if session.losses() == losses { break }
+    if saved_survey.losses() == losses { break }
     opening = "What's saved has changed, so nothing was replaced. "
   }
 
-  session.start(length)
+  saved_survey.start(length)
+  screens.go_to_survey()
 }
 
 pub view Start(offers_saved: Bool = true) {
-  live answered = session.book.answers.size
+  live answered = saved_survey.book.answers.size
 
   <div class="starts">
     if offers_saved and @answered > 0 {
-      label = if session.book.is_finished() { "See your results" } else { "Carry on" }
-      <button class="primary saved" aria-label={label} on.click={session.carry_on()}>
-        {label} <small>"{@answered} of {session.length.patch_count()} patches checked"</small>
+      label = if saved_survey.book.is_finished() { "See your results" } else { "Carry on" }
+      <button class="primary saved" aria-label={label} on.click={screens.go_to_survey()}>
+        {label} <small>"{@answered} of {saved_survey.length.patch_count()} patches checked"</small>
       </button>
     }
     for length in Length.all {
@@ -52,5 +54,5 @@ pub view Start(offers_saved: Bool = true) {
 }
 
 pub view OpenRecord() {
-  <button class="open-record" on.click={session.open_record()}>"Your record"</button>
+  <button class="open-record" on.click={screens.open_record()}>"Your record"</button>
 }

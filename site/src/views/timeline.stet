@@ -1,12 +1,12 @@
 import browser
 import ../chart
 import ../paint/timeline as painter
-import ../session
+import ../state/saved_survey
 import ../verdict
 import ./pictures { Canvas }
 
 fn describe() -> Text {
-  chart.stretches(session.findings.visits)
+  chart.stretches(saved_survey.findings.visits)
     .map(it => "{it.shore.title} {verdict.seconds(it.giving_up_ms)}")
     .join(", ")
 }
@@ -22,7 +22,7 @@ pub view Timeline() {
       aria-label="A chart of search times. The usual time before giving up: {describe()}"
       style.height="{chart.height}px"
       follows_size={true}
-      on.paint={painter.paint(value, session.findings.visits)}
+      on.paint={painter.paint(value, saved_survey.findings.visits)}
     />
     <p class="legend">
       <span class="found">"● Found"</span>

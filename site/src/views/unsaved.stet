@@ -1,7 +1,7 @@
 // What the page says when something has gone wrong. None of it may lie over a patch.
 import notices { Notices }
-import ../session
 import ../state/saved_record
+import ../state/saved_survey
 
 // Stet floats its own notices, such as a panic's, over the foot of the window unless they're given
 // a place. So whatever shows a patch draws this.
@@ -14,7 +14,7 @@ pub view OtherNotices() {
 pub view Alerts() {
   <div class="alerts">
     <OtherNotices/>
-    if session.has_save_failed {
+    if saved_survey.has_save_failed {
       <p class="alert" role="alert">"Your survey couldn't be saved."</p>
     }
   </div>

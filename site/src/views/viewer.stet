@@ -4,7 +4,7 @@ import extra/zoomable { Zoomable }
 import widgets/dialog
 import ../findings { Visit }
 import ../paint/patch as patch_painter
-import ../session
+import ../state/saved_survey
 import ../verdict
 import ./pictures { Canvas, Cross, Ring, Washed }
 import ./unsaved { OtherNotices }
@@ -22,7 +22,7 @@ pub view Viewer(visits: List<Visit>, first: Size, on.close) {
       <Washed thing={thing}/>
       <p>
         <strong>{thing.title()}</strong>
-        "{verdict.place_of(visit, session.length)}. {verdict.on_visit(visit)}."
+        "{verdict.place_of(visit, saved_survey.length)}. {verdict.on_visit(visit)}."
       </p>
     </div>
     <Zoomable

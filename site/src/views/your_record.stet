@@ -7,8 +7,8 @@ import widgets/dialog
 import ../chart
 import ../paint/trend
 import ../record { Line, Totals }
-import ../session
 import ../state/saved_record
+import ../state/screens
 import ../verdict { seconds }
 import ./comparison { GivingUpRule }
 import ./pictures { Canvas }
@@ -19,7 +19,7 @@ import ./verdicts { Verdicts }
 pub view YourRecord() {
   <article class="report record">
     <div class="summary">
-      <button class="ghost back" on.click={session.close_record()}>
+      <button class="ghost back" on.click={screens.close_record()}>
         <Icon name={icons.arrow_left}/> "Back"
       </button>
       <Alerts/>
