@@ -37,6 +37,9 @@ claim before saved_survey.start(_) {
   }
 }
 
+// The page catches up with storage before it looks for what would be lost.
+claim before saved_survey.losses() { saved_survey.catch_up called }
+
 // Nothing else can save over a logbook or the record.
 claim never uses Storage.set except [
   saved_survey.start,

@@ -58,11 +58,17 @@ fn follow_other_tab() {
 // The saved survey may have ended without a line, as when the record couldn't be saved.
 task enter_line_on_opening { saved_record.bring_up_to_date(@line) }
 
-// What a new survey would replace, if it were started now.
-pub fn losses() -> List<Loss> {
-  // The old survey may have ended in another tab, unheard. This is its last chance of a line.
+// Takes in what another tab has saved, unheard. The survey may have ended there, and before it's
+// replaced this is its last chance of a line.
+pub fn catch_up() {
   @slot.read_again()
   saved_record.bring_up_to_date(@line)
+}
+
+// What a new survey would replace, if it were started now. Call `catch_up` first.
+pub fn losses() -> List<Loss> {
+  // It saves nothing. The exception is the slot's own handler, which any read of the slot leads to.
+  claim never uses Storage.set except [follow_other_tab]
 
   loss.at_stake(@book, stored.under<Logbook>(key)).map(old_book => Loss {
     seed: old_book.seed,

@@ -12,6 +12,7 @@ action start(length: Length) {
 
   var opening = ""
   loop {
+    saved_survey.catch_up()
     losses = saved_survey.losses()
     if losses.is_empty() { break }
     if not await dialog.confirm(
@@ -23,6 +24,7 @@ action start(length: Length) {
       return
     }
 
+    saved_survey.catch_up()
     if saved_survey.losses() == losses { break }
     opening = "What's saved has changed, so nothing was replaced. "
   }
