@@ -1,17 +1,18 @@
 // The counts that tell whether a difference between the grounds is more than chance, and the two
 // verdicts that follow from them.
+import json { Json }
 import ./coin { beats, is_rare_split }
-import ./findings { Findings, doubled_middle, giving_up_times, twice_median }
-import ./route { Ground }
+import ./findings { Findings, Visit, doubled_middle, giving_up_times, twice_median }
+import ./route { Ground, Half }
 
 // A sparse shore has no usual time until this many of its empty patches have been waved on.
 pub const least_waved_on = 10
 
 // How many of a rich shore's empty patches were waved on after longer than the sparse shore's
 // median time, and how many after less.
-pub data Half { longer: Size = 0, less: Size = 0 }
+pub data PaceCounts { longer: Size = 0, less: Size = 0 }
 
-pub fn Half.new(rich_ms: [Int], sparse_ms: [Int]) -> Half {
+pub fn PaceCounts.new(rich_ms: [Int], sparse_ms: [Int]) -> PaceCounts {
   // The median isn't rounded, so with an even number of times it may fall between two milliseconds.
   spec in_order = sparse_ms.sorted()
   spec middle = sparse_ms.size / 2
@@ -30,9 +31,9 @@ pub fn Half.new(rich_ms: [Int], sparse_ms: [Int]) -> Half {
     result.longer == 0 and result.less == 0
   }
 
-  if sparse_ms.size < least_waved_on { return Half {} }
+  if sparse_ms.size < least_waved_on { return PaceCounts {} }
   twice_usual = twice_median(sparse_ms)
-  Half {
+  PaceCounts {
     longer: rich_ms.count(ms => 2 * ms > twice_usual),
     less: rich_ms.count(ms => 2 * ms < twice_usual),
   }
@@ -41,15 +42,15 @@ pub fn Half.new(rich_ms: [Int], sparse_ms: [Int]) -> Half {
 // A half whose counts differ by more than chance has at least three times on each shore, and its
 // rich shore's median isn't on the other side of its sparse shore's.
 pub proof fn median_leans_with_counts(rich_ms: [Int], sparse_ms: [Int]) {
-  spec half = Half(rich_ms, sparse_ms)
-  claim if is_rare_split(half.longer, half.less) {
+  spec counts = PaceCounts(rich_ms, sparse_ms)
+  claim if is_rare_split(counts.longer, counts.less) {
     rich_ms.size >= 3
       and sparse_ms.size >= 3
-      and (half.longer <= half.less or doubled_middle(rich_ms) >= doubled_middle(sparse_ms))
-      and (half.longer >= half.less or doubled_middle(rich_ms) <= doubled_middle(sparse_ms))
+      and (counts.longer <= counts.less or doubled_middle(rich_ms) >= doubled_middle(sparse_ms))
+      and (counts.longer >= counts.less or doubled_middle(rich_ms) <= doubled_middle(sparse_ms))
   }
 
-  coin.takes_three_tosses(half.longer, half.less)
+  coin.takes_three_tosses(counts.longer, counts.less)
   if not rich_ms.is_empty() and not sparse_ms.is_empty() {
     most_side_with_median(rich_ms, doubled_middle(sparse_ms))
   }
@@ -76,20 +77,22 @@ proof fn most_side_with_median(times: [Int], twice_ms: Int) {
   }
 }
 
-// Each half is named for its rich shore. The other two counts are of pairs of test objects, by
-// where they were missed.
+// The last two counts are of pairs of test objects, by where they were missed.
 pub data Evidence {
-  landing: Half = Half {},
-  village: Half = Half {},
+  first_half: PaceCounts = PaceCounts {},
+  second_half: PaceCounts = PaceCounts {},
   only_sparse: Size = 0,
   only_rich: Size = 0,
 }
 
+// A saved record calls each half by its rich shore.
+pub Evidence is Json { first_half as "landing", second_half as "village" }
+
 pub fn Evidence.new(survey: Findings) -> Evidence {
-  claim result.landing
-    == Half(giving_up_times(survey.visits, :landing), giving_up_times(survey.visits, :flats))
-  claim result.village
-    == Half(giving_up_times(survey.visits, :village), giving_up_times(survey.visits, :reach))
+  claim result.first_half
+    == PaceCounts(giving_up_times(survey.visits, :landing), giving_up_times(survey.visits, :flats))
+  claim result.second_half
+    == PaceCounts(giving_up_times(survey.visits, :village), giving_up_times(survey.visits, :reach))
 
   // A pair that was missed in both grounds, or in neither, counts for nothing.
   claim result.only_sparse == survey.comparisons.count(
@@ -101,30 +104,48 @@ pub fn Evidence.new(survey: Findings) -> Evidence {
       and pair.sparse.outcome is not :walked_past | :mismarked
   )
 
-  (visits, pairs) = (survey.visits, survey.comparisons)
+  pairs = survey.comparisons
   Evidence {
-    landing: Half(giving_up_times(visits, :landing), giving_up_times(visits, :flats)),
-    village: Half(giving_up_times(visits, :village), giving_up_times(visits, :reach)),
+    first_half: count_pace(survey.visits, :first),
+    second_half: count_pace(survey.visits, :second),
     only_sparse: pairs.count(it => it.sparse.outcome.is_miss() and not it.rich.outcome.is_miss()),
     only_rich: pairs.count(it => it.rich.outcome.is_miss() and not it.sparse.outcome.is_miss()),
   }
 }
 
+fn count_pace(visits: [Visit], half: Half) -> PaceCounts {
+  PaceCounts(giving_up_times(visits, half.rich), giving_up_times(visits, half.sparse))
+}
+
+pub fn Evidence.pace_in(self, half: Half) -> PaceCounts {
+  match half {
+    :first => @first_half
+    :second => @second_half
+  }
+}
+
 // The ground where empty patches are given up on sooner, or none if it could be chance or practice.
 pub fn Evidence.gives_up_sooner_in(self) -> Ground? {
-  spec are_both_rare =
-    is_rare_split(@landing.longer, @landing.less) and is_rare_split(@village.longer, @village.less)
+  spec are_both_rare = is_rare_split(@first_half.longer, @first_half.less)
+    and is_rare_split(@second_half.longer, @second_half.less)
   claim (result == :sparse)
-    == (are_both_rare and @landing.longer > @landing.less and @village.longer > @village.less)
+    == (are_both_rare
+      and @first_half.longer > @first_half.less
+      and @second_half.longer > @second_half.less)
   claim (result == :rich)
-    == (are_both_rare and @landing.longer < @landing.less and @village.longer < @village.less)
+    == (are_both_rare
+      and @first_half.longer < @first_half.less
+      and @second_half.longer < @second_half.less)
 
   // A slow start or a tired finish shows in just one half, and is never put down to the ground.
-  claim if @landing.longer == @landing.less or @village.longer == @village.less { result is none }
+  claim if @first_half.longer == @first_half.less or @second_half.longer == @second_half.less {
+    result is none
+  }
 
-  if beats(@landing.longer, @landing.less) and beats(@village.longer, @village.less) {
+  if beats(@first_half.longer, @first_half.less) and beats(@second_half.longer, @second_half.less) {
     :sparse
-  } else if beats(@landing.less, @landing.longer) and beats(@village.less, @village.longer) {
+  } else if beats(@first_half.less, @first_half.longer)
+      and beats(@second_half.less, @second_half.longer) {
     :rich
   } else {
     none

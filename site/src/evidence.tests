@@ -8,10 +8,14 @@ fn from(seed: Int, answers: [Answer]) -> Evidence {
 }
 
 // Each half is longer to less, and the misses are only sparse to only rich.
-fn counts(landing: (Size, Size), village: (Size, Size), misses: (Size, Size) = (0, 0)) -> Evidence {
+fn counts(
+  first_half: (Size, Size),
+  second_half: (Size, Size),
+  misses: (Size, Size) = (0, 0),
+) -> Evidence {
   Evidence {
-    landing: Half { longer: landing.0, less: landing.1 },
-    village: Half { longer: village.0, less: village.1 },
+    first_half: PaceCounts { longer: first_half.0, less: first_half.1 },
+    second_half: PaceCounts { longer: second_half.0, less: second_half.1 },
     only_sparse: misses.0,
     only_rich: misses.1,
   }
@@ -46,9 +50,9 @@ test "a half counts nothing until 10 of its sparse shore's empty patches have be
 test "a tie counts for neither, and a median between two milliseconds ties with nothing" {
   rich = [1999, 2000, 2000, 2001]
   sparse = [9000, 2001, 300, 2000, 9000, 300, 300, 9000, 300, 9000]
-  expect Half(rich, sparse) == Half { longer: 1, less: 3 }
-  expect Half(rich, sparse + [300]) == Half { longer: 1, less: 1 }
-  expect Half([], sparse) == Half {}
+  expect PaceCounts(rich, sparse) == PaceCounts { longer: 1, less: 3 }
+  expect PaceCounts(rich, sparse + [300]) == PaceCounts { longer: 1, less: 1 }
+  expect PaceCounts([], sparse) == PaceCounts {}
 }
 
 test "pace is more than chance only if the same count wins in both halves" {
@@ -73,8 +77,8 @@ test "players whose pace ignores the ground are seldom told of a difference, eve
   var rng = random.new(1), told = 0
   for _ in 0..2000 {
     times = [7, 33, 32, 7].map(count => List.filled_by(count, _ => rng.between(1000, 5000)))
-    landing = Half(times[0].map(ms => slowness * ms), times[1])
-    survey = Evidence { landing, village: Half(times[3], times[2]) }
+    first_half = PaceCounts(times[0].map(ms => slowness * ms), times[1])
+    survey = Evidence { first_half, second_half: PaceCounts(times[3], times[2]) }
     if survey.gives_up_sooner_in() is not none { told += 1 }
   }
 

@@ -2,7 +2,7 @@
 // compare.
 import ./logbook { Answer, Choice }
 import ./plan { Patch, Plan }
-import ./route { Ground, Shore }
+import ./route { Ground, Half, Shore }
 import ./target { Target }
 
 // `mismarked` is a mark on mud in a patch that did hold something, and `false_mark` is one in a
@@ -199,7 +199,7 @@ fn giving_up_ms(visits: [Visit], ground: Ground) -> Int? {
       == median_ms(visits.filter(it => it.patch.shore.ground == ground and it.outcome == :clear))
   }
 
-  match (in_half(visits, ground, :landing, :flats), in_half(visits, ground, :village, :reach)) {
+  match (in_half(visits, ground, :first), in_half(visits, ground, :second)) {
     (some(one), some(other)) => (one + other) / 4
     (some(only), none) | (none, some(only)) => only / 2
     (none, none) => median_ms(visits.filter(it => it.ground() == ground and it.outcome == :clear))
@@ -207,8 +207,8 @@ fn giving_up_ms(visits: [Visit], ground: Ground) -> Int? {
 }
 
 // Twice the median of this ground's shore in one half, or none if that half doesn't count.
-fn in_half(visits: [Visit], ground: Ground, rich: Shore, sparse: Shore) -> Int? {
-  (rich_ms, sparse_ms) = (giving_up_times(visits, rich), giving_up_times(visits, sparse))
+fn in_half(visits: [Visit], ground: Ground, half: Half) -> Int? {
+  (rich_ms, sparse_ms) = (giving_up_times(visits, half.rich), giving_up_times(visits, half.sparse))
   if min(rich_ms.size, sparse_ms.size) < least_on_each_shore { return none }
   twice_median(if ground == :rich { rich_ms } else { sparse_ms })
 }

@@ -1,7 +1,7 @@
 // What lies in every patch of a survey. It all follows from a seed.
 import random { Rng }
 import ./burial
-import ./route { Ground, Length, Shore }
+import ./route { Ground, Half, Length, Shore }
 import ./target { Target }
 import ./things { Thing }
 
@@ -48,10 +48,10 @@ pub fn Plan.new(seed: Int, length: Length) -> Plan {
   var kinds = things.common()
   rng.shuffle(edit kinds)
 
-  // Twins lie on neighboring shores. One half of the pairs are met in rich ground first, and the
-  // other half in sparse ground, since it may be easier to see a shape for the second time.
-  plan.stock(edit rng, length, :landing, :flats, kinds)
-  plan.stock(edit rng, length, :village, :reach, kinds.reversed())
+  // The first half's pairs are met in rich ground first, and the second half's in sparse ground,
+  // since it may be easier to see a shape for the second time.
+  plan.stock(edit rng, length, :first, kinds)
+  plan.stock(edit rng, length, :second, kinds.reversed())
   plan.add(edit rng, :reach, :car)
   plan
 }
@@ -68,27 +68,17 @@ fn empty_patches(edit rng: Rng, length: Length) -> List<Patch> {
 }
 
 // The first few kinds become twins, and the next few are the strays that make a shore rich.
-fn Plan.stock(
-  edit self,
-  edit rng: Rng,
-  length: Length,
-  rich: Shore,
-  sparse: Shore,
-  kinds: [Thing],
-) {
-  require rich.ground == :rich and sparse.ground == :sparse
+fn Plan.stock(edit self, edit rng: Rng, length: Length, half: Half, kinds: [Thing]) {
   claim @patches.size == old @patches.size and @twins.size == old @twins.size + length.tests
 
-  for i in 0..length.tests { @add_twins(edit rng, rich, sparse, kinds[i]) }
-  for i in 0..length.strays { @add(edit rng, rich, kinds[length.tests + i]) }
+  for i in 0..length.tests { @add_twins(edit rng, half, kinds[i]) }
+  for i in 0..length.strays { @add(edit rng, half.rich, kinds[length.tests + i]) }
 }
 
-fn Plan.add_twins(edit self, edit rng: Rng, rich: Shore, sparse: Shore, thing: Thing) {
-  require rich.ground == :rich and sparse.ground == :sparse
-
+fn Plan.add_twins(edit self, edit rng: Rng, half: Half, thing: Thing) {
   pair = Twins {
-    rich: @free_patch(edit rng, rich, is_late: true),
-    sparse: @free_patch(edit rng, sparse, is_late: true),
+    rich: @free_patch(edit rng, half.rich, is_late: true),
+    sparse: @free_patch(edit rng, half.sparse, is_late: true),
   }
 
   (first, second) = target.places_for_twins(edit rng, burial.bury(edit rng, thing))

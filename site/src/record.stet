@@ -1,7 +1,7 @@
 // The record of every survey that has ended. A line holds its own figures, so it still reads the
 // same once its survey is gone, or its seed gives other objects.
 import json { Json }
-import ./evidence { Evidence, Half }
+import ./evidence { Evidence, PaceCounts }
 import ./findings { Findings, Tally }
 import ./logbook { Logbook }
 import ./plan { Plan }
@@ -159,10 +159,10 @@ pub fn Record.totals(self) -> Totals {
     and result.pairs == @lines.sum(line => line.pairs)
     and result.missed_in_rich == @lines.sum(line => line.rich.tests_missed)
     and result.missed_in_sparse == @lines.sum(line => line.sparse.tests_missed)
-  claim result.evidence.landing.longer == @lines.sum(line => line.evidence.landing.longer)
-    and result.evidence.landing.less == @lines.sum(line => line.evidence.landing.less)
-    and result.evidence.village.longer == @lines.sum(line => line.evidence.village.longer)
-    and result.evidence.village.less == @lines.sum(line => line.evidence.village.less)
+  claim result.evidence.first_half.longer == @lines.sum(line => line.evidence.first_half.longer)
+    and result.evidence.first_half.less == @lines.sum(line => line.evidence.first_half.less)
+    and result.evidence.second_half.longer == @lines.sum(line => line.evidence.second_half.longer)
+    and result.evidence.second_half.less == @lines.sum(line => line.evidence.second_half.less)
     and result.evidence.only_sparse == @lines.sum(line => line.evidence.only_sparse)
     and result.evidence.only_rich == @lines.sum(line => line.evidence.only_rich)
 
@@ -174,14 +174,14 @@ pub fn Record.totals(self) -> Totals {
     missed_in_rich: @lines.sum(line => line.rich.tests_missed),
     missed_in_sparse: @lines.sum(line => line.sparse.tests_missed),
     evidence: Evidence {
-      landing: add_up(@lines.map(line => line.evidence.landing)),
-      village: add_up(@lines.map(line => line.evidence.village)),
+      first_half: add_up(@lines.map(line => line.evidence.first_half)),
+      second_half: add_up(@lines.map(line => line.evidence.second_half)),
       only_sparse: @lines.sum(line => line.evidence.only_sparse),
       only_rich: @lines.sum(line => line.evidence.only_rich),
     },
   }
 }
 
-fn add_up(halves: [Half]) -> Half {
-  Half { longer: halves.sum(half => half.longer), less: halves.sum(half => half.less) }
+fn add_up(counts: [PaceCounts]) -> PaceCounts {
+  PaceCounts { longer: counts.sum(it => it.longer), less: counts.sum(it => it.less) }
 }

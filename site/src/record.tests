@@ -31,7 +31,7 @@ test "the totals add up each count" {
     record.enter(line)
   }
 
-  half = Half { longer: 12, less: 2 }
+  half = PaceCounts { longer: 12, less: 2 }
   expect record.totals() == Totals {
     patches: 300,
     things: 63,
@@ -39,14 +39,14 @@ test "the totals add up each count" {
     pairs: 18,
     missed_in_rich: 3,
     missed_in_sparse: 8,
-    evidence: Evidence { landing: half, village: half, only_sparse: 6, only_rich: 1 },
+    evidence: Evidence { first_half: half, second_half: half, only_sparse: 6, only_rich: 1 },
   }
 }
 
 test "ten slow starts could still be chance or practice" {
   var record = Record()
   for seed in 1..=10 { record.enter(ended(seed, slow_start(seed))) }
-  expect record.totals().evidence == Evidence { landing: Half { longer: 70 } }
+  expect record.totals().evidence == Evidence { first_half: PaceCounts { longer: 70 } }
   expect record.totals().evidence.gives_up_sooner_in() is none
 }
 

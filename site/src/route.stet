@@ -1,4 +1,4 @@
-// The shores of the reservoir, and how much of each a survey covers.
+// The shores of the reservoir, how they pair up, and how much of each a survey covers.
 
 pub table Ground | title: Str {
   rich           | "Rich ground"
@@ -13,6 +13,15 @@ pub table Shore | title: Str        | ground: Ground | story: Str {
   reach         | "Heron Reach"     | :sparse        | "Only the birds come here, though an old road once ran down to the water."
   village       | "Drowned Village" | :rich          | "They had a month to pack before the water came, and they left in a day."
 }
+
+// Each half of a survey is a rich shore and its sparse neighbor. Twins lie in the same half, and
+// pace is compared within each.
+pub table Half | rich: Shore | sparse: Shore {
+  first        | :landing    | :flats
+  second       | :village    | :reach
+}
+
+claim every half: Half { half.rich.ground == :rich and half.sparse.ground == :sparse }
 
 // The counts are for each shore. `tests` is how many test objects it has, and a rich one has
 // `strays` as well.

@@ -1,7 +1,7 @@
 // A record of 200 surveys.
 import random
 import test_tabs { BrowserTab, css, open_blank_tab, wait }
-import ../evidence { Evidence, Half }
+import ../evidence { Evidence, PaceCounts }
 import ../helpers/browser_storage { saved_lines, store_record }
 import ../helpers/page {
   answer_one, counts, lines, load_survey, misses_by_chance, record_unsaved, sooner, verdicts,
@@ -26,8 +26,8 @@ fn open_record_of(count: Size) -> BrowserTab {
       rich: Figures { giving_up_ms: usual_ms + rng.below(900), tests_missed: 1 },
       sparse: Figures { giving_up_ms: usual_ms - rng.below(900), tests_missed: 1 },
       evidence: Evidence {
-        landing: Half { longer: 8, less: 7 },
-        village: Half { longer: 9, less: 6 },
+        first_half: PaceCounts { longer: 8, less: 7 },
+        second_half: PaceCounts { longer: 9, less: 6 },
         only_sparse: 1,
         only_rich: 1,
       },

@@ -1,6 +1,6 @@
 // Whether the differences in pace and misses are more than chance, and the counts behind that.
-import ../evidence { Evidence, Half, least_waved_on }
-import ../route { Shore }
+import ../evidence { Evidence, PaceCounts, least_waved_on }
+import ../route { Half }
 import ../verdict
 
 pub view Verdicts(counts: Evidence, scope: Str) {
@@ -16,8 +16,7 @@ pub view Verdicts(counts: Evidence, scope: Str) {
         "on the neighboring sparse shore?"
       </p>
       <ul>
-        <HalfCounts rich={:landing} sparse={:flats} half={counts.landing}/>
-        <HalfCounts rich={:village} sparse={:reach} half={counts.village}/>
+        for half in Half.all { <HalfCounts half={half} counts={counts.pace_in(half)}/> }
       </ul>
       <p class="hint rule">
         "Both rich shores have to lean the same way, further than a tossed coin is likely to. Ties "
@@ -48,9 +47,9 @@ pub view Verdicts(counts: Evidence, scope: Str) {
   </div>
 }
 
-view HalfCounts(rich: Shore, sparse: Shore, half: Half) {
+view HalfCounts(half: Half, counts: PaceCounts) {
   <li>
-    <span>"{rich.title}, against {sparse.title}"</span> " "
-    <strong>"{half.longer.with_commas()} longer, {half.less.with_commas()} shorter"</strong>
+    <span>"{half.rich.title}, against {half.sparse.title}"</span> " "
+    <strong>"{counts.longer.with_commas()} longer, {counts.less.with_commas()} shorter"</strong>
   </li>
 }
