@@ -1,6 +1,8 @@
 // Lays out the charts of search times: a survey's, patch by patch, and the record's, survey by
 // survey.
-import ./findings { Visit, median_ms }
+import ./findings { Visit }
+import ./giving_up
+import ./median
 import ./point { Point }
 import ./route { Shore }
 
@@ -58,7 +60,7 @@ pub fn stretches(visits: [Visit]) -> List<Stretch> {
   Shore.all.filter_map(shore => {
     here = visits.filter(visit => visit.patch.shore == shore)
     first = (try here.first()).position
-    giving_up_ms = median_ms(here.filter(visit => visit.outcome == :clear))
+    giving_up_ms = median.of(giving_up.times_on(here, shore))
     Stretch { shore, first, end: first + here.size, giving_up_ms }
   })
 }

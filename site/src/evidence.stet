@@ -2,7 +2,9 @@
 // verdicts that follow from them.
 import json { Json }
 import ./coin { beats, is_rare_split }
-import ./findings { Findings, Visit, doubled_middle, giving_up_times, twice_median }
+import ./findings { Findings, Visit }
+import ./giving_up
+import ./median { doubled_middle }
 import ./route { Ground, Half }
 
 // A sparse shore has no usual time until this many of its empty patches have been waved on.
@@ -32,7 +34,7 @@ pub fn PaceCounts.new(rich_ms: [Int], sparse_ms: [Int]) -> PaceCounts {
   }
 
   if sparse_ms.size < least_waved_on { return PaceCounts {} }
-  twice_usual = twice_median(sparse_ms)
+  twice_usual = median.doubled(sparse_ms)
   PaceCounts {
     longer: rich_ms.count(ms => 2 * ms > twice_usual),
     less: rich_ms.count(ms => 2 * ms < twice_usual),
@@ -89,10 +91,14 @@ pub data Evidence {
 pub Evidence is Json { first_half as "landing", second_half as "village" }
 
 pub fn Evidence.new(survey: Findings) -> Evidence {
-  claim result.first_half
-    == PaceCounts(giving_up_times(survey.visits, :landing), giving_up_times(survey.visits, :flats))
-  claim result.second_half
-    == PaceCounts(giving_up_times(survey.visits, :village), giving_up_times(survey.visits, :reach))
+  claim result.first_half == PaceCounts(
+    giving_up.times_on(survey.visits, :landing),
+    giving_up.times_on(survey.visits, :flats),
+  )
+  claim result.second_half == PaceCounts(
+    giving_up.times_on(survey.visits, :village),
+    giving_up.times_on(survey.visits, :reach),
+  )
 
   // A pair that was missed in both grounds, or in neither, counts for nothing.
   claim result.only_sparse == survey.comparisons.count(
@@ -114,7 +120,7 @@ pub fn Evidence.new(survey: Findings) -> Evidence {
 }
 
 fn count_pace(visits: [Visit], half: Half) -> PaceCounts {
-  PaceCounts(giving_up_times(visits, half.rich), giving_up_times(visits, half.sparse))
+  PaceCounts(giving_up.times_on(visits, half.rich), giving_up.times_on(visits, half.sparse))
 }
 
 pub fn Evidence.pace_in(self, half: Half) -> PaceCounts {

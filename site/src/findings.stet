@@ -1,8 +1,10 @@
 // What a survey's answers came to: what was found, what was missed, and how the two grounds
 // compare.
+import ./giving_up
 import ./logbook { Answer, Choice }
+import ./median { doubled_middle }
 import ./plan { Patch, Plan }
-import ./route { Ground, Half, Shore }
+import ./route { Ground }
 import ./target { Target }
 
 // `mismarked` is a mark on mud in a patch that did hold something, and `false_mark` is one in a
@@ -144,7 +146,7 @@ pub fn Findings.tally(self, ground: Ground) -> Tally {
   claim result.patches == walked.size
   claim result.objects == walked.count(visit => visit.patch.target is not none)
   claim result.false_marks == walked.count(visit => visit.outcome is :false_mark | :mismarked)
-  claim result.giving_up_ms == giving_up_ms(@visits, ground)
+  claim result.giving_up_ms == giving_up.ground_ms(@visits, ground)
 
   // Both grounds are judged on the same test objects, so a stray or the car never counts.
   spec twins = @comparisons.map(pair => if ground == :rich { pair.rich } else { pair.sparse })
@@ -171,95 +173,15 @@ pub fn Findings.tally(self, ground: Ground) -> Tally {
     tests: tests.size,
     tests_missed: tests.count(visit => visit.outcome.is_miss()),
     false_marks: here.count(visit => visit.outcome is :false_mark | :mismarked),
-    giving_up_ms: giving_up_ms(@visits, ground),
+    giving_up_ms: giving_up.ground_ms(@visits, ground),
     testing_ms: median_ms(tests),
     finding_ms: median_ms(found_twice.map(pair => pair.on(ground))),
   }
 }
 
-// A half counts once this many empty patches have been waved on at each of its shores.
-pub const least_on_each_shore = 3
-
-// A ground's two shores weigh the same, however many empty patches each has, so that a change of
-// pace between the halves falls on both grounds alike.
-fn giving_up_ms(visits: [Visit], ground: Ground) -> Int? {
-  spec landing = giving_up_times(visits, :landing)
-  spec flats = giving_up_times(visits, :flats)
-  spec village = giving_up_times(visits, :village)
-  spec reach = giving_up_times(visits, :reach)
-  spec first = if ground == :rich { landing } else { flats }
-  spec second = if ground == :rich { village } else { reach }
-
-  // It's the average of the shores' medians over the halves that count, rounded down.
-  claim match (landing.size >= 3 and flats.size >= 3, village.size >= 3 and reach.size >= 3) {
-    (true, true) => result == (doubled_middle(first) + doubled_middle(second)) / 4
-    (true, false) => result == doubled_middle(first) / 2
-    (false, true) => result == doubled_middle(second) / 2
-    (false, false) => result
-      == median_ms(visits.filter(it => it.patch.shore.ground == ground and it.outcome == :clear))
-  }
-
-  match (in_half(visits, ground, :first), in_half(visits, ground, :second)) {
-    (some(one), some(other)) => (one + other) / 4
-    (some(only), none) | (none, some(only)) => only / 2
-    (none, none) => median_ms(visits.filter(it => it.ground() == ground and it.outcome == :clear))
-  }
-}
-
-// Twice the median of this ground's shore in one half, or none if that half doesn't count.
-fn in_half(visits: [Visit], ground: Ground, half: Half) -> Int? {
-  (rich_ms, sparse_ms) = (giving_up_times(visits, half.rich), giving_up_times(visits, half.sparse))
-  if min(rich_ms.size, sparse_ms.size) < least_on_each_shore { return none }
-  twice_median(if ground == :rich { rich_ms } else { sparse_ms })
-}
-
-pub fn giving_up_times(visits: [Visit], shore: Shore) -> List<Int> {
-  // They're the times of this shore's empty patches that were waved on, and of no others.
-  claim result == visits
-    .filter(it => it.patch.shore == shore and it.outcome == :clear)
-    .map(it => Int(it.answer.ms))
-
-  visits
-    .filter(visit => visit.patch.shore == shore and visit.outcome == :clear)
-    .map(visit => Int(visit.answer.ms))
-}
-
-// Twice the middle time, or the sum of the middle two.
-pub spec fn doubled_middle(times: [Int]) -> Int {
-  (in_order, half) = (times.sorted(), times.size / 2)
-  if times.size % 2 == 1 { 2 * in_order[half] } else { in_order[half - 1] + in_order[half] }
-}
-
-// Doubling keeps a median whole when it falls between two milliseconds.
-pub fn twice_median(times: [Int]) -> Int {
-  require not times.is_empty()
-  claim result == doubled_middle(times)
-
-  in_order = times.sorted()
-  in_order[(times.size - 1) / 2] + in_order[times.size / 2]
-}
-
 pub fn median_ms(timed: [Visit]) -> Int? {
-  claim (result is none) == timed.is_empty()
+  spec times = timed.map(visit => Int(visit.answer.ms))
+  claim if timed.is_empty() { result is none } else { result == doubled_middle(times) / 2 }
 
-  // It's the middle time, or halfway between the middle two, rounded down.
-  spec unsorted = timed.map(visit => Int(visit.answer.ms))
-  spec in_order = unsorted.sorted()
-  spec half = timed.size / 2
-  claim if timed.size % 2 == 1 { result == in_order[half] }
-  claim if timed.size % 2 == 0 and half > 0 { result == (in_order[half - 1] + in_order[half]) / 2 }
-
-  // So a few long interruptions, or a few hasty answers, can't pull it away from the rest.
-  claim if result is some(ms) {
-    unsorted.count(time => time < ms) <= half and unsorted.count(time => time > ms) <= half
-  }
-
-  if timed.is_empty() { return none }
-  times = timed.map(visit => Int(visit.answer.ms)).sorted()
-  median = (times[(times.size - 1) / 2] + times[times.size / 2]) / 2
-  prove times[half..].count(time => time < median) == 0
-  prove times.count(time => time < median) <= half
-  prove times[..times.size - half].count(time => time > median) == 0
-  prove times.count(time => time > median) <= half
-  median
+  median.of(timed.map(visit => Int(visit.answer.ms)))
 }

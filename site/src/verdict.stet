@@ -1,7 +1,8 @@
 // Puts a survey's figures into words. It reports what happened, even if that isn't what usually
 // does.
 import ./evidence { Evidence }
-import ./findings { Findings, Tally, Visit, giving_up_times }
+import ./findings { Findings, Tally, Visit }
+import ./giving_up
 import ./route { Ground, Length }
 
 // A smaller change in pace than this, in percent, isn't worth calling a difference.
@@ -71,12 +72,12 @@ pub proof fn headline_follows_verdict(survey: Findings) {
   claim if Evidence(survey).gives_up_sooner_in() == :rich { change is not :sooner(_) }
 
   evidence.median_leans_with_counts(
-    giving_up_times(survey.visits, :landing),
-    giving_up_times(survey.visits, :flats),
+    giving_up.times_on(survey.visits, :landing),
+    giving_up.times_on(survey.visits, :flats),
   )
   evidence.median_leans_with_counts(
-    giving_up_times(survey.visits, :village),
-    giving_up_times(survey.visits, :reach),
+    giving_up.times_on(survey.visits, :village),
+    giving_up.times_on(survey.visits, :reach),
   )
 }
 

@@ -1,7 +1,8 @@
 // The two grounds side by side, as bars and as a table.
 import fields
 import extra/data_table
-import ../findings { Tally, least_on_each_shore }
+import ../findings { Tally }
+import ../giving_up { least_on_each_shore }
 import ../route { Ground }
 import ../verdict { seconds }
 
