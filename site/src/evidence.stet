@@ -1,11 +1,10 @@
-// The counts that tell whether a difference between the grounds is more than chance, and the two
-// verdicts that follow from them.
+// The counts that tell whether a difference between the grounds is more than chance.
 import json { Json }
-import ./coin { beats, is_rare_split }
+import ./coin { is_rare_split }
 import ./findings { Findings, Visit }
 import ./giving_up
 import ./median { doubled_middle }
-import ./route { Ground, Half }
+import ./route { Half }
 
 // A sparse shore has no usual time until this many of its empty patches have been waved on.
 pub const least_waved_on = 10
@@ -127,48 +126,5 @@ pub fn Evidence.pace_in(self, half: Half) -> PaceCounts {
   match half {
     :first => @first_half
     :second => @second_half
-  }
-}
-
-// The ground where empty patches are given up on sooner, or none if it could be chance or practice.
-pub fn Evidence.gives_up_sooner_in(self) -> Ground? {
-  spec are_both_rare = is_rare_split(@first_half.longer, @first_half.less)
-    and is_rare_split(@second_half.longer, @second_half.less)
-  claim (result == :sparse)
-    == (are_both_rare
-      and @first_half.longer > @first_half.less
-      and @second_half.longer > @second_half.less)
-  claim (result == :rich)
-    == (are_both_rare
-      and @first_half.longer < @first_half.less
-      and @second_half.longer < @second_half.less)
-
-  // A slow start or a tired finish shows in just one half, and is never put down to the ground.
-  claim if @first_half.longer == @first_half.less or @second_half.longer == @second_half.less {
-    result is none
-  }
-
-  if beats(@first_half.longer, @first_half.less) and beats(@second_half.longer, @second_half.less) {
-    :sparse
-  } else if beats(@first_half.less, @first_half.longer)
-      and beats(@second_half.less, @second_half.longer) {
-    :rich
-  } else {
-    none
-  }
-}
-
-// The ground where more is missed, or none if it could be chance.
-pub fn Evidence.misses_more_in(self) -> Ground? {
-  spec is_rare = is_rare_split(@only_sparse, @only_rich)
-  claim (result == :sparse) == (is_rare and @only_sparse > @only_rich)
-  claim (result == :rich) == (is_rare and @only_sparse < @only_rich)
-
-  if beats(@only_sparse, @only_rich) {
-    :sparse
-  } else if beats(@only_rich, @only_sparse) {
-    :rich
-  } else {
-    none
   }
 }

@@ -3,6 +3,7 @@ import ./helpers/surveys {
   even_paced, finished_early, leaning, short_survey, slow_start, sooner_in_sparse, waves,
 }
 import ./logbook { Answer }
+import ./verdict
 
 fn ended(seed: Int, answers: [Answer]) -> Line {
   line_for(finished_early(short_survey(seed, answers))) else panic("it hasn't ended")
@@ -47,7 +48,7 @@ test "ten slow starts could still be chance or practice" {
   var record = Record()
   for seed in 1..=10 { record.enter(ended(seed, slow_start(seed))) }
   expect record.totals().evidence == Evidence { first_half: PaceCounts { longer: 70 } }
-  expect record.totals().evidence.gives_up_sooner_in() is none
+  expect verdict.gives_up_sooner_in(record.totals().evidence) is none
 }
 
 test "a survey is entered once, and not at all after it has been cleared" {

@@ -1,33 +1,33 @@
-expect pace(4000, 2500) == :sooner(38)
-expect pace(2000, 5000) == :later(150)
-expect pace(1000, 900) == :sooner(10) and pace(1000, 910) == :steady and pace(1000, 1090) == :steady
-expect pace(1000, 905) == :sooner(10) and pace(1000, 906) == :steady
-expect pace(1000, 1095) == :later(10) and pace(1000, 1094) == :steady
-expect pace(none, 900) == :unknown and pace(900, none) == :unknown and pace(0, 900) == :unknown
-expect seconds(1260) == "1.3 s" and seconds(none) == "–"
+import random
+import ./evidence { PaceCounts }
+import ./helpers/surveys { evidence_of }
 
-fn tally(tests: Int, tests_missed: Int, giving_up_ms: Int? = none) -> Tally {
-  Tally {
-    patches: 9,
-    objects: 9,
-    tests,
-    tests_missed,
-    false_marks: 0,
-    giving_up_ms,
-    testing_ms: none,
-    finding_ms: none,
+test "pace is more than chance only if the same count wins in both halves" {
+  expect gives_up_sooner_in(evidence_of((7, 0), (6, 0))) == :sparse
+  expect gives_up_sooner_in(evidence_of((0, 6), (1, 8))) == :rich
+  for (one, other) in [((70, 0), (0, 0)), ((7, 0), (6, 1)), ((7, 0), (0, 7)), ((0, 7), (0, 5))] {
+    expect gives_up_sooner_in(evidence_of(one, other)) is none
+    expect gives_up_sooner_in(evidence_of(other, one)) is none
   }
 }
 
-test "a result that goes against the usual one is reported as it is" {
-  (rich, sparse) = (tally(6, 2, giving_up_ms: 1000), tally(6, 0, giving_up_ms: 1500))
-  expect headline(rich, sparse) == "Where finds were rare, you kept looking 50% longer."
-  expect on_misses(rich, sparse).ends_with("you missed 2 in rich ground and none in sparse.")
+test "misses are more than chance whichever way they go" {
+  verdicts = [(6, 0), (0, 6), (6, 1), (0, 5), (0, 0)].map(
+    misses => misses_more_in(evidence_of((7, 0), (7, 0), misses: misses))
+  )
+  expect verdicts == [some(:sparse), some(:rich), none, none, none]
 }
 
-test "a tie is called a tie" {
-  even = tally(1, 1, giving_up_ms: 1000)
-  expect headline(even, even) == "You looked about as long where finds were rare."
-  expect on_misses(even, even)
-    == "Of 1 test object that lay in both kinds of ground, you missed 1 in each."
+// Each time is from 1 s to 5 s, and a slow starter takes twice as long on the first shore.
+test "players whose pace ignores the ground are seldom told of a difference, even if they start slowly" {
+  slowness = each(1, 2)
+  var rng = random.new(1), told = 0
+  for _ in 0..2000 {
+    times = [7, 33, 32, 7].map(count => List.filled_by(count, _ => rng.between(1000, 5000)))
+    first_half = PaceCounts(times[0].map(ms => slowness * ms), times[1])
+    survey = Evidence { first_half, second_half: PaceCounts(times[3], times[2]) }
+    if gives_up_sooner_in(survey) is not none { told += 1 }
+  }
+
+  expect told < 2000 / 50
 }

@@ -1,5 +1,6 @@
-// Answers and logbooks for tests to start from. None of these needs a page.
-import ../findings { Visit }
+// Answers, logbooks and their figures, for tests to start from. None of these needs a page.
+import ../evidence { Evidence, PaceCounts }
+import ../findings { Tally, Visit }
 import ../logbook { Answer, Logbook }
 import ../plan { Patch, Plan }
 import ../route { Length, Shore }
@@ -124,4 +125,32 @@ pub fn hasty_answers() -> List<Answer> {
   }
 
   answers
+}
+
+// A tally of which only these three figures matter.
+pub fn tally_of(tests: Int, tests_missed: Int, giving_up_ms: Int? = none) -> Tally {
+  Tally {
+    patches: 9,
+    objects: 9,
+    tests,
+    tests_missed,
+    false_marks: 0,
+    giving_up_ms,
+    testing_ms: none,
+    finding_ms: none,
+  }
+}
+
+// Each half is longer to less, and the misses are only sparse to only rich.
+pub fn evidence_of(
+  first: (Size, Size),
+  second: (Size, Size),
+  misses: (Size, Size) = (0, 0),
+) -> Evidence {
+  Evidence {
+    first_half: PaceCounts { longer: first.0, less: first.1 },
+    second_half: PaceCounts { longer: second.0, less: second.1 },
+    only_sparse: misses.0,
+    only_rich: misses.1,
+  }
 }

@@ -4,7 +4,7 @@ import extra/data_table
 import ../findings { Tally }
 import ../giving_up { least_on_each_shore }
 import ../route { Ground }
-import ../verdict { seconds }
+import ../wording { seconds }
 
 pub view Bars(rich: Tally, sparse: Tally) {
   longest = max(rich.giving_up_ms else 0, sparse.giving_up_ms else 0)

@@ -6,7 +6,7 @@ import ../plan { Patch }
 import ../route { Ground }
 import ../state/saved_survey
 import ../state/screens
-import ../verdict
+import ../wording
 import ./pictures { Canvas }
 import ./viewer { Viewer }
 
@@ -27,8 +27,8 @@ pub view WalkedPast() {
             // allow(old-index): a survey that has ended never changes, so its rows don't move.
             <CloseUp visit={visit} on.open={@opened = i}/>
             <h3>{name_of(visit)}</h3>
-            <p class="ground">{verdict.place_of(visit, saved_survey.length)}</p>
-            <p class="hint">{verdict.on_visit(visit)}</p>
+            <p class="ground">{wording.place_of(visit, saved_survey.length)}</p>
+            <p class="hint">{wording.on_visit(visit)}</p>
           </li>
         }
       </ul>
@@ -70,7 +70,7 @@ view Pair(visits: List<Visit>) {
         <CloseUp visit={visit} on.open={@opened = i}/>
         <p class="ground">{visit.ground().title}</p>
         <p class={if visit.outcome == :found { "found" } else { "missed" }}>
-          {verdict.on_visit(visit)}
+          {wording.on_visit(visit)}
         </p>
       </div>
     }
@@ -85,7 +85,7 @@ fn name_of(visit: Visit) -> Text { visit.patch.thing()?.title() else "Nothing" }
 view CloseUp(visit: Visit, on.open) {
   <button
     class="plain close-up"
-    aria-label="{name_of(visit)}, {verdict.place_of(visit, saved_survey.length)}"
+    aria-label="{name_of(visit)}, {wording.place_of(visit, saved_survey.length)}"
     on.click={on.open()}
   >
     <Canvas on.paint={paint_in_turn(value, visit.patch)}/>

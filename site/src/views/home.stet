@@ -4,7 +4,7 @@ import ../practice
 import ../state/saved_survey
 import ../target { Spot }
 import ../things { Thing }
-import ../verdict
+import ../wording
 import ./pictures { Cross, Lifted, Ring, Washed }
 import ./quadrat { Quadrat }
 import ./start { OpenRecord, Start }
@@ -89,7 +89,7 @@ view Practice(misses: List<Visit>) {
       <p role="status" class.long={@offer is :missed(_)}>
         match @attempt {
           :looking if @offer is :missed(visit) => <strong>
-            "You missed this one: {verdict.place_of(visit, saved_survey.length)} "
+            "You missed this one: {wording.place_of(visit, saved_survey.length)} "
             <span class="count">"({@round + 1} of {misses.size})."</span> " "
           </strong>
           :looking => <strong>"Try one. "</strong>

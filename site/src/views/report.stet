@@ -1,7 +1,8 @@
 // The final survey.
 import ../evidence { Evidence }
+import ../headline
 import ../state/saved_survey
-import ../verdict
+import ../wording
 import ./comparison { Bars, Figures, GivingUpRule }
 import ./gallery { Twins, WalkedPast }
 import ./route_map { RouteMap }
@@ -19,9 +20,9 @@ pub view Report() {
       <div class="summary">
         <Alerts/>
         <p class="eyebrow">"Anything in the Mud · Final survey"</p>
-        <h1 tabindex="-1" autofocus>{verdict.headline(@rich, @sparse)}</h1>
-        <p class="lede">{verdict.on_totals(saved_survey.findings)}</p>
-        <p class="lede">{verdict.on_misses(@rich, @sparse)}</p>
+        <h1 tabindex="-1" autofocus>{headline.words(@rich, @sparse)}</h1>
+        <p class="lede">{wording.on_totals(saved_survey.findings)}</p>
+        <p class="lede">{wording.on_misses(@rich, @sparse)}</p>
         <Unsaved/>
         <OpenRecord/>
       </div>

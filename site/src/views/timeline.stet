@@ -2,12 +2,12 @@ import browser
 import ../chart
 import ../paint/timeline as painter
 import ../state/saved_survey
-import ../verdict
+import ../wording
 import ./pictures { Canvas }
 
 fn describe() -> Text {
   chart.stretches(saved_survey.findings.visits)
-    .map(it => "{it.shore.title} {verdict.seconds(it.giving_up_ms)}")
+    .map(it => "{it.shore.title} {wording.seconds(it.giving_up_ms)}")
     .join(", ")
 }
 

@@ -4,13 +4,13 @@ import ../route { Half }
 import ../verdict
 
 pub view Verdicts(counts: Evidence, scope: Str) {
-  live sooner_in = counts.gives_up_sooner_in()
-  live more_in = counts.misses_more_in()
+  live sooner_in = verdict.gives_up_sooner_in(counts)
+  live more_in = verdict.misses_more_in(counts)
 
   <div class="side-by-side verdicts">
     <section class="verdict on-pace {@sooner_in?.name else "chance"}">
       <p class="eyebrow">"Pace · {scope}"</p>
-      <h2>{verdict.on_pace_and_chance(@sooner_in)}</h2>
+      <h2>{verdict.on_pace(@sooner_in)}</h2>
       <p class="hint">
         "Did an empty patch in rich ground get a longer or a shorter look than you usually gave one "
         "on the neighboring sparse shore?"
@@ -25,7 +25,7 @@ pub view Verdicts(counts: Evidence, scope: Str) {
     </section>
     <section class="verdict on-misses {@more_in?.name else "chance"}">
       <p class="eyebrow">"Misses · {scope}"</p>
-      <h2>{verdict.on_misses_and_chance(@more_in)}</h2>
+      <h2>{verdict.on_misses(@more_in)}</h2>
       <p class="hint">
         "Each test object lay once in each kind of ground. If you missed it just once, where was that?"
       </p>

@@ -5,7 +5,7 @@ import widgets/dialog
 import ../findings { Visit }
 import ../paint/patch as patch_painter
 import ../state/saved_survey
-import ../verdict
+import ../wording
 import ./pictures { Canvas, Cross, Ring, Washed }
 import ./unsaved { OtherNotices }
 
@@ -22,7 +22,7 @@ pub view Viewer(visits: List<Visit>, first: Size, on.close) {
       <Washed thing={thing}/>
       <p>
         <strong>{thing.title()}</strong>
-        "{verdict.place_of(visit, saved_survey.length)}. {verdict.on_visit(visit)}."
+        "{wording.place_of(visit, saved_survey.length)}. {wording.on_visit(visit)}."
       </p>
     </div>
     <Zoomable

@@ -9,7 +9,7 @@ import ../paint/trend
 import ../record { Line, Totals }
 import ../state/saved_record
 import ../state/screens
-import ../verdict { seconds }
+import ../wording { seconds }
 import ./comparison { GivingUpRule }
 import ./pictures { Canvas }
 import ./start { Start }
