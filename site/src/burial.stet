@@ -1,7 +1,7 @@
 // The rule that enough of an object shows to recognize it. Its outline is measured at evenly
 // spaced beads, so a count of beads stands for a length.
 import random { Rng }
-import ./figures { Figure }
+import ./drawings { Drawing }
 import ./lines
 import ./point { Point }
 import ./pose { Pose }
@@ -19,11 +19,11 @@ const allowance = 2
 const bead_points: List<List<Point>> = Thing.all.map(place_beads)
 
 // Even on the largest car these are under 21 apart, so a mark on it is never far from one.
-const inner_points: List<List<Point>> = Thing.all.map(thing => figures.of(thing).inside(6))
+const inner_points: List<List<Point>> = Thing.all.map(thing => drawings.of(thing).inside(6))
 
 // The points are sent with the page, so they're rounded to keep it small.
 fn place_beads(thing: Thing) -> List<Point> {
-  lines.spread(figures.of(thing).outline(), bead_count).map(point => {
+  lines.spread(drawings.of(thing).outline(), bead_count).map(point => {
     Point { x: (point.x * 10.0).round() / 10.0, y: (point.y * 10.0).round() / 10.0 }
   })
 }
@@ -54,7 +54,7 @@ pub fn Specimen.new(pose: Pose, burial: Burial) -> Specimen {
 
   // What's measured is this thing's own outline, and its own feature.
   claim every i, bead in result.outline { bead == bead_at(pose, bead_points[Int(pose.thing)][i]) }
-  claim result.telltale == lowest_of_feature(pose, figures.of(pose.thing))
+  claim result.telltale == lowest_of_feature(pose, drawings.of(pose.thing))
 
   // The mud is as high as it may be, so an object isn't simply left lying on top.
   claim result.mud_level == result.telltale.height
@@ -62,18 +62,18 @@ pub fn Specimen.new(pose: Pose, burial: Burial) -> Specimen {
 
   points = bead_points[Int(pose.thing)]
   outline = List.filled_by(bead_count, i => bead_at(pose, points[i]))
-  telltale = lowest_of_feature(pose, figures.of(pose.thing))
+  telltale = lowest_of_feature(pose, drawings.of(pose.thing))
   lowest_first = outline.sorted_by(bead => bead.height)
   mud_level = min(lowest_first[burial * beads_per_percent].height, telltale.height)
   Specimen { pose, outline, telltale, mud_level }
 }
 
-fn lowest_of_feature(pose: Pose, figure: Figure) -> Bead {
-  claim result.height <= bead_at(pose, figure.telltale).height
-  claim every end in figure.telltale_ends { result.height <= bead_at(pose, end).height }
+fn lowest_of_feature(pose: Pose, drawing: Drawing) -> Bead {
+  claim result.height <= bead_at(pose, drawing.telltale).height
+  claim every end in drawing.telltale_ends { result.height <= bead_at(pose, end).height }
 
-  var lowest = bead_at(pose, figure.telltale)
-  for end in figure.telltale_ends.map(point => bead_at(pose, point)) {
+  var lowest = bead_at(pose, drawing.telltale)
+  for end in drawing.telltale_ends.map(point => bead_at(pose, point)) {
     if end.height < lowest.height { lowest = end }
   }
 
@@ -94,8 +94,8 @@ pub fn bury(edit rng: Rng, thing: Thing) -> Specimen {
 }
 
 // The height is rounded down, so a bead that counts as exposed really is.
-fn bead_at(pose: Pose, figure_point: Point) -> Bead {
-  point = pose.place(figure_point)
+fn bead_at(pose: Pose, drawing_point: Point) -> Bead {
+  point = pose.place(drawing_point)
   Bead {
     x: whole(point.x.round()),
     y: whole(point.y.round()),
@@ -103,7 +103,7 @@ fn bead_at(pose: Pose, figure_point: Point) -> Bead {
   }
 }
 
-fn whole(number: F64) -> Int { number.to_int() else panic("a figure isn't finite") }
+fn whole(number: F64) -> Int { number.to_int() else panic("a drawing isn't finite") }
 
 pub fn Specimen.exposed(self) -> List<Bead> {
   // The rules for marks and for clutter rely on this being all that shows, and nothing else.

@@ -1,14 +1,14 @@
 // How a thing lies in the mud. Distances are in a patch's units, from the middle of the thing.
 import random { Rng }
-import ./figures
+import ./drawings
 import ./point { Point, polar }
 import ./things { Thing }
 
 // The mud line is traced this far to each side, which is past the ends of the largest thing.
 const mud_line_reach = 220
 
-// The angles are in degrees. `turn` is how far the figure is rotated, `rise` points to the end that
-// sticks up, and `ripple` shifts the waves in the mud's edge.
+// The angles are in degrees. `turn` is how far the drawing is rotated, `rise` points to the end
+// that sticks up, and `ripple` shifts the waves in the mud's edge.
 pub data Pose { thing: Thing, size: Int, turn: Int, rise: Int, ripple: Int }
 
 // The thing lies any way round, but it's roughly the end with its telltale that sticks up.
@@ -16,7 +16,7 @@ pub fn choose(edit rng: Rng, thing: Thing) -> Pose {
   claim result.thing == thing
 
   turn = rng.below(360)
-  to_telltale = figures.of(thing).telltale.angle().to_degrees().to_int_clamped(-180, 180)
+  to_telltale = drawings.of(thing).telltale.angle().to_degrees().to_int_clamped(-180, 180)
   Pose {
     thing,
     size: thing.size * rng.between(90, 115) / 100,
@@ -28,7 +28,7 @@ pub fn choose(edit rng: Rng, thing: Thing) -> Pose {
 
 pub fn Pose.scale(self) -> F64 { F64(@size) / 100.0 }
 
-// Where a point of the thing's figure ends up.
+// Where a point of the thing's drawing ends up.
 pub fn Pose.place(self, point: Point) -> Point { point.turned(F64(@turn).to_radians()) * @scale() }
 
 pub fn Pose.uphill(self) -> Point { polar(F64(@rise).to_radians(), 1.0) }

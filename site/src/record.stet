@@ -11,7 +11,7 @@ import ./route { Ground, Length }
 pub data SurveyId { seed: Int, first_ms: u32? }
 
 // What a line says of one kind of ground.
-pub data Figures { giving_up_ms: Int?, tests_missed: Size }
+pub data GroundResult { giving_up_ms: Int?, tests_missed: Size }
 
 // `things` is how many were passed, and `pairs` how many test objects were passed in both grounds.
 pub data Line {
@@ -21,12 +21,12 @@ pub data Line {
   things: Size,
   found: Size,
   pairs: Size,
-  rich: Figures,
-  sparse: Figures,
+  rich: GroundResult,
+  sparse: GroundResult,
   evidence: Evidence,
 }
 
-pub fn Line.on(self, ground: Ground) -> Figures {
+pub fn Line.on(self, ground: Ground) -> GroundResult {
   if ground == :rich { @rich } else { @sparse }
 }
 
@@ -60,20 +60,20 @@ pub fn line_for(book: Logbook) -> Line? {
     things: survey.found.size + survey.missed.size,
     found: survey.found.size,
     pairs: survey.comparisons.size,
-    rich: figures(survey.tally(:rich)),
-    sparse: figures(survey.tally(:sparse)),
+    rich: result_of(survey.tally(:rich)),
+    sparse: result_of(survey.tally(:sparse)),
     evidence: Evidence(survey),
   }
 }
 
-spec fn agrees(kept: Figures, pairs: Int, tally: Tally) -> Bool {
+spec fn agrees(kept: GroundResult, pairs: Int, tally: Tally) -> Bool {
   kept.giving_up_ms == tally.giving_up_ms
     and kept.tests_missed == tally.tests_missed
     and pairs == tally.tests
 }
 
-fn figures(tally: Tally) -> Figures {
-  Figures { giving_up_ms: tally.giving_up_ms, tests_missed: tally.tests_missed }
+fn result_of(tally: Tally) -> GroundResult {
+  GroundResult { giving_up_ms: tally.giving_up_ms, tests_missed: tally.tests_missed }
 }
 
 // The lines are oldest first. A survey may still be saved, or open in another tab, after its line

@@ -20,8 +20,8 @@ test "a survey has a line once it has ended, at its last patch or early" {
     things: 7,
     found: 7,
     pairs: 0,
-    rich: Figures { giving_up_ms: 3000, tests_missed: 0 },
-    sparse: Figures { giving_up_ms: 2000, tests_missed: 0 },
+    rich: GroundResult { giving_up_ms: 3000, tests_missed: 0 },
+    sparse: GroundResult { giving_up_ms: 2000, tests_missed: 0 },
     evidence: Evidence {},
   }
 }

@@ -1,7 +1,7 @@
 import random
 import ./burial
-import ./figures
-import ./helpers/tracing { clearance, in_figure, shows, trace_round }
+import ./drawings
+import ./helpers/tracing { clearance, in_drawing, shows, trace_round }
 import ./lines
 import ./pose { Pose }
 import ./things { Thing }
@@ -47,14 +47,14 @@ test "the bare mud in the corners of the box round an object isn't a find" {
 test "a mark anywhere on what shows is a find, and one that's 35 from all of it isn't" {
   set_time_limit(2m)
   thing = each(Thing.all)
-  (parts, outline) = (figures.of(thing).parts, trace_round(thing))
+  (parts, outline) = (drawings.of(thing).parts, trace_round(thing))
   var rng = random.new(Int(thing)), on_it = 0, off_it = 0
   for _ in 0..12 {
     target = place(edit rng, burial.bury(edit rng, thing))
     (specimen, box) = (target.specimen, target.bounds())
     edge = outline.map(step => step.middle).filter(point => shows(specimen, point))
     mud_edge = lines.spread([specimen.pose.mud_line(F64(specimen.mud_level))], 1000)
-      .map(point => in_figure(specimen.pose, point))
+      .map(point => in_drawing(specimen.pose, point))
       .filter(point => clearance(parts, point) <= 0.0)
     border = edge + mud_edge
     for _ in 0..150 {
@@ -63,7 +63,7 @@ test "a mark anywhere on what shows is a find, and one that's 35 from all of it 
         y: rng.between(box.top - 30, box.bottom + 30),
       }
 
-      point = in_figure(specimen.pose, mark.point() - target.at.point())
+      point = in_drawing(specimen.pose, mark.point() - target.at.point())
       if clearance(parts, point) <= 0.0 and shows(specimen, point) {
         expect target.is_hit_by(mark)
         on_it += 1

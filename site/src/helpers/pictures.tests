@@ -19,7 +19,7 @@ fn Picture.colors_at(self, points: [Point]) -> List<TestColor> {
   })
 }
 
-// The same, at points of the object's figure.
+// The same, at points of the object's drawing.
 pub fn Picture.colors_of(self, object: Target, points: [Point]) -> List<TestColor> {
   @colors_at(points.map(point => object.at.point() + object.specimen.pose.place(point)))
 }

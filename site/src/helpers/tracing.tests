@@ -1,7 +1,7 @@
 // A slow model of an outline, traced as a person would: by finding where the thing stops and the
 // ground begins. It shares no geometry with the code that it checks.
 import ../burial { Specimen }
-import ../figures { Part }
+import ../drawings { Part }
 import ../lines
 import ../point { Point }
 import ../pose { Pose }
@@ -12,7 +12,7 @@ pub data Step { middle: Point, length: F64 }
 
 // How far a point is outside all of the parts. It's negative on the thing.
 pub fn clearance(parts: [Part], point: Point) -> F64 {
-  parts.map(part => clearance_from(part, point)).min() else panic("a figure has no parts")
+  parts.map(part => clearance_from(part, point)).min() else panic("a drawing has no parts")
 }
 
 fn clearance_from(part: Part, point: Point) -> F64 {
@@ -39,7 +39,7 @@ fn clearance_from(part: Part, point: Point) -> F64 {
 
 // The grid is offset, so that none of its corners is exactly on an edge.
 pub fn trace_round(thing: Thing) -> List<Step> {
-  trace_in(figures.of(thing).parts, Point { x: -64.013, y: -64.007 }, 128.0)
+  trace_in(drawings.of(thing).parts, Point { x: -64.013, y: -64.007 }, 128.0)
 }
 
 // Quarters each square that the edge may cross, until the edge is nearly straight in it.
@@ -64,12 +64,12 @@ fn trace_in(parts: [Part], corner: Point, side: F64) -> List<Step> {
   })
 }
 
-// The point of a figure that ends up at this offset from the middle of the thing.
-pub fn in_figure(pose: Pose, offset: Point) -> Point {
+// The point of a drawing that ends up at this offset from the middle of the thing.
+pub fn in_drawing(pose: Pose, offset: Point) -> Point {
   offset.turned(-F64(pose.turn).to_radians()) * (100.0 / F64(pose.size))
 }
 
-// Whether a point of the specimen's figure is out of the mud.
+// Whether a point of the specimen's drawing is out of the mud.
 pub fn shows(specimen: Specimen, point: Point) -> Bool {
   specimen.pose.height(specimen.pose.place(point)) >= F64(specimen.mud_level)
 }

@@ -7,7 +7,7 @@ import ../helpers/page {
   answer_one, counts, lines, load_survey, misses_by_chance, record_unsaved, sooner, verdicts,
 }
 import ../helpers/surveys { short_survey, sooner_in_sparse }
-import ../record { Figures, Line, Record, SurveyId }
+import ../record { GroundResult, Line, Record, SurveyId }
 
 with test_tabs
 
@@ -23,8 +23,8 @@ fn open_record_of(count: Size) -> BrowserTab {
       things: 43,
       found: 40,
       pairs: 12,
-      rich: Figures { giving_up_ms: usual_ms + rng.below(900), tests_missed: 1 },
-      sparse: Figures { giving_up_ms: usual_ms - rng.below(900), tests_missed: 1 },
+      rich: GroundResult { giving_up_ms: usual_ms + rng.below(900), tests_missed: 1 },
+      sparse: GroundResult { giving_up_ms: usual_ms - rng.below(900), tests_missed: 1 },
       evidence: Evidence {
         first_half: PaceCounts { longer: 8, less: 7 },
         second_half: PaceCounts { longer: 9, less: 6 },

@@ -45,14 +45,14 @@ test "however a guitar lies, its hole is dark and round, and the rest of it stay
   })
 }
 
-// The usual shade along a line of the object's figure, all of which has to be out of the mud.
+// The usual shade along a line of the object's drawing, all of which has to be out of the mud.
 fn Picture.shade_along(self, object: Target, line: Str) -> F64 {
   points = lines.spread([path(line)], 9)
   expect points.all(point => shows(object.specimen, point))
   median(@shades_of(object, points))
 }
 
-// Two lines of a figure that lie side by side, on a dark marking and on what it's seen against.
+// Two lines of a drawing that lie side by side, on a dark marking and on what it's seen against.
 data Contrast { dark: Text, light: Text }
 
 // How each feature that's drawn inside the outline is told from what's round it. It's written here
@@ -110,7 +110,7 @@ fn Picture.shades(self, car: Target, points: Str) -> List<F64> {
   @shades_of(car, path(points).filter(point => lying.height(lying.place(point)) > F64(level + 3)))
 }
 
-// Points of the car's figure.
+// Points of the car's drawing.
 const car_body = "M 22 1 L 30 -1 L 38 1 L -16 1 L -16 8 L -24 -1 L -40 3 L -8.5 -20.3"
 const windows = "M -4 -14 L -3 -8 L 3 -12 L 9 -8 L -13 -14 L -14 -8 L -20 -11 L -25 -8"
 const door = "M -8.5 0 L -8.5 7 L 4 10 L 16.5 3"

@@ -2,7 +2,7 @@
 // read by the dark rim round a thing, which has a shade of about 55, where mud has about 130.
 import test_tabs { TestColor, css, open_tab, wait }
 import ../burial { Specimen }
-import ../figures { Part }
+import ../drawings { Part }
 import ../helpers/feature_lines { feature_of }
 import ../helpers/page { open_survey }
 import ../helpers/pictures { Picture, close_up, median, search }
@@ -20,10 +20,10 @@ with test_tabs
 // Its full survey has one of everything.
 const seed = 3
 
-// Points of the figure that are `gap` outside its outline once it's in a patch, or inside it if
+// Points of the drawing that are `gap` outside its outline once it's in a patch, or inside it if
 // that's negative.
 fn beside_outline(specimen: Specimen, gap: F64) -> List<Point> {
-  (parts, scale) = (figures.of(specimen.pose.thing).parts, specimen.pose.scale())
+  (parts, scale) = (drawings.of(specimen.pose.thing).parts, specimen.pose.scale())
   trace_round(specimen.pose.thing).filter_map(step => {
     List
       .filled_by(8, i => step.middle + polar(F64(45 * i).to_radians(), gap.abs() / scale))
@@ -45,7 +45,7 @@ fn sample(specimen: Specimen, points: [Point], low: Int, high: Int, count: Size)
 // The parts of the outline that the thing's feature is made of.
 fn parts_of_feature(thing: Thing) -> List<Part> {
   feature = lines.spread([path(feature_of(thing))], 20)
-  parts = figures.of(thing).parts.filter(part => {
+  parts = drawings.of(thing).parts.filter(part => {
     not part.is_detail and feature.any(point => clearance([part], point) <= 0.5)
   })
 
@@ -159,7 +159,7 @@ test "a washed thing stops, and its shadow begins, at the edge that's measured" 
   tab = open_tab("/")
   for thing in Thing.all {
     canvas = css(".shelf .washed:nth-child({Int(thing) + 1})")
-    (parts, outline) = (figures.of(thing).parts, trace_round(thing))
+    (parts, outline) = (drawings.of(thing).parts, trace_round(thing))
     width = tab.bounding_box(canvas).width
     (padding, scale) = (0.08 * width, 0.84 * width / 144.0)
     var seen = Set<Bool>()

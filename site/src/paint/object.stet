@@ -3,7 +3,7 @@ import browser
 import random
 import ../burial { Specimen }
 import ../chance
-import ../figures { Part, Tone }
+import ../drawings { Part, Tone }
 import ../point { Point, polar }
 import ../pose { Pose }
 import ../target { Target }
@@ -54,7 +54,7 @@ fn color_of(thing: Thing, tone: Tone) -> Color {
 pub fn paint_washed(canvas: HTMLCanvasElement, thing: Thing, pixels: Int) {
   pen = brush.prepare(canvas, pixels, pixels, 116.0) else return
   pen.translate(58, 58)
-  paint_figure(pen, Pose { thing, size: 100, turn: 0, rise: 0, ripple: 0 }, 0.0)
+  paint_drawing(pen, Pose { thing, size: 100, turn: 0, rise: 0, ripple: 0 }, 0.0)
 }
 
 // The object is painted on a layer of its own, so that mud can be put on it and nowhere else.
@@ -64,7 +64,7 @@ pub fn paint_buried(pen: Pen, target: Target, pixels_per_unit: F64) {
   layer =
     brush.scratch((2.0 * half * pixels_per_unit).to_int_clamped(1, 4096), 2.0 * half) else return
   layer.translate(half, half)
-  paint_figure(layer, specimen.pose, grime)
+  paint_drawing(layer, specimen.pose, grime)
   weather(layer, specimen.pose)
   wipe(layer, specimen.pose)
   sink(layer, specimen)
@@ -73,8 +73,8 @@ pub fn paint_buried(pen: Pen, target: Target, pixels_per_unit: F64) {
   pen.draw_image(layer.canvas, corner.x, corner.y, 2.0 * half, 2.0 * half)
 }
 
-fn paint_figure(pen: Pen, pose: Pose, dirt: F64) {
-  parts = figures.of(pose.thing).parts
+fn paint_drawing(pen: Pen, pose: Pose, dirt: F64) {
+  parts = drawings.of(pose.thing).parts
   for part in parts {
     if not part.is_detail { paint_shadow(pen, pose, part) }
   }
@@ -131,7 +131,7 @@ fn weather(layer: Pen, pose: Pose) {
 
 // Paints the clean parts again, over the smears.
 fn wipe(layer: Pen, pose: Pose) {
-  for part in figures.of(pose.thing).parts {
+  for part in drawings.of(pose.thing).parts {
     if part.is_clean { paint_part(layer, pose, part, light_grime) }
   }
 }

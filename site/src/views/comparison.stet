@@ -75,7 +75,7 @@ fn measure(name: Str, rich: Tally, sparse: Tally, show: fn(Tally) -> Text) -> Me
   Measure { name, rich: show(rich), sparse: show(sparse) }
 }
 
-pub view Figures(rich: Tally, sparse: Tally) {
+pub view ComparisonTable(rich: Tally, sparse: Tally) {
   live columns = [
     data_table.column("name", "Measure", sortable: false, cell_class: "wrap"),
     data_table.column("rich", "Rich", sortable: false, numeric: true),

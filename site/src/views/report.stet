@@ -3,7 +3,7 @@ import ../evidence { Evidence }
 import ../headline
 import ../state/saved_survey
 import ../wording
-import ./comparison { Bars, Figures, GivingUpRule }
+import ./comparison { Bars, ComparisonTable, GivingUpRule }
 import ./gallery { Twins, WalkedPast }
 import ./route_map { RouteMap }
 import ./start { OpenRecord, Start }
@@ -36,7 +36,7 @@ pub view Report() {
     <div class="side-by-side">
       <section>
         <h2>"The figures"</h2>
-        <Figures rich={@rich} sparse={@sparse}/>
+        <ComparisonTable rich={@rich} sparse={@sparse}/>
         <GivingUpRule/>
         <p class="hint">"The other times are medians, and all of them leave out pauses."</p>
       </section>

@@ -1,4 +1,4 @@
-test "every figure is about 100 long, and is centered" {
+test "every drawing is about 100 long, and is centered" {
   for thing in Thing.all {
     farthest = of(thing).parts.flat_map(part => part.line).map(point => point.length()).max()
     expect 45.0 <= (farthest else 0.0) <= 60.0

@@ -1,11 +1,11 @@
-// The shape of each thing, about 100 long and centered on the origin. The same parts are measured
+// The drawing of each thing, about 100 long and centered on the origin. The same parts are measured
 // for burial and painted, so the two can't drift apart.
 import ./edge
 import ./lines { circle, path }
 import ./point { Point }
 import ./things { Thing }
 
-// No figure goes farther than this from the origin.
+// No drawing goes farther than this from the origin.
 const reach = 60
 
 pub type Tone = main | trim | dark | pale
@@ -22,13 +22,13 @@ pub data Part {
 
 // `telltale` is the feature that gives the thing away, such as a key's teeth or a teapot's spout.
 // If it's wide enough for the mud to reach, `telltale_ends` has the points that it spreads to.
-pub data Figure { telltale: Point, telltale_ends: List<Point>, parts: List<Part> }
+pub data Drawing { telltale: Point, telltale_ends: List<Point>, parts: List<Part> }
 
 // The whole edge between the thing and the ground, with the edges of its holes.
-pub fn Figure.outline(self) -> List<List<Point>> { edge.of(@shapes()) }
+pub fn Drawing.outline(self) -> List<List<Point>> { edge.of(@shapes()) }
 
 // The points of a square grid that lie on the thing.
-pub fn Figure.inside(self, spacing: Int) -> List<Point> {
+pub fn Drawing.inside(self, spacing: Int) -> List<Point> {
   (shapes, steps) = (@shapes(), reach / spacing)
   var points = List<Point>()
   for row in -steps..=steps {
@@ -41,7 +41,7 @@ pub fn Figure.inside(self, spacing: Int) -> List<Point> {
   points
 }
 
-fn Figure.shapes(self) -> List<List<Point>> {
+fn Drawing.shapes(self) -> List<List<Point>> {
   @parts.map(part => if part.width == 0.0 { part.line } else { edge.round(part.line, part.width) })
 }
 
@@ -55,18 +55,18 @@ fn seam(width: F64, line: [Point], tone: Tone = :dark) -> Part {
 
 fn clean(part: Part) -> Part { Part { ..part, is_clean: true } }
 
-fn known_by(x: F64, y: F64, parts: [Part]) -> Figure {
-  Figure { telltale: Point { x, y }, telltale_ends: [], parts }
+fn known_by(x: F64, y: F64, parts: [Part]) -> Drawing {
+  Drawing { telltale: Point { x, y }, telltale_ends: [], parts }
 }
 
-fn Figure.with_ends(self, ends: [Point]) -> Figure { Figure { ..self, telltale_ends: ends } }
+fn Drawing.with_ends(self, ends: [Point]) -> Drawing { Drawing { ..self, telltale_ends: ends } }
 
 const door = path("M -8.5 -4 L -8.5 10 L 16 10 L 17 -4 Z")
 
 // It's a little wider than the hole, since the mud's wavy edge can come in between its points.
 const sound_hole_ring = circle(-16, 0, 6.5)
 
-pub fn of(thing: Thing) -> Figure {
+pub fn of(thing: Thing) -> Drawing {
   match thing {
     :key => known_by(36, 12, [
       rod(8, circle(-32, 0, 14)),
