@@ -36,7 +36,7 @@ p { margin: 0 }
 .ground { color: var(--ground) }
 .hint { color: var(--faded) }
 .lede { font-size: 1.08rem; line-height: 1.55; color: #dcd1ba }
-.unsaved { padding: 0.6rem 0.9rem; border-left: 3px solid var(--missed); border-radius: var(--radius); background: var(--raised) }
+.unsaved-record { padding: 0.6rem 0.9rem; border-left: 3px solid var(--missed); border-radius: var(--radius); background: var(--raised) }
 .alert { padding: 0.1rem 0.5rem; border-radius: var(--radius); font-size: 0.9rem; font-weight: 600; line-height: 1.25; color: var(--night); background: var(--missed) }
 .alerts { display: grid; justify-items: start; gap: 0.25rem }
 .alerts:not(:has(*)) { display: none }
@@ -100,8 +100,8 @@ p { margin: 0 }
 .map canvas { position: absolute; inset: 0; width: 100%; height: 100% }
 .locator { order: -1; max-width: max(12rem, (100dvh - 28rem) * 1.25); margin-bottom: 0.75rem }
 .quadrat.briefing { display: grid; grid-template: auto 1fr / 100%; aspect-ratio: auto; min-height: var(--patch); background: var(--raised) }
-.notice { display: grid; gap: 0.25rem; align-content: center; padding: 0.75rem clamp(1rem, 3vw, 1.5rem) }
-.notice h2 { font-size: clamp(1.3rem, 4vmin, 1.7rem) }
+.briefing-words { display: grid; gap: 0.25rem; align-content: center; padding: 0.75rem clamp(1rem, 3vw, 1.5rem) }
+.briefing-words h2 { font-size: clamp(1.3rem, 4vmin, 1.7rem) }
 
 @media (hover: none) {
   .caption kbd, .keys { display: none }

@@ -1,7 +1,7 @@
 // Mud shrinks as it dries, and breaks into plates. Each plate here is the ground that's nearest to
 // one of many scattered sites, less a gap for the cracks.
 import random { Rng }
-import ./chance
+import ./at_random
 import ./point { Point }
 
 const spacing = 68.0
@@ -12,12 +12,12 @@ const sites_across = 14
 pub data Plate { line: List<Point>, middle: Point, shade: F64 }
 
 pub fn plates(edit rng: Rng) -> List<Plate> {
-  drift = chance.in_square(edit rng, 5000.0)
+  drift = at_random.in_square(edit rng, 5000.0)
   var sites = List<Point>()
   for row in 0..sites_across {
     for column in 0..sites_across {
       corner = Point { x: F64(column - 1), y: F64(row - 1) } * spacing
-      sites.push(corner + chance.in_square(edit rng, spacing))
+      sites.push(corner + at_random.in_square(edit rng, spacing))
     }
   }
 

@@ -1,4 +1,4 @@
-// The record of a survey, which is all that the page saves of one.
+// A survey's seed and its answers so far, from which all else about it is worked out.
 import json { Json }
 import ./route { Length }
 import ./target { Spot }

@@ -1,7 +1,7 @@
 // The clutter in a patch. It never knows which shore it's for, so both grounds are as hard to
 // search.
 import random { Rng }
-import ./chance
+import ./at_random
 import ./cracks { Plate }
 import ./point { Point, polar }
 import ./target { Target, side }
@@ -52,7 +52,7 @@ pub fn Scenery.new(seed: Int, target: Target?) -> Scenery {
     stains: List.filled_by(16, _ => stain(edit rng)),
     hairlines: List.filled_by(110, _ => hairline(edit rng)),
     prints: bird_tracks(edit rng),
-    grain_turn: chance.angle(edit rng),
+    grain_turn: at_random.angle(edit rng),
     stones: stones(edit rng, keep_clear),
     branches: branches(edit rng, keep_clear),
   }
@@ -71,22 +71,29 @@ spec fn Branch.is_clear_of(self, points: [Point]) -> Bool {
   }
 }
 
-fn anywhere(edit rng: Rng) -> Point { chance.in_square(edit rng, F64(side)) }
+fn anywhere(edit rng: Rng) -> Point { at_random.in_square(edit rng, F64(side)) }
 
 fn stain(edit rng: Rng) -> Stain {
   Stain {
     middle: anywhere(edit rng),
-    radius: chance.between(edit rng, 70.0, 210.0),
+    radius: at_random.between(edit rng, 70.0, 210.0),
     tint: rng.float(),
   }
 }
 
 fn hairline(edit rng: Rng) -> List<Point> {
-  chance.wander(edit rng, anywhere(edit rng), chance.angle(edit rng), rng.between(3, 8), 6.0, 0.7)
+  at_random.wander(
+    edit rng,
+    anywhere(edit rng),
+    at_random.angle(edit rng),
+    rng.between(3, 8),
+    6.0,
+    0.7,
+  )
 }
 
 fn bird_tracks(edit rng: Rng) -> List<Print> {
-  path = chance.wander(edit rng, anywhere(edit rng), chance.angle(edit rng), 11, 44.0, 0.3)
+  path = at_random.wander(edit rng, anywhere(edit rng), at_random.angle(edit rng), 11, 44.0, 0.3)
   List.filled_by(path.size - 1, i => {
     heading = (path[i + 1] - path[i]).angle()
     Print { at: path[i] + polar(heading + 1.57, if i % 2 == 0 { 8.0 } else { -8.0 }), heading }
@@ -100,19 +107,19 @@ fn stones(edit rng: Rng, keep_clear: [Point]) -> List<Stone> {
   var all = List<Stone>()
   for (count, least, most) in stone_sizes {
     for _ in 0..count {
-      radius = chance.between(edit rng, least, most)
+      radius = at_random.between(edit rng, least, most)
       var middle = anywhere(edit rng)
       while keep_clear.any(point => point.distance_to(middle) < radius + 3.0) {
         middle = anywhere(edit rng)
       }
 
-      line = chance.lump(edit rng, middle, radius)
+      line = at_random.lump(edit rng, middle, radius)
       all.push(Stone {
         line,
         middle,
         radius,
         tint: rng.float(),
-        sunk_toward: chance.angle(edit rng),
+        sunk_toward: at_random.angle(edit rng),
         is_shard: rng.chance(0.35),
       })
     }
@@ -132,7 +139,7 @@ fn branches(edit rng: Rng, keep_clear: [Point]) -> List<Branch> {
     for done in 0..count {
       invariant all.size == branch_sizes[..row].sum(sizes => sizes.0) + done
 
-      length = chance.between(edit rng, least, most)
+      length = at_random.between(edit rng, least, most)
       var grown = branch(edit rng, length)
       while grown.touches(keep_clear) { grown = branch(edit rng, length) }
       all.push(grown)
@@ -146,16 +153,17 @@ const limb_stride = 10.0
 
 fn branch(edit rng: Rng, length: F64) -> Branch {
   (heading, steps, width) =
-    (chance.angle(edit rng), (length / limb_stride).to_int_clamped(3, 40), 2.6 + length / 28.0)
+    (at_random.angle(edit rng), (length / limb_stride).to_int_clamped(3, 40), 2.6 + length / 28.0)
 
   // Some twigs curl, so that a curve isn't enough to give an object away.
-  veer = if length < 100.0 { chance.between(edit rng, 0.1, 0.7) } else { 0.2 }
-  trunk = chance.wander(edit rng, anywhere(edit rng), heading, steps, limb_stride, veer)
+  veer = if length < 100.0 { at_random.between(edit rng, 0.1, 0.7) } else { 0.2 }
+  trunk = at_random.wander(edit rng, anywhere(edit rng), heading, steps, limb_stride, veer)
   var limbs: List<Limb> = []
   for _ in 0..rng.between(steps / 8, steps / 5 + 1) {
     fork = rng.between(1, steps - 1)
     away = (trunk[fork + 1] - trunk[fork]).angle() + if rng.chance(0.5) { 0.8 } else { -0.8 }
-    line = chance.wander(edit rng, trunk[fork], away, rng.between(1, steps / 3), limb_stride, 0.3)
+    line =
+      at_random.wander(edit rng, trunk[fork], away, rng.between(1, steps / 3), limb_stride, 0.3)
     limbs.push(Limb { line, width: width * 0.6 })
   }
 

@@ -83,7 +83,7 @@ test "a tab that's holding a line that it couldn't save doesn't bring cleared li
   second.click("Your record")
   clear(second)
   for label in ["Short survey", "Start afresh", "Home"] { first.click(label) }
-  expect saved_lines(first) == [] and first.count(css(".unsaved")) == 1
+  expect saved_lines(first) == [] and first.count(css(".unsaved-record")) == 1
 }
 
 test "a clearing that couldn't be saved says so" {
@@ -92,5 +92,5 @@ test "a clearing that couldn't be saved says so" {
   tab.set_storage_full(true)
   clear(tab)
   expect saved_lines(tab) == [100]
-  expect tab.has_text(css(".record .unsaved"), record_unsaved)
+  expect tab.has_text(css(".record .unsaved-record"), record_unsaved)
 }

@@ -37,7 +37,7 @@ test "a pause doesn't say that the place is saved when storage is full" {
   tab.press("space")
   tab.click("Pause")
   expect saved_book(tab).answers.size == 1 and progress(tab) == ["Patch 3 of 14"]
-  expect tab.texts(css(".notice p"))
+  expect tab.texts(css(".briefing-words p"))
     == ["The clock is stopped. Your place couldn't be saved, so keep this page open."]
 }
 
@@ -56,7 +56,7 @@ test "as storage fills and clears, a pause says that the place is saved just whe
 
     if rng.chance(0.5) { wait(1s) }
     tab.click("Pause")
-    expect tab.has_text(css(".notice"), "your place is saved") == not is_full
+    expect tab.has_text(css(".briefing-words"), "your place is saved") == not is_full
     if not is_full { expect saved_book(tab).answers.size == answered }
     tab.click("Keep searching")
   }
@@ -67,7 +67,7 @@ test "if nothing can be saved, the final survey says so, and no line is promised
   tab.set_storage_full(true)
   answer_one(tab)
   expect tab.texts(css("h1")) == ["Where finds were rare, you gave up 33% sooner."]
-  expect tab.has_text(css(".report .unsaved"), record_unsaved) and saved_lines(tab) == []
+  expect tab.has_text(css(".report .unsaved-record"), record_unsaved) and saved_lines(tab) == []
   tab.click("Short survey")
   expect tab.has_text(css("dialog"), "may be lost altogether")
     and not tab.has_text(css("dialog"), pictures_lost)
@@ -80,7 +80,7 @@ test "a line that couldn't be saved is saved once there's room, even after its s
   tab.click("Short survey")
   tab.click("Start afresh")
   tab.click("Home")
-  expect tab.has_text(css(".home .unsaved"), record_unsaved)
+  expect tab.has_text(css(".home .unsaved-record"), record_unsaved)
   tab.set_storage_full(false)
 
   // The new survey wasn't saved either, so the old one is still there to be asked about.
@@ -88,7 +88,7 @@ test "a line that couldn't be saved is saved once there's room, even after its s
   expect tab.has_text(css("dialog"), "a survey with 99 of 100 patches checked will be lost.")
   tab.click("Start afresh")
   tab.click("Home")
-  expect saved_lines(tab) == [100] and tab.count(css(".unsaved")) == 0
+  expect saved_lines(tab) == [100] and tab.count(css(".unsaved-record")) == 0
 }
 
 test "a line that's already saved is still promised when storage is full" {
@@ -96,7 +96,7 @@ test "a line that's already saved is still promised when storage is full" {
   tab.set_storage_full(true)
   tab.reload()
   tab.click("Short survey")
-  expect tab.has_text(css("dialog"), pictures_lost) and tab.count(css(".unsaved")) == 0
+  expect tab.has_text(css("dialog"), pictures_lost) and tab.count(css(".unsaved-record")) == 0
 }
 
 test "each failed save has its own alert, on every screen, until a save of that works" {
@@ -117,7 +117,7 @@ test "each failed save has its own alert, on every screen, until a save of that 
 
   tab.set_storage_full(false)
   tab.click("Short survey")
-  expect tab.count(css(".unsaved")) == 0 and tab.texts(css(".alerts")) == [survey_unsaved]
+  expect tab.count(css(".unsaved-record")) == 0 and tab.texts(css(".alerts")) == [survey_unsaved]
   expect question(tab).contains(pictures_lost)
   tab.click("Start afresh")
   expect alerts(tab).is_empty()

@@ -114,7 +114,7 @@ test "the next shore waits for its briefing to be read, even through a run of Sp
   }
 
   expect tab.texts(css("h1")) == ["The Long Flats"] and progress(tab) == ["Patch 1 of 36"]
-  expect tab.has_text(css(".notice"), "Expect very little.")
+  expect tab.has_text(css(".briefing-words"), "Expect very little.")
     and tab.is_disabled("Search this shore")
   wait(1s)
   tab.press("space")

@@ -12,7 +12,8 @@ test "on a phone, either way up, the patch and its button are both in view" {
   tab.resize(width, height)
   expect not tab.overflows_horizontally(css("html"))
   tab.click("Short survey")
-  expect not tab.bounding_box(css(".briefing .map")).overlaps(tab.bounding_box(css(".notice h2")))
+  expect not tab.bounding_box(css(".briefing .map"))
+    .overlaps(tab.bounding_box(css(".briefing-words h2")))
   tab.click("Search this shore")
   for box in [tab.bounding_box(css(".mud")), tab.bounding_box("Wave on")] {
     expect box.y >= 0.0 and box.y + box.height <= F64(height) and box.x + box.width <= F64(width)

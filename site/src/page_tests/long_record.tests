@@ -71,8 +71,8 @@ test "if the 201st line can't be saved, its results still appear, and they and t
   tab.set_storage_full(true)
   answer_one(tab)
   expect tab.texts(css("h1")) == ["Where finds were rare, you gave up 33% sooner."]
-  expect tab.has_text(css(".unsaved"), record_unsaved)
+  expect tab.has_text(css(".unsaved-record"), record_unsaved)
   tab.click("Your record")
-  expect tab.has_text(css(".unsaved"), record_unsaved)
+  expect tab.has_text(css(".unsaved-record"), record_unsaved)
   expect saved_lines(tab).size == 200
 }

@@ -11,7 +11,7 @@ const seed = 3
 test "a survey begins with a briefing, and each patch is timed from when it shows" {
   tab = open_tab("/")
   tab.click("Full survey")
-  expect tab.has_text(css(".notice"), "Expect plenty.") and tab.count(css(".mud")) == 0
+  expect tab.has_text(css(".briefing-words"), "Expect plenty.") and tab.count(css(".mud")) == 0
   wait(5s)
   tab.click("Search this shore")
   wait(2s)

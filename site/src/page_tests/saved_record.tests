@@ -17,7 +17,7 @@ test "a survey gets its line with its last answer, even if the page is closed at
   expect saved_lines(tab) == [100]
   tab.reload()
   tab.click("See your results")
-  expect saved_lines(tab) == [100] and tab.count(css(".unsaved")) == 0
+  expect saved_lines(tab) == [100] and tab.count(css(".unsaved-record")) == 0
 }
 
 test "a survey that's finished early gets its line, and one that's replaced doesn't" {

@@ -1,7 +1,7 @@
 // Paints the drained reservoir from above, and the route round it.
 import browser
 import random
-import ../chance
+import ../at_random
 import ../findings { Visit }
 import ../lines { path }
 import ../point { Point }
@@ -37,13 +37,16 @@ fn paint_hills(pen: Pen) {
   var rng = random.new(2)
   for _ in 0..900 {
     turn = rng.float()
-    if (turn * 44.0).sin() + (turn * 19.0).sin() < chance.between(edit rng, -1.2, 0.8) { continue }
-    tree = reservoir.at(turn, chance.between(edit rng, 1.07, 1.6))
-    radius = chance.between(edit rng, 3.5, 8.0)
+    if (turn * 44.0).sin() + (turn * 19.0).sin() < at_random.between(edit rng, -1.2, 0.8) {
+      continue
+    }
+
+    tree = reservoir.at(turn, at_random.between(edit rng, 1.07, 1.6))
+    radius = at_random.between(edit rng, 3.5, 8.0)
     brush.trace_circle(pen, tree + away_from_sun * 2.5, radius)
     fill(pen, shadow.css(alpha: 0.4))
     brush.trace_circle(pen, tree, radius)
-    fill(pen, (grass * chance.between(edit rng, 0.7, 1.25)).css())
+    fill(pen, (grass * at_random.between(edit rng, 0.7, 1.25)).css())
   }
 }
 

@@ -1,8 +1,8 @@
 // Paints a lost thing, either as it lies in the mud or once it's been washed.
 import browser
 import random
+import ../at_random
 import ../burial { Specimen }
-import ../chance
 import ../drawings { Part, Tone }
 import ../point { Point, polar }
 import ../pose { Pose }
@@ -123,8 +123,8 @@ fn weather(layer: Pen, pose: Pose) {
   brush.trace_circle(layer, Point {}, F64(pose.size))
   brush.fill_blend(layer, reach * -1.0, reach, sunlight.css(alpha: 0.08), shadow.css(alpha: 0.22))
   for i in 0..22 {
-    middle = polar(chance.angle(edit rng), chance.between(edit rng, 0.0, 50.0) * pose.scale())
-    radius = chance.between(edit rng, 5.0, 14.0) * pose.scale()
+    middle = polar(at_random.angle(edit rng), at_random.between(edit rng, 0.0, 50.0) * pose.scale())
+    radius = at_random.between(edit rng, 5.0, 14.0) * pose.scale()
     brush.smudge(layer, middle, radius, if i % 2 == 0 { mud } else { wet_mud }, 0.3)
   }
 }

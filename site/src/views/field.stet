@@ -8,10 +8,10 @@ import ../route { Shore }
 import ../state/patch_clock
 import ../state/saved_survey
 import ../state/screens
+import ./alerts { HeadingAlerts }
 import ./pictures { Cross, Lifted, Washed }
 import ./quadrat { Quadrat }
 import ./route_map { RouteMap }
-import ./unsaved { Alerts }
 
 pub view Field() {
   patch = saved_survey.plan.patches.get(patch_clock.position) else return
@@ -29,7 +29,7 @@ pub view Field() {
       <label class="progress">
         "Patch {done + 1} of {count}" <progress value={done} max={count}></progress>
       </label>
-      <Alerts/>
+      <HeadingAlerts/>
     </header>
     <section class="stage">
       if patch_clock.stance is :resting {
@@ -60,7 +60,7 @@ view Briefing(shore: Shore, is_new: Bool) {
 
   <div class="quadrat briefing">
     <RouteMap/>
-    <div class="notice">
+    <div class="briefing-words">
       <h2>
         if is_new { {shore.title} } else { "Taking a breather" }
       </h2>

@@ -5,15 +5,15 @@ import ../state/saved_survey
 import ../target { Spot }
 import ../things { Thing }
 import ../wording
+import ./alerts { HeadingAlerts, UnsavedRecord }
 import ./pictures { Cross, Lifted, Ring, Washed }
 import ./quadrat { Quadrat }
 import ./start { OpenRecord, Start }
-import ./unsaved { Alerts, Unsaved }
 
 pub view Home() {
   <div class="desk home">
     <header>
-      <Alerts/>
+      <HeadingAlerts/>
       <p class="eyebrow">"Volunteers wanted"</p>
       <h1>"Anything in the Mud"</h1>
       <p class="lede">
@@ -29,7 +29,7 @@ pub view Home() {
         <li>"Click what you find, or wave the patch on. There's no going back."</li>
         <li>"At the end you'll see everything that you walked past."</li>
       </ol>
-      <Unsaved/>
+      <UnsavedRecord/>
       <Start/>
       <OpenRecord/>
       <h2 class="eyebrow">"Reported missing"</h2>

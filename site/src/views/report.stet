@@ -3,12 +3,12 @@ import ../evidence { Evidence }
 import ../headline
 import ../state/saved_survey
 import ../wording
+import ./alerts { HeadingAlerts, UnsavedRecord }
 import ./comparison { Bars, ComparisonTable, GivingUpRule }
 import ./gallery { Twins, WalkedPast }
 import ./route_map { RouteMap }
 import ./start { OpenRecord, Start }
 import ./timeline { Timeline }
-import ./unsaved { Alerts, Unsaved }
 import ./verdicts { Verdicts }
 
 pub view Report() {
@@ -18,12 +18,12 @@ pub view Report() {
   <article class="report">
     <header>
       <div class="summary">
-        <Alerts/>
+        <HeadingAlerts/>
         <p class="eyebrow">"Anything in the Mud · Final survey"</p>
         <h1 tabindex="-1" autofocus>{headline.words(@rich, @sparse)}</h1>
         <p class="lede">{wording.on_totals(saved_survey.findings)}</p>
         <p class="lede">{wording.on_misses(@rich, @sparse)}</p>
-        <Unsaved/>
+        <UnsavedRecord/>
         <OpenRecord/>
       </div>
       <Verdicts counts={Evidence(saved_survey.findings)} scope="This survey alone"/>

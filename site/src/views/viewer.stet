@@ -6,8 +6,8 @@ import ../findings { Visit }
 import ../paint/patch as patch_painter
 import ../state/saved_survey
 import ../wording
+import ./alerts { OtherNotices }
 import ./pictures { Canvas, Cross, Ring, Washed }
-import ./unsaved { OtherNotices }
 
 pub view Viewer(visits: List<Visit>, first: Size, on.close) {
   var index = first

@@ -10,10 +10,10 @@ import ../record { Line, Totals }
 import ../state/saved_record
 import ../state/screens
 import ../wording { seconds }
+import ./alerts { HeadingAlerts, UnsavedRecord }
 import ./comparison { GivingUpRule }
 import ./pictures { Canvas }
 import ./start { Start }
-import ./unsaved { Alerts, Unsaved }
 import ./verdicts { Verdicts }
 
 pub view YourRecord() {
@@ -22,7 +22,7 @@ pub view YourRecord() {
       <button class="ghost back" on.click={screens.close_record()}>
         <Icon name={icons.arrow_left}/> "Back"
       </button>
-      <Alerts/>
+      <HeadingAlerts/>
       <p class="eyebrow">"Anything in the Mud"</p>
       <h1 tabindex="-1" autofocus>"Your record"</h1>
       <p class="lede">
@@ -33,7 +33,7 @@ pub view YourRecord() {
           "You've finished {saved_record.lines.size.with_noun("survey", "surveys")}."
         }
       </p>
-      <Unsaved/>
+      <UnsavedRecord/>
     </div>
     if saved_record.lines.is_empty() {
       <section class="again"><Start/></section>

@@ -11,18 +11,19 @@ pub view OtherNotices() {
 }
 
 // In a header that's beside or above a patch, this takes no room, so the patch doesn't move.
-pub view Alerts() {
-  <div class="alerts">
-    <OtherNotices/>
-    if saved_survey.has_save_failed {
-      <p class="alert" role="alert">"Your survey couldn't be saved."</p>
-    }
-  </div>
+pub view HeadingAlerts() {
+  <div class="alerts"><OtherNotices/><UnsavedSurvey/></div>
 }
 
-pub view Unsaved() {
+view UnsavedSurvey() {
+  if saved_survey.has_save_failed {
+    <p class="alert" role="alert">"Your survey couldn't be saved."</p>
+  }
+}
+
+pub view UnsavedRecord() {
   if saved_record.has_save_failed {
-    <p class="unsaved" role="alert">
+    <p class="unsaved-record" role="alert">
       "Your record couldn't be saved. Its latest changes may be lost when you close this page."
     </p>
   }
