@@ -1,7 +1,8 @@
 // The rule that enough of an object shows to recognize it. Its outline is measured at evenly
 // spaced beads, so a count of beads stands for a length.
 import random { Rng }
-import ./drawings { Drawing }
+import ./drawings
+import ./features { Feature }
 import ./lines
 import ./point { Point }
 import ./pose { Pose }
@@ -39,45 +40,39 @@ pub data Bead { x: Offset, y: Offset, height: Int }
 pub type Specimen {
   pub readonly pose: Pose,
   pub readonly outline: List<Bead>,
-  // The lowest point of the feature that gives the thing away.
-  pub readonly telltale: Bead,
+  pub readonly lowest_of_feature: Bead,
   pub readonly mud_level: Int,
 }
   // At least 60% of the outline is out of the mud, and so is the feature that gives it away.
   claim @outline.size == 400 and @outline.count(bead => bead.height >= @mud_level) >= 240
-  claim @telltale.height >= @mud_level
+  claim @lowest_of_feature.height >= @mud_level
 
-// Raises the mud over `burial` percent of the outline, but stops short at the telltale.
+// Raises the mud over `burial` percent of the outline, but stops short at the feature.
 pub fn Specimen.new(pose: Pose, burial: Burial) -> Specimen {
   claim result.pose == pose
   claim result.percent_exposed() >= 100 - burial
 
   // What's measured is this thing's own outline, and its own feature.
   claim every i, bead in result.outline { bead == bead_at(pose, bead_points[Int(pose.thing)][i]) }
-  claim result.telltale == lowest_of_feature(pose, drawings.of(pose.thing))
+  claim result.lowest_of_feature == lowest_bead(pose, features.of(pose.thing))
 
   // The mud is as high as it may be, so an object isn't simply left lying on top.
-  claim result.mud_level == result.telltale.height
+  claim result.mud_level == result.lowest_of_feature.height
     or result.outline.count(bead => bead.height <= result.mud_level) > 4 * burial
 
   points = bead_points[Int(pose.thing)]
   outline = List.filled_by(bead_count, i => bead_at(pose, points[i]))
-  telltale = lowest_of_feature(pose, drawings.of(pose.thing))
+  lowest_of_feature = lowest_bead(pose, features.of(pose.thing))
   lowest_first = outline.sorted_by(bead => bead.height)
-  mud_level = min(lowest_first[burial * beads_per_percent].height, telltale.height)
-  Specimen { pose, outline, telltale, mud_level }
+  mud_level = min(lowest_first[burial * beads_per_percent].height, lowest_of_feature.height)
+  Specimen { pose, outline, lowest_of_feature, mud_level }
 }
 
-fn lowest_of_feature(pose: Pose, drawing: Drawing) -> Bead {
-  claim result.height <= bead_at(pose, drawing.telltale).height
-  claim every end in drawing.telltale_ends { result.height <= bead_at(pose, end).height }
+fn lowest_bead(pose: Pose, points: Feature) -> Bead {
+  claim every point in points { result.height <= bead_at(pose, point).height }
 
-  var lowest = bead_at(pose, drawing.telltale)
-  for end in drawing.telltale_ends.map(point => bead_at(pose, point)) {
-    if end.height < lowest.height { lowest = end }
-  }
-
-  lowest
+  points.map(point => bead_at(pose, point)).min_by(bead => bead.height)
+    else panic("a feature has at least one point")
 }
 
 // A thing in a random pose, with 28% to 38% of its outline meant for the mud. Now and then the mud

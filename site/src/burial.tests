@@ -9,7 +9,7 @@ test "the mud takes the share of a bottle that it's given, from the bottom end" 
   expect sunk.exposed().all(bead => bead.y < 20) and sunk.exposed().any(bead => bead.y == -50)
 }
 
-test "the mud stops at the telltale, even when that's the low end" {
+test "the mud stops at the feature, even when that's the low end" {
   neck_down = Pose { thing: :bottle, size: 100, turn: 90, rise: 270, ripple: 0 }
   expect Specimen(neck_down, 40).percent_exposed() > 80
 }

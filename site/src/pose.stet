@@ -1,6 +1,6 @@
 // How a thing lies in the mud. Distances are in a patch's units, from the middle of the thing.
 import random { Rng }
-import ./drawings
+import ./features
 import ./point { Point, polar }
 import ./things { Thing }
 
@@ -11,17 +11,17 @@ const mud_line_reach = 220
 // that sticks up, and `ripple` shifts the waves in the mud's edge.
 pub data Pose { thing: Thing, size: Int, turn: Int, rise: Int, ripple: Int }
 
-// The thing lies any way round, but it's roughly the end with its telltale that sticks up.
+// The thing lies any way round, but it's roughly the end with its feature that sticks up.
 pub fn choose(edit rng: Rng, thing: Thing) -> Pose {
   claim result.thing == thing
 
   turn = rng.below(360)
-  to_telltale = drawings.of(thing).telltale.angle().to_degrees().to_int_clamped(-180, 180)
+  to_feature = features.raised_end(thing).to_degrees().to_int_clamped(-180, 180)
   Pose {
     thing,
     size: thing.size * rng.between(90, 115) / 100,
     turn,
-    rise: turn + to_telltale + rng.between(-55, 55),
+    rise: turn + to_feature + rng.between(-55, 55),
     ripple: rng.below(360),
   }
 }

@@ -2,7 +2,7 @@
 import ../things { Thing }
 
 // The feature that gives each thing away, by a line round it or along it. It's written here from
-// the pictures, so that a telltale can't be moved unnoticed, and a new thing needs a row.
+// the pictures, so that a point in features.stet can't be moved unnoticed. A new thing needs a row.
 pub table feature_of(thing: Thing) -> Str {
   :key        => "M 22 4 L 22 23 L 46 23 L 46 4"  // teeth
   :padlock    => "M -21 -6 L -21 -20 Q -21 -42 0 -42 Q 21 -42 21 -20 L 21 -6"  // shackle
