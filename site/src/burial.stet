@@ -71,8 +71,13 @@ pub fn Specimen.new(pose: Pose, burial: Burial) -> Specimen {
 fn lowest_bead(pose: Pose, points: Feature) -> Bead {
   claim every point in points { result.height <= bead_at(pose, point).height }
 
-  points.map(point => bead_at(pose, point)).min_by(bead => bead.height)
-    else panic("a feature has at least one point")
+  beads = points.map(point => bead_at(pose, point))
+  var lowest = beads[0]
+  for bead in beads {
+    if bead.height < lowest.height { lowest = bead }
+  }
+
+  lowest
 }
 
 // A thing in a random pose, with 28% to 38% of its outline meant for the mud. Now and then the mud
