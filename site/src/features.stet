@@ -26,7 +26,7 @@ pub fn of(thing: Thing) -> Feature {
     :teapot => [at(42, -12)]  // spout
     :anchor => [at(0, 40)]  // crown
     :sword => [at(-34, 0)]  // hilt
-    :guitar => [at(4, 0)] + sound_hole_ring  // neck and sound hole
+    :guitar => [at(4, 0)] + sound_hole_ring  // head, neck and sound hole
     :bicycle => [at(22, -14)]  // handlebars
     :car => [at(14, -8)]  // windscreen
   }

@@ -38,6 +38,28 @@ test "someone who finds everything in rich ground, and hurries through the rest,
   expect progress(tab) == ["Patch 1 of 30"] and tab.is_visible("Your finds: 0")
 }
 
+test "the walk in README.md gives the results that it shows" {
+  set_time_limit(10m)
+  tab = open_tab("/")
+  tab.set_frame_rate(4)
+  tab.click("Short survey")
+  for (patches, look) in [(14, 2s), (36, 1s), (36, 1s), (14, 2s)] {
+    wait(1s)
+    tab.click("Search this shore")
+    for _ in 0..patches {
+      wait(look)
+      tab.press("space")
+      wait(250ms)
+    }
+  }
+
+  expect tab.texts(css("h1, .lede")) == [
+    "Where finds were rare, you gave up 50% sooner.",
+    "You checked 100 patches, and found 0 of the 21 lost things there.",
+    "Of 6 test objects that lay in both kinds of ground, you missed 6 in each.",
+  ]
+}
+
 test "clicking about at random breaks nothing" {
   set_time_limit(5m)
   tab = open_tab("/")
