@@ -370,11 +370,12 @@ In a second look, the frame's buttons are kept off the patch, and that's tested 
 ### The tests
 
 A file's own tests are beside it, as plan.tests is beside plan.stet. exposure.tests checks how much
-of each object shows. The tests that open the page are in site/src/page_tests.
+of each object shows, and app.tests plays whole surveys. The other tests that open the page are in
+site/src/page_tests.
 
 | To find the page's tests of | Look in |
 |-|-|
-| Walking a survey | `whole_survey`, `answers`, `patch_clock` and `keyboard` |
+| Walking a survey | `answers`, `patch_clock` and `keyboard` |
 | The results | `results`, `giving_up_times`, `verdicts` and `second_look` |
 | The record | `record_screen`, `long_record` and `clearing_record` |
 | Practice | `practice_patches` |

@@ -1,9 +1,9 @@
-// Whole sessions, from the first screen on.
+// The whole page, played from its first screen on. page_tests/ has the tests of each part.
 import test_tabs { css, open_tab, wait }
-import ../helpers/browser_storage { saved_book }
-import ../helpers/page { click_at, progress }
-import ../helpers/surveys { on_object }
-import ../plan { Plan }
+import ./helpers/browser_storage { saved_book }
+import ./helpers/page { click_at, progress }
+import ./helpers/surveys { on_object }
+import ./plan { Plan }
 
 with test_tabs
 
